@@ -1,0 +1,49 @@
+// What each variable holds now, and where that value came from.
+
+import ./blocks { BlockKey }
+
+// The host's number for a value, such as a count of writes or a hash of its contents.
+pub type Version = Int
+
+// A host that counts writes starts again when its kernel does, so a version only identifies a value
+// within one session. A block that removes a variable writes none.
+pub data Write { by: BlockKey, session: Int, version: Version? }
+
+// A value is from `outside` if no reported run produced it.
+pub type Value = unset | outside(Version?) | written(Write)
+
+pub fn Value.version(self) -> Version? {
+  match self {
+    :unset => none
+    :outside(version) => version
+    :written(write) => write.version
+  }
+}
+
+pub type Memory { pub readonly values: Map<Text, Value> = Map(), session: Int = 0 }
+
+pub fn Memory.new() -> Memory { Memory {} }
+
+pub fn Memory.get(self, name: Str) -> Value { @values.get(name) else :unset }
+
+// Returns the value that a read of this version found. If the variable was thought to hold another
+// version, then something changed it without a report, and no block gets the credit.
+pub fn Memory.observe(edit self, name: Str, version: Version?) -> Value {
+  if @get(name).version() != version { @write_outside(name, version) }
+  @get(name)
+}
+
+pub fn Memory.write(edit self, name: Str, version: Version?, by: BlockKey) -> Value {
+  value = Value.written(Write { by, session: @session, version })
+  @values[name] = value
+  value
+}
+
+pub fn Memory.write_outside(edit self, name: Str, version: Version?) {
+  if version is none { @values.swap_remove(name) } else { @values[name] = :outside(version) }
+}
+
+pub fn Memory.restart(edit self) {
+  @values.clear()
+  @session += 1
+}

@@ -1,0 +1,27 @@
+const load = BlockKey { id: "load", serial: 0 }
+
+test "a read is traced to the write that it saw" {
+  var memory = Memory()
+  expect memory.observe("x", none) == :unset
+  written = memory.write("x", 1, load)
+  expect memory.observe("x", 1) == written
+  removed = memory.write("x", none, load)
+  expect memory.observe("x", none) == removed
+}
+
+test "a read of an unreported version is from outside, and replaces what was known" {
+  var memory = Memory()
+  _ = memory.write("x", 1, load)
+  expect memory.observe("x", 2) == :outside(2)
+  expect memory.observe("x", 1) == :outside(1)
+  expect memory.observe("x", none) == :unset
+}
+
+test "a version that is used again after a restart is another value" {
+  var memory = Memory()
+  before = memory.write("x", 1, load)
+  expect memory.write("x", 1, load) == before
+  memory.restart()
+  expect memory.get("x") == :unset
+  expect memory.write("x", 1, load) != before
+}
