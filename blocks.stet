@@ -1,7 +1,45 @@
-// What the package remembers about each block.
+// What the package remembers about each block and its latest run.
+
+import ./memory { Value }
 
 // Identifies a block for good. The host may give a deleted block's id to a new one, but a serial
 // number is never used twice.
 pub data BlockKey { id: Text, serial: Int }
 
-pub data Block { key: BlockKey }
+// The names of the variables that a block is expected to read and write when it next runs.
+pub data Footprint { reads: Set<Text> = Set(), writes: Set<Text> = Set() }
+
+// The values that a run took from other code, and those that it left behind.
+pub data Run { reads: Map<Text, Value> = Map(), writes: Map<Text, Value> = Map() }
+
+pub fn Run.add_read(edit self, name: Str, value: Value) {
+  // Reading back its own write doesn't make a run depend on anything.
+  if @writes.get(name) == value { return }
+
+  // If two reads differ, the variable was changed from outside while the block ran.
+  has_changed = @reads.get(name) is some(earlier) and earlier != value
+  @reads[name] = if has_changed { :outside(value.version()) } else { value }
+}
+
+pub type Progress = never_run | running | failed | finished
+
+pub data Block {
+  key: BlockKey,
+  progress: Progress = :never_run,
+  is_edited: Bool = false,  // This counts edits since the latest run started.
+  last_run: Run = Run {},
+  expected: Footprint = Footprint {},
+}
+
+// Whether the block has run to its end with the code that it has now.
+pub fn Block.has_run_as_written(self) -> Bool { @progress is :finished and not @is_edited }
+
+pub fn Block.end_run(edit self, take run: Run, has_finished: Bool) {
+  @progress = if has_finished { :finished } else { :failed }
+
+  // A run that stopped early, or ran old code, doesn't show all that the next one will do.
+  if @has_run_as_written() { @expected = Footprint {} }
+  @expected.reads.extend(run.reads.keys())
+  @expected.writes.extend(run.writes.keys())
+  @last_run = run
+}

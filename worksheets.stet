@@ -3,10 +3,21 @@
 
 pub module
 
-import ./blocks { Block, BlockKey }
+import ./blocks { Block, BlockKey, Run }
+import ./memory { Memory }
+import ./outline { Outline }
+
+// The host's number for a value, such as a count of writes or a hash of its contents. Until the
+// kernel restarts, two values of a variable may share a version only if they're the same.
+pub type Version = memory.Version
 
 // Why a call was refused. A refused call changes nothing.
-pub type Refusal = unknown_block(Text) | duplicate_block(Text) | bad_position(Int)
+pub type Refusal =
+  | unknown_block(Text)
+  | duplicate_block(Text)
+  | bad_position(Int)
+  | already_running(Text)
+  | nothing_running
 
 Refusal is Shown {
   fn text(self) -> Text {
@@ -14,11 +25,21 @@ Refusal is Shown {
       :unknown_block(id) => "there is no block with the id {id}"
       :duplicate_block(id) => "there is already a block with the id {id}"
       :bad_position(position) => "position {position} is outside the worksheet"
+      :already_running(id) => "the block {id} is still running"
+      :nothing_running => "no block is running"
     }
   }
 }
 
-pub type Worksheet { blocks: List<Block> = [], next_serial: Int = 0 }
+// This is kept apart from its block, which may be deleted while it runs.
+type ActiveRun { key: BlockKey, run: Run = Run {} }
+
+pub type Worksheet {
+  blocks: List<Block> = [],
+  next_serial: Int = 0,
+  memory: Memory = Memory(),
+  active: ActiveRun? = none,
+}
 
 pub fn Worksheet.new() -> Worksheet { Worksheet {} }
 
@@ -52,10 +73,88 @@ pub fn Worksheet.move(edit self, id: Str, position: Int) fails Refusal {
   @blocks.insert(position, block)
 }
 
+// Deletes a block. The values that it wrote stay in memory, but are never valid again.
 pub fn Worksheet.delete(edit self, id: Str) fails Refusal {
   claim if fails { identical(self, old self) }
 
   _ = @blocks.remove(@position_of(id))
+}
+
+// Reports that a block's code has changed.
+pub fn Worksheet.mark_edited(edit self, id: Str) fails Refusal {
+  claim if fails { identical(self, old self) }
+
+  at = @position_of(id)
+  @blocks[at].is_edited = true
+}
+
+// Reports that a block has begun to run, with the code that it has now. Runs can't overlap, since
+// there would be no telling whose reads were whose.
+pub fn Worksheet.start_run(edit self, id: Str) fails Refusal {
+  claim if fails { identical(self, old self) }
+
+  if @active is some(active) { fail :already_running(active.key.id) }
+  at = @position_of(id)
+  @blocks[at].progress = :running
+  @blocks[at].is_edited = false
+  @active = ActiveRun { key: @blocks[at].key }
+}
+
+// Reports that the running block read a variable. The version is none if it wasn't defined.
+pub fn Worksheet.record_read(edit self, name: Str, version: Version?) fails Refusal {
+  claim if fails { identical(self, old self) }
+
+  edit active = @active else fail :nothing_running
+  active.run.add_read(name, @memory.observe(name, version))
+}
+
+// Reports that the running block wrote a variable. The version is none if it removed it.
+pub fn Worksheet.record_write(edit self, name: Str, version: Version?) fails Refusal {
+  claim if fails { identical(self, old self) }
+
+  edit active = @active else fail :nothing_running
+  active.run.writes[name] = @memory.write(name, version, active.key)
+}
+
+// Reports that the running block reached its end.
+pub fn Worksheet.finish_run(edit self) fails Refusal {
+  claim if fails { identical(self, old self) }
+
+  if @active is none { fail :nothing_running }
+  @end_any_run(has_finished: true)
+}
+
+// Reports that the running block stopped early, by an error or an interrupt.
+pub fn Worksheet.fail_run(edit self) fails Refusal {
+  claim if fails { identical(self, old self) }
+
+  if @active is none { fail :nothing_running }
+  @end_any_run(has_finished: false)
+}
+
+// Reports a write that no block made, such as one from a console. The version is none if the
+// variable was removed.
+pub fn Worksheet.record_outside_write(edit self, name: Str, version: Version?) {
+  @memory.write_outside(name, version)
+}
+
+// Reports that the kernel has lost all its variables. A run that was in progress has failed.
+pub fn Worksheet.record_restart(edit self) {
+  @end_any_run(has_finished: false)
+  @memory.restart()
+}
+
+// Whether the block is unedited, and each of its reads came from the nearest earlier writer, which
+// is current too.
+pub fn Worksheet.is_current(self, id: Str) -> Bool fails Refusal {
+  at = @position_of(id)
+  Outline(@blocks).find_current()[at]
+}
+
+fn Worksheet.end_any_run(edit self, has_finished: Bool) {
+  active = @active.take() else return
+  at = @blocks.find_where(block => block.key == active.key) else return  // It has been deleted.
+  @blocks[at].end_run(active.run, has_finished)
 }
 
 fn Worksheet.position_of(self, id: Str) -> Size fails Refusal {

@@ -1,0 +1,31 @@
+import worksheets { Worksheet }
+
+// Makes a worksheet from ids that are separated by spaces.
+pub fn sheet_of(ids: Str) -> Worksheet {
+  var sheet = Worksheet()
+  for id in ids.words() { sheet.append(id) }
+  sheet
+}
+
+// Reports a whole run. In "x1 y2 > z3", it reads version 1 of x and version 2 of y, and then writes
+// version 3 of z. "x-" has no version.
+pub fn run(edit sheet: Worksheet, id: Str, accesses: Str) {
+  sheet.start_run(id)
+  (reads, writes) = accesses.cut('>')
+  for word in reads.words() { sheet.record_read(word[..1], word[1..].to_int()) }
+  for word in (writes else "").words() { sheet.record_write(word[..1], word[1..].to_int()) }
+  sheet.finish_run()
+}
+
+// Returns a worksheet in which a writes x, b makes y from it, and c shows y. All are current.
+pub fn chain() -> Worksheet {
+  var sheet = sheet_of("a b c")
+  run(edit sheet, "a", "> x1")
+  run(edit sheet, "b", "x1 > y1")
+  run(edit sheet, "c", "y1")
+  sheet
+}
+
+pub fn current_ids(sheet: Worksheet) -> Text {
+  sheet.ids().filter(id => sheet.is_current(id)).join(" ")
+}
