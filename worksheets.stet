@@ -6,10 +6,16 @@ pub module
 import ./blocks { Block, BlockKey, Run }
 import ./memory { Memory }
 import ./outline { Outline }
+import ./staleness
 
 // The host's number for a value, such as a count of writes or a hash of its contents. Until the
 // kernel restarts, two values of a variable may share a version only if they're the same.
 pub type Version = memory.Version
+
+pub type StaleBlock = staleness.StaleBlock
+pub type Reason = staleness.Reason
+pub type StaleValue = staleness.StaleValue
+pub type Problem = staleness.Problem
 
 // Why a call was refused. A refused call changes nothing.
 pub type Refusal =
@@ -149,6 +155,15 @@ pub fn Worksheet.record_restart(edit self) {
 pub fn Worksheet.is_current(self, id: Str) -> Bool fails Refusal {
   at = @position_of(id)
   Outline(@blocks).find_current()[at]
+}
+
+// Returns the blocks that aren't current, from top to bottom, each with all of its reasons.
+pub fn Worksheet.stale_blocks(self) -> List<StaleBlock> { staleness.stale_blocks(@blocks) }
+
+// Returns the variables whose values a run from top to bottom wouldn't have left in memory, such as
+// those from deleted blocks. A variable that isn't defined is never listed.
+pub fn Worksheet.stale_variables(self) -> List<StaleValue> {
+  staleness.stale_variables(@blocks, @memory)
 }
 
 fn Worksheet.end_any_run(edit self, has_finished: Bool) {

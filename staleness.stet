@@ -1,0 +1,127 @@
+// Explains what's wrong with each block that isn't current, and with each value in memory that a
+// run from top to bottom wouldn't have left there.
+
+import ./blocks { Block, BlockKey }
+import ./memory { Memory, Value }
+import ./outline { Outline }
+
+// Why a value isn't valid where it was seen. The text in each case is a block's id.
+pub type Problem =
+  | from_deleted(Text)
+  | from_below(Text)
+  | from_itself          // An earlier run of the same block left it.
+  | from_outside         // No reported run produced it.
+  | missed_writer(Text)  // This is the nearest earlier writer, and the value isn't from it.
+  | outdated(Text)       // It's from this block, which has since written another or dropped it.
+  | stale_writer(Text)   // It's from the right block, but that one isn't current.
+
+Problem is Shown {
+  fn text(self) -> Text {
+    match self {
+      :from_deleted(id) => "came from the deleted block {id}"
+      :from_below(id) => "came from {id}, which is farther down"
+      :from_itself => "came from an earlier run of the same block"
+      :from_outside => "came from outside the worksheet"
+      :missed_writer(id) => "should have come from {id}"
+      :outdated(id) => "came from an outdated run of {id}"
+      :stale_writer(id) => "came from {id}, which is stale"
+    }
+  }
+}
+
+pub data StaleValue { name: Text, problem: Problem }
+
+StaleValue is Shown {
+  fn text(self) -> Text { "{@name} {@problem}" }
+}
+
+pub type Reason = never_run | running | failed | edited | bad_read(StaleValue)
+
+Reason is Shown {
+  fn text(self) -> Text {
+    match self {
+      :never_run => "it hasn't run"
+      :running => "it's running"
+      :failed => "its last run stopped early"
+      :edited => "it was edited"
+      :bad_read(value) => value.text()
+    }
+  }
+}
+
+pub data StaleBlock { id: Text, reasons: List<Reason> }
+
+StaleBlock is Shown {
+  fn text(self) -> Text { "{@id}: {@reasons.map(reason => reason.text()).join("; ")}" }
+}
+
+pub fn stale_blocks(blocks: [Block]) -> List<StaleBlock> {
+  review = Review(blocks)
+  var stale = List<StaleBlock>()
+  for at, block in blocks {
+    if not review.current[at] {
+      stale.push(StaleBlock { id: block.key.id, reasons: review.reasons(block, at) })
+    }
+  }
+
+  stale
+}
+
+// Each variable is judged as a read by a block below all the others.
+pub fn stale_variables(blocks: [Block], memory: Memory) -> List<StaleValue> {
+  review = Review(blocks)
+  memory.values.filter_map((name, value) => {
+    if value.version() is none { return none }
+    StaleValue { name, problem: try review.problem(name, value, blocks.size) }
+  })
+}
+
+type Review { outline: Outline, current: List<Bool>, positions: Map<BlockKey, Size> }
+
+fn Review.new(blocks: [Block]) -> Review {
+  outline = Outline(blocks)
+  current = outline.find_current()
+  var positions = Map<BlockKey, Size>()
+  for at, block in blocks { positions[block.key] = at }
+  Review { outline, current, positions }
+}
+
+fn Review.reasons(self, block: Block, at: Size) -> List<Reason> {
+  var reasons: List<Reason> = match block.progress {
+    :never_run => return [:never_run]
+    :running => [:running]
+    :failed => [:failed]
+    :finished => []
+  }
+
+  if block.is_edited { reasons.push(:edited) }
+  for name, value in block.last_run.reads {
+    if @problem(name, value, at) is some(problem) {
+      reasons.push(:bad_read(StaleValue { name, problem }))
+    }
+  }
+
+  reasons
+}
+
+fn Review.problem(self, name: Str, value: Value, at: Size) -> Problem? {
+  if @outline.is_valid(name, value, at, @current) { return none }
+  writer = @outline.writer_above(name, at)
+  author = match value {
+    :written(write) => write.by
+    :outside(_) => return :from_outside
+    :unset => {
+      missed = writer else panic("a variable with no writer is right to be unset")
+      return :missed_writer(@id_at(missed))
+    }
+  }
+
+  origin = @positions.get(author) else return :from_deleted(author.id)
+  if origin > at { return :from_below(author.id) }
+  if origin == at { return :from_itself }
+  if writer is some(nearest) and nearest > origin { return :missed_writer(@id_at(nearest)) }
+  if @outline.is_latest_from(writer, name, value) { return :stale_writer(author.id) }
+  :outdated(author.id)
+}
+
+fn Review.id_at(self, at: Size) -> Text { @outline.blocks[at].key.id }

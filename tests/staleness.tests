@@ -1,0 +1,103 @@
+import worksheets { StaleBlock, StaleValue, Worksheet }
+import ./helpers { chain, run, sheet_of }
+
+fn blocks(sheet: Worksheet) -> List<Text> { sheet.stale_blocks().map(block => "{block}") }
+
+fn variables(sheet: Worksheet) -> List<Text> { sheet.stale_variables().map(value => "{value}") }
+
+test "nothing is stale in an empty worksheet, or in one that ran in order" {
+  sheet = if each(true, false) { chain() } else { Worksheet() }
+  expect sheet.stale_blocks() == [] and sheet.stale_variables() == []
+}
+
+test "an edit makes its readers and their values stale" {
+  var sheet = chain()
+  sheet.mark_edited("b")
+  y = StaleValue { name: "y", problem: :stale_writer("b") }
+  expect sheet.stale_variables() == [y]
+  expect sheet.stale_blocks()
+    == [StaleBlock { id: "b", reasons: [:edited] }, StaleBlock { id: "c", reasons: [:bad_read(y)] }]
+}
+
+test "a deleted block's value is exposed, whether it was read before or after the deletion" {
+  var sheet = chain()
+  sheet.delete("b")
+  if each(true, false) { run(edit sheet, "c", "y1") }
+  expect blocks(sheet) == ["c: y came from the deleted block b"]
+  expect variables(sheet) == ["y came from the deleted block b"]
+}
+
+test "a read from farther down is exposed, even if the version is the same" {
+  var sheet = sheet_of("a b c")
+  run(edit sheet, "a", "> x1")
+  run(edit sheet, "c", "> x1")
+  run(edit sheet, "b", "x1")
+  expect blocks(sheet) == ["b: x came from c, which is farther down"]
+  expect variables(sheet) == []
+}
+
+test "an update is current once, but not when it reads its own result" {
+  var sheet = sheet_of("a b")
+  run(edit sheet, "a", "> x1")
+  run(edit sheet, "b", "x1 > x2")
+  expect blocks(sheet) == []
+  run(edit sheet, "b", "x2 > x3")
+  expect blocks(sheet) == ["b: x came from an earlier run of the same block"]
+}
+
+test "a read that skipped a nearer writer is exposed" {
+  var sheet = sheet_of("a b c")
+  run(edit sheet, "b", "> x1")
+  run(edit sheet, "a", "> x2")
+  run(edit sheet, "c", "x2")
+  expect blocks(sheet) == ["c: x should have come from b"]
+  expect variables(sheet) == ["x should have come from b"]
+}
+
+test "finding a variable undefined is right until a block above writes it" {
+  var sheet = sheet_of("a b")
+  run(edit sheet, "b", "x-")
+  expect blocks(sheet) == ["a: it hasn't run"]
+  run(edit sheet, "a", "> x1")
+  expect blocks(sheet) == ["b: x should have come from a"]
+}
+
+test "removing a variable is a write" {
+  var sheet = sheet_of("a b c")
+  run(edit sheet, "a", "> x1")
+  run(edit sheet, "b", "> x-")
+  run(edit sheet, "c", "x-")
+  expect blocks(sheet) == []
+  sheet.delete("b")
+  expect blocks(sheet) == ["c: x came from the deleted block b"]
+  expect variables(sheet) == []
+}
+
+test "a value is outdated once its block stops writing it" {
+  var sheet = chain()
+  run(edit sheet, "b", "x1")
+  expect blocks(sheet) == ["c: y came from an outdated run of b"]
+  expect variables(sheet) == ["y came from an outdated run of b"]
+}
+
+test "a value from outside is never valid, whether or not its write was reported" {
+  var sheet = chain()
+  if each(true, false) { sheet.record_outside_write("y", 7) }
+  run(edit sheet, "c", "y7")
+  expect blocks(sheet) == ["c: y came from outside the worksheet"]
+  expect variables(sheet) == ["y came from outside the worksheet"]
+}
+
+test "a block gives all of its reasons" {
+  var sheet = chain()
+  sheet.start_run("a")
+  expect blocks(sheet)[0] == "a: it's running"
+  sheet.record_write("x", 2)
+  sheet.fail_run()
+  sheet.mark_edited("b")
+  expect blocks(sheet) == [
+    "a: its last run stopped early",
+    "b: it was edited; x came from an outdated run of a",
+    "c: y came from b, which is stale",
+  ]
+}
