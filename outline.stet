@@ -16,6 +16,8 @@ pub fn Outline.new(blocks: [Block]) -> Outline {
   Outline { blocks, writers }
 }
 
+pub fn Outline.written_names(self) -> List<Text> { @writers.keys() }
+
 // Returns the position of the nearest block above `at` that writes the variable.
 pub fn Outline.writer_above(self, name: Str, at: Size) -> Size? {
   positions = try @writers.get(name)

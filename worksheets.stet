@@ -6,6 +6,7 @@ pub module
 import ./blocks { Block, BlockKey, Run }
 import ./memory { Memory }
 import ./outline { Outline }
+import ./planning
 import ./staleness
 
 // The host's number for a value, such as a count of writes or a hash of its contents. Until the
@@ -16,6 +17,8 @@ pub type StaleBlock = staleness.StaleBlock
 pub type Reason = staleness.Reason
 pub type StaleValue = staleness.StaleValue
 pub type Problem = staleness.Problem
+pub type Plan = planning.Plan
+pub type Step = planning.Step
 
 // Why a call was refused. A refused call changes nothing.
 pub type Refusal =
@@ -165,6 +168,11 @@ pub fn Worksheet.stale_blocks(self) -> List<StaleBlock> { staleness.stale_blocks
 pub fn Worksheet.stale_variables(self) -> List<StaleValue> {
   staleness.stale_variables(@blocks, @memory)
 }
+
+// Plans the steps that make every block current, and leave memory as a run from top to bottom
+// would. It assumes that each block will read and write what it's expected to, so take one step,
+// report it, and ask again.
+pub fn Worksheet.plan(self) -> Plan { planning.plan_all(@blocks, @memory) }
 
 fn Worksheet.end_any_run(edit self, has_finished: Bool) {
   active = @active.take() else return

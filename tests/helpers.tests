@@ -1,4 +1,4 @@
-import worksheets { Worksheet }
+import worksheets { Plan, Worksheet }
 
 // Makes a worksheet from ids that are separated by spaces.
 pub fn sheet_of(ids: Str) -> Worksheet {
@@ -29,3 +29,5 @@ pub fn chain() -> Worksheet {
 pub fn current_ids(sheet: Worksheet) -> Text {
   sheet.ids().filter(id => sheet.is_current(id)).join(" ")
 }
+
+pub fn steps(plan: Plan) -> Text { plan.steps.map(step => "{step}").join(", ") }

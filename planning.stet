@@ -1,0 +1,100 @@
+// Chooses the reruns that restore a worksheet's top-to-bottom meaning.
+//
+// A plan runs blocks in their order, each at most once, so planning comes down to which of them
+// run. One rerun can call for others both below it and above it, so each such need is written as a
+// rule, and the plan is the least that obeys them all.
+
+import ./blocks { Block }
+import ./inference { Rule, consequences }
+import ./memory { Memory }
+import ./outline { Outline }
+
+// Runs the block with this id, or removes the variable with this name if it's defined.
+pub type Step = run(Text) | remove(Text)
+
+Step is Shown {
+  fn text(self) -> Text {
+    match self {
+      :run(id) => "run {id}"
+      :remove(name) => "remove {name}"
+    }
+  }
+}
+
+pub data Plan { steps: List<Step> }
+
+// `changes` says that the plan changes the variable at or above this writer. The top of the
+// worksheet counts as a writer too, with the position none, and "runs" by removing the variable.
+type Fact = always | runs(Size) | changes(Text, Size?)
+
+pub fn plan_all(blocks: [Block], memory: Memory) -> Plan {
+  outline = Outline(blocks)
+  var rules = block_rules(outline, memory)
+
+  // At the end, memory has to be right for a block below all the others.
+  for name in outline.written_names() {
+    rules.push(restoring_rule(outline, memory, :always, name, blocks.size))
+  }
+
+  facts = consequences(Fact.always, rules)
+  Plan { steps: steps_for(outline, memory, facts) }
+}
+
+fn block_rules(outline: Outline, memory: Memory) -> List<Rule<Fact>> {
+  current = outline.find_current()
+  var rules = List<Rule<Fact>>()
+  for at, block in outline.blocks {
+    if not current[at] { rules.push(implies(:always, :runs(at))) }
+    for name in block.expected.reads {
+      rules.push(restoring_rule(outline, memory, :runs(at), name, at))
+
+      // A rerun may write a new version, even when it's only there to restore the old one.
+      if outline.writer_above(name, at) is some(writer) {
+        rules.push(implies(:runs(writer), :runs(at)))
+      }
+    }
+
+    for name in block.expected.writes {
+      rules.push(implies(:runs(at), :changes(name, at)))
+      rules.push(implies(:changes(name, outline.writer_above(name, at)), :changes(name, at)))
+    }
+  }
+
+  rules
+}
+
+// If a variable is needed at this position, its writer has to run, unless that writer's value is in
+// memory now and the plan won't overwrite it on the way down.
+fn restoring_rule(outline: Outline, memory: Memory, need: Fact, name: Str, at: Size) -> Rule<Fact> {
+  writer = outline.writer_above(name, at)
+  restores: Fact = if writer is some(above) { :runs(above) } else { :changes(name, none) }
+  if outline.is_latest_from(writer, name, memory.get(name)) {
+    Rule { given: need, also: :changes(name, writer), then: restores }
+  } else {
+    implies(need, restores)
+  }
+}
+
+fn implies(given: Fact, then: Fact) -> Rule<Fact> { Rule { given, also: given, then } }
+
+// A removal can't be undone, so each one comes as late as it can.
+fn steps_for(outline: Outline, memory: Memory, facts: Set<Fact>) -> List<Step> {
+  var steps = List<Step>(), removed = Set<Text>()
+  for at, block in outline.blocks {
+    if not facts.has(:runs(at)) { continue }
+    for name in block.expected.reads {
+      is_in_the_way = outline.writer_above(name, at) is none and memory.get(name) is not :unset
+      if is_in_the_way and removed.add(name) { steps.push(:remove(name)) }
+    }
+
+    steps.push(:run(block.key.id))
+  }
+
+  for name, value in memory.values {
+    is_leftover =
+      value.version() is not none and outline.writer_above(name, outline.blocks.size) is none
+    if is_leftover and removed.add(name) { steps.push(:remove(name)) }
+  }
+
+  steps
+}

@@ -1,0 +1,93 @@
+import worksheets { Worksheet }
+import ./helpers { chain, run, sheet_of, steps }
+
+// Block b needs a's x, which c has overwritten.
+fn overwritten() -> Worksheet {
+  var sheet = sheet_of("a b c d")
+  run(edit sheet, "a", "> x1")
+  run(edit sheet, "b", "x1 > y1")
+  run(edit sheet, "c", "> x2")
+  run(edit sheet, "d", "> z1")
+  sheet
+}
+
+test "a worksheet that ran in order needs nothing" {
+  expect steps(Worksheet().plan()) == ""
+  expect steps(overwritten().plan()) == ""
+}
+
+test "an edit reruns the block and its readers, but not a writer whose value is still there" {
+  var sheet = chain()
+  sheet.mark_edited("b")
+  expect steps(sheet.plan()) == "run b, run c"
+}
+
+test "an overwritten input is restored first, and the later value is put back afterward" {
+  var sheet = overwritten()
+  sheet.mark_edited("b")
+  expect steps(sheet.plan()) == "run a, run b, run c"
+}
+
+test "an edited update starts again from the first value" {
+  var sheet = sheet_of("a b c")
+  run(edit sheet, "a", "> x1")
+  run(edit sheet, "b", "x1 > x2")
+  run(edit sheet, "c", "x2 > x3")
+  sheet.mark_edited("c")
+  expect steps(sheet.plan()) == "run a, run b, run c"
+}
+
+test "an input that the plan itself would overwrite is restored too" {
+  var sheet = sheet_of("a b c")
+  run(edit sheet, "a", "> x1")
+  run(edit sheet, "b", "> x2")
+  run(edit sheet, "c", "x2")
+  sheet.mark_edited("a")
+  sheet.mark_edited("c")
+  expect steps(sheet.plan()) == "run a, run b, run c"
+}
+
+test "a restored block's other readers drop out if it writes the same version" {
+  var sheet = overwritten()
+  sheet.insert("e", 1)
+  run(edit sheet, "a", "> x1")
+  run(edit sheet, "e", "x1")
+  run(edit sheet, "c", "> x2")
+  sheet.mark_edited("b")
+  expect steps(sheet.plan()) == "run a, run e, run b, run c"
+  run(edit sheet, "a", "> x1")
+  expect steps(sheet.plan()) == "run b, run c"
+}
+
+test "a deleted block's value is removed before its reader runs, or else at the end" {
+  var sheet = overwritten()
+  sheet.delete("d")
+  sheet.delete("c")
+  sheet.delete("a")
+  expect steps(sheet.plan()) == "remove x, run b, remove z"
+}
+
+test "deleting a later writer brings back the earlier one's value" {
+  var sheet = overwritten()
+  sheet.delete("c")
+  expect steps(sheet.plan()) == "run a, run b"
+}
+
+test "a value from farther down is removed for its reader, and then written again" {
+  var sheet = chain()
+  sheet.move("c", 0)
+  expect steps(sheet.plan()) == "remove y, run c, run b"
+}
+
+test "a block that failed is still expected to write what it used to" {
+  var sheet = chain()
+  sheet.start_run("b")
+  sheet.fail_run()
+  expect steps(sheet.plan()) == "run b, run c"
+}
+
+test "after a restart, every variable is written again" {
+  var sheet = chain()
+  sheet.record_restart()
+  expect steps(sheet.plan()) == "run a, run b, run c"
+}
