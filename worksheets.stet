@@ -3,7 +3,7 @@
 
 pub module
 
-import ./blocks { Block, BlockKey, Run }
+import ./blocks { Block, BlockKey, Footprint, Run }
 import ./memory { Memory }
 import ./outline { Outline }
 import ./planning
@@ -95,6 +95,17 @@ pub fn Worksheet.mark_edited(edit self, id: Str) fails Refusal {
 
   at = @position_of(id)
   @blocks[at].is_edited = true
+}
+
+// Says what a new or edited block will read and write, for a host that can tell from its code. A
+// plan can then restore its inputs before its first run. This has no effect on a block that has
+// already run as it's written, since that run is better evidence.
+pub fn Worksheet.declare(edit self, id: Str, reads: [Text], writes: [Text]) fails Refusal {
+  claim if fails { identical(self, old self) }
+
+  at = @position_of(id)
+  if @blocks[at].has_run_as_written() { return }
+  @blocks[at].expected = Footprint { reads: Set.of(reads), writes: Set.of(writes) }
 }
 
 // Reports that a block has begun to run, with the code that it has now. Runs can't overlap, since

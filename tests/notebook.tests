@@ -2,7 +2,7 @@
 // own records too, so that tests can judge the package's answers without using its code.
 
 import random
-import worksheets { Worksheet }
+import worksheets { Step, Worksheet }
 
 pub const names: List<Text> = ["w", "x", "y", "z"]
 
@@ -33,7 +33,7 @@ pub data Cell {
   may_write: Set<Text> = Set(),
 }
 
-pub data Options { hashes_values: Bool, has_branches: Bool }
+pub data Options { hashes_values: Bool, has_branches: Bool, declares: Bool }
 
 pub data Notebook {
   options: Options,
@@ -71,6 +71,7 @@ pub fn Notebook.act(edit self, edit rng: random.Rng) {
       @cells[at].code = random_code(edit rng, @options)
       @cells[at].is_clean = false
       @sheet.mark_edited(id)
+      @declare(at)
     }
     2 | 3 => {
       to = rng.below(@cells.size)
@@ -96,6 +97,27 @@ fn Notebook.insert(edit self, id: Str, at: Int, code: Code) {
   @cells.insert(at, Cell { id, number: @cell_count, code })
   @cell_count += 1
   @sheet.insert(id, at)
+  @declare(at)
+}
+
+// Declares what the code always does, which leaves out its odd branch.
+fn Notebook.declare(edit self, at: Int) {
+  if not @options.declares { return }
+  edit cell = @cells[at]
+  writes = cell.code.writes + cell.code.removes
+  cell.may_write = Set.of(writes)
+  @sheet.declare(cell.id, cell.code.reads, writes)
+}
+
+pub fn Notebook.take_step(edit self, step: Step) {
+  match step {
+    :run(id) => @run(@cells.find_where(cell => cell.id == id) else panic("no such cell"))
+    :remove(name) => {
+      @values.swap_remove(name)
+      @stamps.swap_remove(name)
+      @sheet.record_outside_write(name, none)
+    }
+  }
 }
 
 pub fn Notebook.restart(edit self) {

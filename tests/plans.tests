@@ -91,3 +91,26 @@ test "after a restart, every variable is written again" {
   sheet.record_restart()
   expect steps(sheet.plan()) == "run a, run b, run c"
 }
+
+test "a new block's declared inputs are restored, and its declared writes reach its readers" {
+  var sheet = overwritten()
+  sheet.insert("new", 1)
+  expect steps(sheet.plan()) == "run new"
+  sheet.declare("new", ["x"], ["x"])
+  expect not sheet.is_current("b")
+  expect steps(sheet.plan()) == "run a, run new, run b, run c"
+}
+
+test "an undeclared read is restored by the next plan" {
+  var sheet = overwritten()
+  sheet.insert("new", 2)
+  run(edit sheet, "new", "x2")
+  expect steps(sheet.plan()) == "run a, run b, run new, run c"
+}
+
+test "a declaration can't hide what a run really did" {
+  var sheet = overwritten()
+  sheet.declare("a", [], [])
+  expect steps(sheet.plan()) == ""
+  expect sheet.declare("z", [], []) fails :unknown_block("z")
+}

@@ -1,18 +1,27 @@
 // Tries the package on many random sessions of a real notebook.
 
 import random
-import ./notebook { Notebook, Options, messy_notebook }
+import ./notebook { Notebook, Options, messy_notebook, names }
 
-fn each_session(has_branches: Bool, check: fn(edit Notebook, edit random.Rng)) {
+// In a predictable session, the package is told just what each block will read and write.
+type Kind = predictable | surprising
+
+fn each_session(kind: Kind, check: fn(edit Notebook, edit random.Rng)) {
   for seed in 0..1000 {
     var rng = random.new(u64(seed))
-    var notebook = messy_notebook(edit rng, Options { hashes_values: seed % 2 == 0, has_branches })
+    options = Options {
+      hashes_values: seed % 2 == 0,
+      has_branches: kind is :surprising,
+      declares: kind is :predictable or seed % 3 == 0,
+    }
+
+    var notebook = messy_notebook(edit rng, options)
     check(edit notebook, edit rng)
   }
 }
 
 test "stale blocks and variables are just those that the spec's definition gives" {
-  each_session(true, (edit notebook, edit rng) => {
+  each_session(:surprising, (edit notebook, edit rng) => {
     for _ in 0..10 {
       notebook.act(edit rng)
       stale = notebook.sheet.stale_blocks()
@@ -34,11 +43,97 @@ test "stale blocks and variables are just those that the spec's definition gives
 
 // A stale block might write anything when it next runs, so this stops at the first of those.
 test "the outputs above the first stale block are those of a fresh run" {
-  each_session(true, (edit notebook, edit _rng) => {
+  each_session(:surprising, (edit notebook, edit _rng) => {
     fresh = notebook.fresh_run()
     for at, cell in notebook.cells {
       if not notebook.sheet.is_current(cell.id) { break }
       expect cell.output == fresh.cells[at].output
+    }
+  })
+}
+
+fn expect_restored(notebook: Notebook) {
+  fresh = notebook.fresh_run()
+  expect notebook.cells.map(cell => cell.output) == fresh.cells.map(cell => cell.output)
+  expect notebook.values == fresh.values
+  expect notebook.sheet.stale_blocks() == [] and notebook.sheet.stale_variables() == []
+  expect notebook.sheet.plan().steps == []
+}
+
+test "a whole plan runs each block on the right inputs, and ends as a fresh run does" {
+  each_session(:predictable, (edit notebook, edit _rng) => {
+    for step in notebook.sheet.plan().steps {
+      notebook.take_step(step)
+      if step is :run(id) { expect notebook.sheet.is_current(id) }
+    }
+
+    expect_restored(notebook)
+  })
+}
+
+test "planning again after a step never adds work, unless a block does something unexpected" {
+  each_session(:predictable, (edit notebook, edit _rng) => {
+    var steps = notebook.sheet.plan().steps
+    while steps.first() is some(step) {
+      notebook.take_step(step)
+      next = notebook.sheet.plan().steps
+      expect next.all(later => steps[1..].has(later))
+      steps = next
+    }
+
+    expect_restored(notebook)
+  })
+}
+
+test "planning again after each step ends as a fresh run does, despite surprises" {
+  each_session(:surprising, (edit notebook, edit _rng) => {
+    for _ in 0..100 {
+      step = notebook.sheet.plan().steps.first() else break
+      notebook.take_step(step)
+    }
+
+    expect_restored(notebook)
+  })
+}
+
+// Runs the cells whose bits are set, after removing any inputs that nothing above them writes.
+fn after_running(notebook: Notebook, chosen: Int) -> Notebook {
+  var trial = copy notebook
+  for at, cell in notebook.cells {
+    if ((chosen >> at) & 1) == 0 { continue }
+    for name in cell.code.reads {
+      if not trial.cells[..at].any(above => above.may_write.has(name)) {
+        trial.take_step(:remove(name))
+      }
+    }
+
+    // A removal has no version to change, so here the rerun gives that variable a value instead.
+    trial.cells[at].code.writes += cell.code.removes
+    trial.cells[at].code.removes.clear()
+    trial.run(at)
+  }
+
+  trial
+}
+
+fn is_restored(notebook: Notebook) -> Bool {
+  bottom = notebook.cells.size
+  written = names.filter(name => notebook.cells.any(cell => cell.may_write.has(name)))
+  (every at in 0..bottom { notebook.is_current(at) })
+    and written.all(name => notebook.is_valid(name, notebook.stamps.get(name), bottom))
+}
+
+// A plan has to allow for every rerun writing new versions, so the trials' reruns all do.
+test "any choice of reruns that would work includes all of the plan's" {
+  each_session(:predictable, (edit notebook, edit _rng) => {
+    if notebook.options.hashes_values { return }
+    steps = notebook.sheet.plan().steps
+    for chosen in 0..1 << notebook.cells.size {
+      skips_a_step = any at, cell in notebook.cells {
+        ((chosen >> at) & 1) == 0 and steps.has(:run(cell.id))
+      }
+
+      if skips_a_step { expect not is_restored(after_running(notebook, chosen)) }
     }
   })
 }
