@@ -25,6 +25,20 @@ pub fn Outline.writer_above(self, name: Str, at: Size) -> Size? {
   if count_above == 0 { none } else { positions[count_above - 1] }
 }
 
+// Flags the target, and each block that it's expected to read from, directly or through others.
+pub fn Outline.with_ancestors(self, target: Size) -> List<Bool> {
+  var flags = List.filled(@blocks.size, false)
+  flags[target] = true
+  for at in reverse 0..target + 1 {
+    if not flags[at] { continue }
+    for name in @blocks[at].expected.reads {
+      if @writer_above(name, at) is some(writer) { flags[writer] = true }
+    }
+  }
+
+  flags
+}
+
 // Whether the value is the one that this writer last gave the variable. With no writer, the
 // variable should be unset.
 pub fn Outline.is_latest_from(self, writer: Size?, name: Str, value: Value) -> Bool {

@@ -29,27 +29,42 @@ type Fact = always | runs(Size) | changes(Text, Size?)
 
 pub fn plan_all(blocks: [Block], memory: Memory) -> Plan {
   outline = Outline(blocks)
-  var rules = block_rules(outline, memory)
+  var rules = block_rules(outline, memory, List.filled(blocks.size, true))
 
   // At the end, memory has to be right for a block below all the others.
   for name in outline.written_names() {
     rules.push(restoring_rule(outline, memory, :always, name, blocks.size))
   }
 
-  facts = consequences(Fact.always, rules)
-  Plan { steps: steps_for(outline, memory, facts) }
+  var steps = steps_for(outline, memory, consequences(Fact.always, rules))
+
+  // Leftovers that weren't in any block's way go last.
+  planned = Set.of(steps)
+  for name, value in memory.values {
+    is_leftover = value.version() is not none and outline.writer_above(name, blocks.size) is none
+    if is_leftover and not planned.has(:remove(name)) { steps.push(:remove(name)) }
+  }
+
+  Plan { steps }
 }
 
-fn block_rules(outline: Outline, memory: Memory) -> List<Rule<Fact>> {
+pub fn plan_block(blocks: [Block], memory: Memory, target: Size) -> Plan {
+  outline = Outline(blocks)
+  rules = block_rules(outline, memory, outline.with_ancestors(target))
+  Plan { steps: steps_for(outline, memory, consequences(Fact.always, rules)) }
+}
+
+// Returns the rules for making the wanted blocks current. Their writers have to be wanted too.
+fn block_rules(outline: Outline, memory: Memory, wanted: [Bool]) -> List<Rule<Fact>> {
   current = outline.find_current()
   var rules = List<Rule<Fact>>()
   for at, block in outline.blocks {
-    if not current[at] { rules.push(implies(:always, :runs(at))) }
+    if wanted[at] and not current[at] { rules.push(implies(:always, :runs(at))) }
     for name in block.expected.reads {
       rules.push(restoring_rule(outline, memory, :runs(at), name, at))
 
       // A rerun may write a new version, even when it's only there to restore the old one.
-      if outline.writer_above(name, at) is some(writer) {
+      if wanted[at] and outline.writer_above(name, at) is some(writer) {
         rules.push(implies(:runs(writer), :runs(at)))
       }
     }
@@ -88,12 +103,6 @@ fn steps_for(outline: Outline, memory: Memory, facts: Set<Fact>) -> List<Step> {
     }
 
     steps.push(:run(block.key.id))
-  }
-
-  for name, value in memory.values {
-    is_leftover =
-      value.version() is not none and outline.writer_above(name, outline.blocks.size) is none
-    if is_leftover and removed.add(name) { steps.push(:remove(name)) }
   }
 
   steps

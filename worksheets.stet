@@ -185,6 +185,11 @@ pub fn Worksheet.stale_variables(self) -> List<StaleValue> {
 // report it, and ask again.
 pub fn Worksheet.plan(self) -> Plan { planning.plan_all(@blocks, @memory) }
 
+// Plans just the steps that make one block current. Other blocks may stay stale, or become so.
+pub fn Worksheet.plan_for(self, id: Str) -> Plan fails Refusal {
+  planning.plan_block(@blocks, @memory, @position_of(id))
+}
+
 fn Worksheet.end_any_run(edit self, has_finished: Bool) {
   active = @active.take() else return
   at = @blocks.find_where(block => block.key == active.key) else return  // It has been deleted.

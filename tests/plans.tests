@@ -114,3 +114,13 @@ test "a declaration can't hide what a run really did" {
   expect steps(sheet.plan()) == ""
   expect sheet.declare("z", [], []) fails :unknown_block("z")
 }
+
+test "a plan for one block restores its inputs, and leaves the rest alone" {
+  var sheet = overwritten()
+  expect steps(sheet.plan_for("b")) == ""
+  sheet.mark_edited("b")
+  sheet.delete("d")
+  expect steps(sheet.plan_for("b")) == "run a, run b"
+  expect steps(sheet.plan_for("c")) == ""
+  expect sheet.plan_for("d") fails :unknown_block("d")
+}

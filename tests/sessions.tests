@@ -1,6 +1,7 @@
 // Tries the package on many random sessions of a real notebook.
 
 import random
+import worksheets { Plan }
 import ./notebook { Notebook, Options, messy_notebook, names }
 
 // In a predictable session, the package is told just what each block will read and write.
@@ -96,6 +97,35 @@ test "planning again after each step ends as a fresh run does, despite surprises
   })
 }
 
+test "a plan for one block runs each block on the right inputs, and gives it its fresh output" {
+  each_session(:predictable, (edit notebook, edit _rng) => {
+    fresh = notebook.fresh_run()
+    for at, cell in notebook.cells {
+      var trial = copy notebook
+      for step in notebook.sheet.plan_for(cell.id).steps {
+        trial.take_step(step)
+        if step is :run(id) { expect trial.sheet.is_current(id) }
+      }
+
+      expect trial.is_current(at) and trial.cells[at].output == fresh.cells[at].output
+    }
+  })
+}
+
+test "planning again for one block makes it current, despite surprises" {
+  each_session(:surprising, (edit notebook, edit _rng) => {
+    for at, cell in notebook.cells {
+      var trial = copy notebook
+      for _ in 0..100 {
+        step = trial.sheet.plan_for(cell.id).steps.first() else break
+        trial.take_step(step)
+      }
+
+      expect trial.is_current(at)
+    }
+  })
+}
+
 // Runs the cells whose bits are set, after removing any inputs that nothing above them writes.
 fn after_running(notebook: Notebook, chosen: Int) -> Notebook {
   var trial = copy notebook
@@ -123,17 +153,22 @@ fn is_restored(notebook: Notebook) -> Bool {
     and written.all(name => notebook.is_valid(name, notebook.stamps.get(name), bottom))
 }
 
+fn skips_a_step(notebook: Notebook, chosen: Int, plan: Plan) -> Bool {
+  any at, cell in notebook.cells { ((chosen >> at) & 1) == 0 and plan.steps.has(:run(cell.id)) }
+}
+
 // A plan has to allow for every rerun writing new versions, so the trials' reruns all do.
 test "any choice of reruns that would work includes all of the plan's" {
   each_session(:predictable, (edit notebook, edit _rng) => {
     if notebook.options.hashes_values { return }
-    steps = notebook.sheet.plan().steps
+    plan = notebook.sheet.plan()
+    block_plans = notebook.cells.map(cell => notebook.sheet.plan_for(cell.id))
     for chosen in 0..1 << notebook.cells.size {
-      skips_a_step = any at, cell in notebook.cells {
-        ((chosen >> at) & 1) == 0 and steps.has(:run(cell.id))
+      trial = after_running(notebook, chosen)
+      if is_restored(trial) { expect not skips_a_step(notebook, chosen, plan) }
+      for at, block_plan in block_plans {
+        if trial.is_current(at) { expect not skips_a_step(notebook, chosen, block_plan) }
       }
-
-      if skips_a_step { expect not is_restored(after_running(notebook, chosen)) }
     }
   })
 }
