@@ -21,7 +21,16 @@ Step is Shown {
   }
 }
 
-pub data Plan { steps: List<Step> }
+// A variable that had a value when the block last read it, but that no block above writes.
+pub data MissingInput { block: Text, name: Text }
+
+MissingInput is Shown {
+  fn text(self) -> Text { "{@block} reads {@name}, which no block above it writes" }
+}
+
+// A block that's named in `missing` will find that variable undefined, and will probably fail. No
+// rerun can mend that, so the user has to move, edit or add a block.
+pub data Plan { steps: List<Step> = [], missing: List<MissingInput> = [] }
 
 // `changes` says that the plan changes the variable at or above this writer. The top of the
 // worksheet counts as a writer too, with the position none, and "runs" by removing the variable.
@@ -36,22 +45,22 @@ pub fn plan_all(blocks: [Block], memory: Memory) -> Plan {
     rules.push(restoring_rule(outline, memory, :always, name, blocks.size))
   }
 
-  var steps = steps_for(outline, memory, consequences(Fact.always, rules))
+  var plan = plan_from(outline, memory, consequences(Fact.always, rules))
 
   // Leftovers that weren't in any block's way go last.
-  planned = Set.of(steps)
+  planned = Set.of(plan.steps)
   for name, value in memory.values {
     is_leftover = value.version() is not none and outline.writer_above(name, blocks.size) is none
-    if is_leftover and not planned.has(:remove(name)) { steps.push(:remove(name)) }
+    if is_leftover and not planned.has(:remove(name)) { plan.steps.push(:remove(name)) }
   }
 
-  Plan { steps }
+  plan
 }
 
 pub fn plan_block(blocks: [Block], memory: Memory, target: Size) -> Plan {
   outline = Outline(blocks)
   rules = block_rules(outline, memory, outline.with_ancestors(target))
-  Plan { steps: steps_for(outline, memory, consequences(Fact.always, rules)) }
+  plan_from(outline, memory, consequences(Fact.always, rules))
 }
 
 // Returns the rules for making the wanted blocks current. Their writers have to be wanted too.
@@ -93,17 +102,20 @@ fn restoring_rule(outline: Outline, memory: Memory, need: Fact, name: Str, at: S
 fn implies(given: Fact, then: Fact) -> Rule<Fact> { Rule { given, also: given, then } }
 
 // A removal can't be undone, so each one comes as late as it can.
-fn steps_for(outline: Outline, memory: Memory, facts: Set<Fact>) -> List<Step> {
-  var steps = List<Step>(), removed = Set<Text>()
+fn plan_from(outline: Outline, memory: Memory, facts: Set<Fact>) -> Plan {
+  var plan = Plan {}, removed = Set<Text>()
   for at, block in outline.blocks {
     if not facts.has(:runs(at)) { continue }
     for name in block.expected.reads {
-      is_in_the_way = outline.writer_above(name, at) is none and memory.get(name) is not :unset
-      if is_in_the_way and removed.add(name) { steps.push(:remove(name)) }
+      if outline.writer_above(name, at) is not none { continue }
+      if memory.get(name) is not :unset and removed.add(name) { plan.steps.push(:remove(name)) }
+      if block.last_run.reads.get(name) is some(value) and value.version() is not none {
+        plan.missing.push(MissingInput { block: block.key.id, name })
+      }
     }
 
-    steps.push(:run(block.key.id))
+    plan.steps.push(:run(block.key.id))
   }
 
-  steps
+  plan
 }

@@ -19,6 +19,7 @@ pub type StaleValue = staleness.StaleValue
 pub type Problem = staleness.Problem
 pub type Plan = planning.Plan
 pub type Step = planning.Step
+pub type MissingInput = planning.MissingInput
 
 // Why a call was refused. A refused call changes nothing.
 pub type Refusal =

@@ -1,4 +1,4 @@
-import worksheets { Worksheet }
+import worksheets { MissingInput, Worksheet }
 import ./helpers { chain, run, sheet_of, steps }
 
 // Block b needs a's x, which c has overwritten.
@@ -123,4 +123,19 @@ test "a plan for one block restores its inputs, and leaves the rest alone" {
   expect steps(sheet.plan_for("b")) == "run a, run b"
   expect steps(sheet.plan_for("c")) == ""
   expect sheet.plan_for("d") fails :unknown_block("d")
+}
+
+test "a plan warns of an input that nothing above can supply" {
+  var sheet = chain()
+  if each(true, false) { sheet.delete("b") } else { sheet.move("b", 2) }
+  expect sheet.plan().missing == [MissingInput { block: "c", name: "y" }]
+  expect sheet.plan_for("c").missing == sheet.plan().missing
+  expect sheet.plan_for("a").missing == []
+}
+
+test "a variable that was undefined all along isn't missing" {
+  var sheet = sheet_of("a")
+  run(edit sheet, "a", "x-")
+  sheet.mark_edited("a")
+  expect steps(sheet.plan()) == "run a" and sheet.plan().missing == []
 }
