@@ -1,0 +1,78 @@
+// A tiny notebook, to show what a host has to report. Each block is one sum, such as
+// "total = price + 5".
+
+import worksheets { Worksheet }
+
+data Variable { value: Int, version: Int }
+
+pub data Undefined { name: Text }
+
+pub type Notebook {
+  pub readonly sheet: Worksheet = Worksheet(),
+  code: Map<Text, Text> = Map(),
+  variables: Map<Text, Variable> = Map(),
+  write_count: Int = 0,
+}
+
+pub fn Notebook.new() -> Notebook { Notebook {} }
+
+pub fn Notebook.append(edit self, id: Str, code: Str) {
+  @sheet.append(id)
+  @code[id] = code
+}
+
+pub fn Notebook.rewrite(edit self, id: Str, code: Str) {
+  @sheet.mark_edited(id)
+  @code[id] = code
+}
+
+pub fn Notebook.delete(edit self, id: Str) {
+  @sheet.delete(id)
+  @code.swap_remove(id)
+}
+
+// Runs a block, and returns whether it reached its end.
+pub fn Notebook.run(edit self, id: Str) -> Bool {
+  @sheet.start_run(id)
+  code = @code[id]
+  (target, sum) = code.cut_text(" = ")
+  value = @evaluate(sum else panic("every block is an assignment")) catch Undefined(e) {
+    @sheet.fail_run()
+    Console.print("  [{id}] {code} fails, as {e.name} is undefined")
+    return false
+  }
+
+  @write_count += 1
+  @variables[target] = Variable { value, version: @write_count }
+  @sheet.record_write(target, @write_count)
+  @sheet.finish_run()
+  Console.print("  [{id}] {code} gives {value}")
+  true
+}
+
+fn Notebook.evaluate(edit self, sum: Str) -> Int {
+  var total = 0
+  for term in sum.split_text(" + ") { total += term.to_int() else @load(term) }
+  total
+}
+
+fn Notebook.load(edit self, name: Str) -> Int {
+  variable = @variables.get(name)
+  @sheet.record_read(name, variable?.version)
+  variable?.value else fail Undefined { name }
+}
+
+// Plans again after each step, since a block may not read and write what it did last time. It stops
+// at a failure, because every later plan would include that block again.
+pub fn Notebook.catch_up(edit self) {
+  while @sheet.plan().steps.first() is some(step) {
+    match step {
+      :run(id) => if not @run(id) { return }
+      :remove(name) => {
+        @variables.swap_remove(name)
+        @sheet.record_outside_write(name, none)
+        Console.print("  {name} is removed")
+      }
+    }
+  }
+}
