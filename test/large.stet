@@ -1,0 +1,40 @@
+// Times a worksheet that's far larger than any real one. Every block updates one variable, so an
+// edit at the bottom calls for a rerun of each block above it.
+
+import worksheets { Worksheet }
+
+const block_count = 10_000
+
+data WrongAnswer { question: Text }
+
+fn timed<E>(question: Str, is_right: fn() -> Bool fails E) {
+  start = Clock.monotonic()
+  if not is_right() { fail WrongAnswer { question } }
+  Console.print("{question}: {(Clock.monotonic() - start).ms()} ms")
+}
+
+fn main() {
+  var sheet = Worksheet()
+  for at in 0..block_count {
+    sheet.append("block {at}")
+    sheet.start_run("block {at}")
+    if at > 0 {
+      sheet.record_read("table", at - 1)
+      for above in [at - 1, at / 2, at / 3, 0] { sheet.record_read("value {above}", 1) }
+    }
+
+    sheet.record_write("table", at)
+    sheet.record_write("value {at}", 1)
+    sheet.finish_run()
+  }
+
+  last = "block {block_count - 1}"
+  timed("is_current", () => sheet.is_current(last))
+  timed("an empty plan", () => sheet.plan().steps.is_empty())
+  sheet.mark_edited(last)
+  timed("plan", () => sheet.plan().steps.size == block_count)
+  timed("plan_for", () => sheet.plan_for(last).steps.size == block_count)
+  sheet.delete("block 0")
+  timed("stale_blocks", () => sheet.stale_blocks().size == block_count - 1)
+  timed("stale_variables", () => sheet.stale_variables().size == block_count + 1)
+}
