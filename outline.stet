@@ -2,24 +2,49 @@
 // are current.
 
 import ./blocks { Block }
+import ./meaning
 import ./memory { Value }
 
 // `writers` has the positions of each variable's writers, from the top down.
 pub type Outline { pub readonly blocks: [Block], writers: Map<Text, List<Size>> }
+  claim every name: Text {
+    positions_of(@writers, name) == writers_up_to(@blocks, name, @blocks.size)
+  }
 
 pub fn Outline.new(blocks: [Block]) -> Outline {
+  claim identical(result.blocks, blocks)
+
   var writers = Map<Text, List<Size>>()
   for at, block in blocks {
-    for name in block.expected.writes { writers.get_or_insert(name, []).push(at) }
+    invariant every name: Text {
+      positions_of(writers, name) == writers_up_to(blocks, name, at)
+    }
+
+    for name in block.expected.writes {
+      invariant every other: Text {
+        positions_of(writers, other)
+          == writers_up_to(blocks, other, if _rest.has(other) { at } else { at + 1 })
+      }
+
+      writers.get_or_insert(name, []).push(at)
+    }
   }
 
   Outline { blocks, writers }
 }
 
-pub fn Outline.written_names(self) -> List<Text> { @writers.keys() }
+pub fn Outline.written_names(self) -> List<Text> {
+  claim every block in @blocks {
+    every name in block.expected.writes { result.has(name) }
+  }
+
+  @writers.keys()
+}
 
 // Returns the position of the nearest block above `at` that writes the variable.
 pub fn Outline.writer_above(self, name: Str, at: Size) -> Size? {
+  claim result == meaning.nearest_writer(@blocks, name, at)
+
   positions = try @writers.get(name)
   count_above = positions.partition_point(position => position < at)
   if count_above == 0 { none } else { positions[count_above - 1] }
@@ -48,8 +73,14 @@ pub fn Outline.is_latest_from(self, writer: Size?, name: Str, value: Value) -> B
 
 // Says for each block whether it's current.
 pub fn Outline.find_current(self) -> List<Bool> {
+  claim result.size == @blocks.size
+  claim every at, flag in result { flag == meaning.is_current(@blocks, at) }
+
   var current = List<Bool>()
   for at, block in @blocks {
+    invariant current.size == at
+    invariant every above, flag in current { flag == meaning.is_current(@blocks, above) }
+
     has_valid_reads = block.last_run.reads.all((name, value) => @is_valid(name, value, at, current))
     current.push(block.has_run_as_written() and has_valid_reads)
   }
@@ -60,7 +91,30 @@ pub fn Outline.find_current(self) -> List<Bool> {
 // Whether a block at this position is right to see this value. `current` has to cover the blocks
 // above it.
 pub fn Outline.is_valid(self, name: Str, value: Value, at: Size, current: [Bool]) -> Bool {
+  proved require at <= current.size
+  proved require every above, flag in current { flag == meaning.is_current(@blocks, above) }
+  claim result == meaning.is_valid(@blocks, name, value, at)
+
   writer = @writer_above(name, at)
   if writer is some(above) and not current[above] { return false }
   @is_latest_from(writer, name, value)
+}
+
+spec fn positions_of(writers: Map<Text, List<Size>>, name: Text) -> [Int] {
+  if writers.get(name) is some(positions) { positions } else { [] }
+}
+
+spec fn writers_up_to(blocks: [Block], name: Text, end: Int) -> [Int] {
+  claim every at in result { at < end and meaning.writes(blocks, at, name) }
+  claim every at in 0..end {
+    if meaning.writes(blocks, at, name) { result.has(at) }
+  }
+
+  claim every i in 0..result.size {
+    every j in 0..i { result[j] < result[i] }
+  }
+
+  if end <= 0 { return [] }
+  above = writers_up_to(blocks, name, end - 1)
+  if meaning.writes(blocks, end - 1, name) { above + [end - 1] } else { above }
 }

@@ -2,6 +2,7 @@
 // run from top to bottom wouldn't have left there.
 
 import ./blocks { Block, BlockKey }
+import ./meaning
 import ./memory { Memory, Value }
 import ./outline { Outline }
 
@@ -56,9 +57,13 @@ StaleBlock is Shown {
 }
 
 pub fn stale_blocks(blocks: [Block]) -> List<StaleBlock> {
+  claim result.map(block => block.id) == meaning.stale_ids(blocks, blocks.size)
+
   review = Review(blocks)
   var stale = List<StaleBlock>()
   for at, block in blocks {
+    invariant stale.map(each => each.id) == meaning.stale_ids(blocks, at)
+
     if not review.current[at] {
       stale.push(StaleBlock { id: block.key.id, reasons: review.reasons(block, at) })
     }
@@ -69,16 +74,33 @@ pub fn stale_blocks(blocks: [Block]) -> List<StaleBlock> {
 
 // Each variable is judged as a read by a block below all the others.
 pub fn stale_variables(blocks: [Block], memory: Memory) -> List<StaleValue> {
+  claim every name: Text {
+    result.any(stale => stale.name == name) == meaning.is_stale_variable(blocks, memory, name)
+  }
+
   review = Review(blocks)
-  memory.values.filter_map((name, value) => {
-    if value.version() is none { return none }
-    StaleValue { name, problem: try review.problem(name, value, blocks.size) }
-  })
+  var stale = List<StaleValue>()
+  for name, value in memory.values {
+    invariant every other: Text {
+      stale.any(each => each.name == other)
+        == (not _rest.has(other) and meaning.is_stale_variable(blocks, memory, other))
+    }
+
+    if value.version() is not none and review.problem(name, value, blocks.size) is some(problem) {
+      stale.push(StaleValue { name, problem })
+    }
+  }
+
+  stale
 }
 
 type Review { outline: Outline, current: List<Bool>, positions: Map<BlockKey, Size> }
+  claim @current.size == @outline.blocks.size
+  claim every at, flag in @current { flag == meaning.is_current(@outline.blocks, at) }
 
 fn Review.new(blocks: [Block]) -> Review {
+  claim identical(result.outline.blocks, blocks)
+
   outline = Outline(blocks)
   current = outline.find_current()
   var positions = Map<BlockKey, Size>()
@@ -87,6 +109,8 @@ fn Review.new(blocks: [Block]) -> Review {
 }
 
 fn Review.reasons(self, block: Block, at: Size) -> List<Reason> {
+  proved require at <= @outline.blocks.size
+
   var reasons: List<Reason> = match block.progress {
     :never_run => return [:never_run]
     :running => [:running]
@@ -105,6 +129,9 @@ fn Review.reasons(self, block: Block, at: Size) -> List<Reason> {
 }
 
 fn Review.problem(self, name: Str, value: Value, at: Size) -> Problem? {
+  proved require at <= @outline.blocks.size
+  claim (result is none) == meaning.is_valid(@outline.blocks, name, value, at)
+
   if @outline.is_valid(name, value, at, @current) { return none }
   writer = @outline.writer_above(name, at)
   author = match value {

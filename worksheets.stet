@@ -4,6 +4,7 @@
 pub module
 
 import ./blocks { Block, BlockKey, Footprint, Run }
+import ./meaning
 import ./memory { Memory }
 import ./outline { Outline }
 import ./planning
@@ -168,16 +169,31 @@ pub fn Worksheet.record_restart(edit self) {
 // Whether the block is unedited, and each of its reads came from the nearest earlier writer, which
 // is current too.
 pub fn Worksheet.is_current(self, id: Str) -> Bool fails Refusal {
+  claim fails == not @ids().has(id)
+  claim if succeeds {
+    any at, block in @blocks {
+      block.key.id == id and result == meaning.is_current(@blocks, at)
+    }
+  }
+
   at = @position_of(id)
   Outline(@blocks).find_current()[at]
 }
 
 // Returns the blocks that aren't current, from top to bottom, each with all of its reasons.
-pub fn Worksheet.stale_blocks(self) -> List<StaleBlock> { staleness.stale_blocks(@blocks) }
+pub fn Worksheet.stale_blocks(self) -> List<StaleBlock> {
+  claim result.map(block => block.id) == meaning.stale_ids(@blocks, @blocks.size)
+
+  staleness.stale_blocks(@blocks)
+}
 
 // Returns the variables whose values a run from top to bottom wouldn't have left in memory, such as
 // those from deleted blocks. A variable that isn't defined is never listed.
 pub fn Worksheet.stale_variables(self) -> List<StaleValue> {
+  claim every name: Text {
+    result.any(stale => stale.name == name) == meaning.is_stale_variable(@blocks, @memory, name)
+  }
+
   staleness.stale_variables(@blocks, @memory)
 }
 

@@ -1,0 +1,55 @@
+// SPEC.md's rules, written as definitions for claims to use. None of this is compiled.
+
+import ./blocks { Block }
+import ./memory { Memory, Value }
+
+pub spec fn writes(blocks: [Block], at: Int, name: Text) -> Bool {
+  0 <= at < blocks.size and blocks[at].expected.writes.has(name)
+}
+
+// The position of the last block above `at` that writes the variable.
+pub spec fn nearest_writer(blocks: [Block], name: Text, at: Int) -> Int? {
+  claim if result is some(writer) {
+    writer < at
+      and writes(blocks, writer, name)
+      and every between in writer + 1..at { not writes(blocks, between, name) }
+  } else {
+    every above in 0..at { not writes(blocks, above, name) }
+  }
+
+  if at <= 0 { return none }
+  if writes(blocks, at - 1, name) { at - 1 } else { nearest_writer(blocks, name, at - 1) }
+}
+
+// A block is current if it's unedited, and every read came from the nearest earlier writer, itself
+// current.
+pub spec fn is_current(blocks: [Block], at: Int) -> Bool {
+  decreases (max(at, 0), 1)
+
+  if not (0 <= at < blocks.size) { return false }
+  block = blocks[at]
+  block.progress is :finished
+    and not block.is_edited
+    and every name, value in block.last_run.reads { is_valid(blocks, name, value, at) }
+}
+
+pub spec fn is_valid(blocks: [Block], name: Text, value: Value, at: Int) -> Bool {
+  decreases (max(at, 0), 0)
+
+  writer = nearest_writer(blocks, name, at) else return value is :unset
+  blocks[writer].last_run.writes.get(name) == value and is_current(blocks, writer)
+}
+
+// The ids of the blocks above `end` that aren't current, from the top down.
+pub spec fn stale_ids(blocks: [Block], end: Int) -> [Text] {
+  if not (0 < end <= blocks.size) { return [] }
+  above = stale_ids(blocks, end - 1)
+  if is_current(blocks, end - 1) { above } else { above + [blocks[end - 1].key.id] }
+}
+
+// The variable is defined, but a block below all the others would be wrong to read it.
+pub spec fn is_stale_variable(blocks: [Block], memory: Memory, name: Text) -> Bool {
+  memory.values.get(name) is some(value)
+    and value.version() is not none
+    and not is_valid(blocks, name, value, blocks.size)
+}
