@@ -1,6 +1,6 @@
 // SPEC.md's rules, written as definitions for claims to use. None of this is compiled.
 
-import ./blocks { Block }
+import ./blocks { Block, BlockKey, Run }
 import ./memory { Memory, Value }
 
 pub spec fn writes(blocks: [Block], at: Int, name: Text) -> Bool {
@@ -52,4 +52,28 @@ pub spec fn is_stale_variable(blocks: [Block], memory: Memory, name: Text) -> Bo
   memory.values.get(name) is some(value)
     and value.version() is not none
     and not is_valid(blocks, name, value, blocks.size)
+}
+
+pub spec fn has_unique_ids(blocks: [Block]) -> Bool {
+  every at in 0..blocks.size {
+    every above in 0..at { blocks[above].key.id != blocks[at].key.id }
+  }
+}
+
+pub spec fn is_run_by(run: Run, key: BlockKey) -> Bool {
+  every _, value in run.writes { value is :written(write) and write.by == key }
+}
+
+// A block's writes carry its own key. Once it has run as it's written, it's expected to read and
+// write just what it really did.
+pub spec fn is_faithful(block: Block) -> Bool {
+  is_run_by(block.last_run, block.key)
+    and if block.progress is :finished and not block.is_edited {
+      every name: Text {
+        block.expected.reads.has(name) == block.last_run.reads.has(name)
+          and block.expected.writes.has(name) == block.last_run.writes.has(name)
+      }
+    } else {
+      true
+    }
 }

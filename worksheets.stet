@@ -5,7 +5,7 @@ pub module
 
 import ./blocks { Block, BlockKey, Footprint, Run }
 import ./meaning
-import ./memory { Memory }
+import ./memory { Memory, Value }
 import ./outline { Outline }
 import ./planning
 import ./staleness
@@ -51,6 +51,18 @@ pub type Worksheet {
   memory: Memory = Memory(),
   active: ActiveRun? = none,
 }
+  claim meaning.has_unique_ids(@blocks)
+  claim every block in @blocks {
+    block.key.serial < @next_serial and meaning.is_faithful(block)
+  }
+  claim if @active is some(active) { meaning.is_run_by(active.run, active.key) }
+
+  // A deleted block never comes back, even if its id does.
+  claim every pub method {
+    every key: BlockKey {
+      if (old self).has_deleted(key) { @has_deleted(key) }
+    }
+  }
 
 pub fn Worksheet.new() -> Worksheet { Worksheet {} }
 
@@ -87,6 +99,9 @@ pub fn Worksheet.move(edit self, id: Str, position: Int) fails Refusal {
 // Deletes a block. The values that it wrote stay in memory, but are never valid again.
 pub fn Worksheet.delete(edit self, id: Str) fails Refusal {
   claim if fails { identical(self, old self) }
+  claim every block in old @blocks {
+    if block.key.id == id { @has_deleted(block.key) }
+  }
 
   _ = @blocks.remove(@position_of(id))
 }
@@ -94,6 +109,9 @@ pub fn Worksheet.delete(edit self, id: Str) fails Refusal {
 // Reports that a block's code has changed.
 pub fn Worksheet.mark_edited(edit self, id: Str) fails Refusal {
   claim if fails { identical(self, old self) }
+  claim every at, block in @blocks {
+    if block.key.id == id { not meaning.is_current(@blocks, at) }
+  }
 
   at = @position_of(id)
   @blocks[at].is_edited = true
@@ -176,6 +194,13 @@ pub fn Worksheet.is_current(self, id: Str) -> Bool fails Refusal {
     }
   }
 
+  // A block that read a deleted block's value is never current.
+  claim every block in @blocks {
+    every _, value in block.last_run.reads {
+      if succeeds and block.key.id == id and @is_from_deleted(value) { not result }
+    }
+  }
+
   at = @position_of(id)
   Outline(@blocks).find_current()[at]
 }
@@ -192,6 +217,13 @@ pub fn Worksheet.stale_blocks(self) -> List<StaleBlock> {
 pub fn Worksheet.stale_variables(self) -> List<StaleValue> {
   claim every name: Text {
     result.any(stale => stale.name == name) == meaning.is_stale_variable(@blocks, @memory, name)
+  }
+
+  // A value that a deleted block left is always listed.
+  claim every name, value in @memory.values {
+    if @is_from_deleted(value) and value.version() is not none {
+      result.any(stale => stale.name == name)
+    }
   }
 
   staleness.stale_variables(@blocks, @memory)
@@ -215,4 +247,12 @@ fn Worksheet.end_any_run(edit self, has_finished: Bool) {
 
 fn Worksheet.position_of(self, id: Str) -> Size fails Refusal {
   @blocks.find_where(block => block.key.id == id) else fail :unknown_block(id)
+}
+
+spec fn Worksheet.has_deleted(self, key: BlockKey) -> Bool {
+  key.serial < @next_serial and every block in @blocks { block.key != key }
+}
+
+spec fn Worksheet.is_from_deleted(self, value: Value) -> Bool {
+  value is :written(write) and @has_deleted(write.by)
 }
