@@ -5,8 +5,16 @@ pub data Rule<Fact: Owned> { given: Fact, also: Fact, then: Fact }
 
 // Returns the smallest set of facts that has `start` and obeys every rule.
 pub fn consequences<Fact: Owned + Key + Copy>(start: Fact, rules: [Rule<Fact>]) -> Set<Fact> {
+  claim result.has(start)
+  claim every rule in rules { is_obeyed(rule, result) }
+
   var watchers = Map<Fact, List<Size>>()
   for at, rule in rules {
+    invariant every earlier in 0..at {
+      watches(watchers, rules[earlier].given, earlier)
+        and watches(watchers, rules[earlier].also, earlier)
+    }
+
     watchers.get_or_insert(rule.given, []).push(at)
     if rule.also != rule.given { watchers.get_or_insert(rule.also, []).push(at) }
   }
@@ -15,8 +23,16 @@ pub fn consequences<Fact: Owned + Key + Copy>(start: Fact, rules: [Rule<Fact>]) 
   known.add(start)
   pending.push(start)
   while pending.pop() is some(fact) {
+    invariant known.has(start)
+    invariant every rule in rules { is_obeyed(rule, known) or is_waiting(rule, pending) }
+
     positions = watchers.get(fact) else continue
-    for at in positions {
+    for done, at in positions {
+      invariant known.has(start)
+      invariant every index, rule in rules {
+        is_obeyed(rule, known) or is_waiting(rule, pending) or positions[done..].has(index)
+      }
+
       rule = rules[at]
       if known.has(rule.given) and known.has(rule.also) and known.add(rule.then) {
         pending.push(rule.then)
@@ -25,4 +41,16 @@ pub fn consequences<Fact: Owned + Key + Copy>(start: Fact, rules: [Rule<Fact>]) 
   }
 
   known
+}
+
+pub spec fn is_obeyed<Fact: Owned + Key>(rule: Rule<Fact>, known: Set<Fact>) -> Bool {
+  known.has(rule.then) or not known.has(rule.given) or not known.has(rule.also)
+}
+
+spec fn is_waiting<Fact: Owned + Key>(rule: Rule<Fact>, pending: [Fact]) -> Bool {
+  pending.has(rule.given) or pending.has(rule.also)
+}
+
+spec fn watches<Fact: Owned + Key>(watchers: Map<Fact, List<Size>>, fact: Fact, at: Int) -> Bool {
+  watchers.get(fact) is some(positions) and any position in positions { position == at }
 }
