@@ -2,6 +2,7 @@
 
 import ./blocks { Block, BlockKey, Run }
 import ./memory { Memory, Value }
+import ./planning { Step }
 
 pub spec fn writes(blocks: [Block], at: Int, name: Text) -> Bool {
   0 <= at < blocks.size and blocks[at].expected.writes.has(name)
@@ -77,3 +78,50 @@ pub spec fn is_faithful(block: Block) -> Bool {
       true
     }
 }
+
+pub spec fn flags_current(flags: [Bool], blocks: [Block]) -> Bool {
+  flags.size == blocks.size and every at, flag in flags { flag == is_current(blocks, at) }
+}
+
+pub spec fn runs_stale_blocks(blocks: [Block], steps: [Step]) -> Bool {
+  every at, block in blocks { is_current(blocks, at) or steps.has(:run(block.key.id)) }
+}
+
+// Whenever a step runs a block, the steps before it have left each of its inputs in place.
+pub spec fn restores_inputs(blocks: [Block], memory: Memory, steps: [Step]) -> Bool {
+  last = steps.last() else return true
+  before = steps[..steps.size - 1]
+  restores_inputs(blocks, memory, before) and every at, block in blocks {
+    if last == :run(block.key.id) {
+      every name in block.expected.reads { is_in_place(blocks, memory, before, name, at) }
+    }
+  }
+}
+
+// After these steps, the variable holds what the nearest writer above `at` gives it, or nothing if
+// there's no such writer.
+pub spec fn is_in_place(
+  blocks: [Block],
+  memory: Memory,
+  steps: [Step],
+  name: Text,
+  at: Int,
+) -> Bool {
+  step =
+    last_change(blocks, steps, name) else return is_valid(blocks, name, value_of(memory, name), at)
+
+  writer = nearest_writer(blocks, name, at) else return step is :remove(_)
+  step == :run(blocks[writer].key.id)
+}
+
+pub spec fn last_change(blocks: [Block], steps: [Step], name: Text) -> Step? {
+  last = try steps.last()
+  changes_it = match last {
+    :run(id) => any at, block in blocks { block.key.id == id and writes(blocks, at, name) }
+    :remove(removed) => removed == name
+  }
+
+  if changes_it { last } else { last_change(blocks, steps[..steps.size - 1], name) }
+}
+
+pub spec fn value_of(memory: Memory, name: Text) -> Value { memory.values.get(name) else :unset }

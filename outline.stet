@@ -52,6 +52,8 @@ pub fn Outline.writer_above(self, name: Str, at: Size) -> Size? {
 
 // Flags the target, and each block that it's expected to read from, directly or through others.
 pub fn Outline.with_ancestors(self, target: Size) -> List<Bool> {
+  claim result.size == @blocks.size and result[target]
+
   var flags = List.filled(@blocks.size, false)
   flags[target] = true
   for at in reverse 0..target + 1 {
@@ -73,8 +75,7 @@ pub fn Outline.is_latest_from(self, writer: Size?, name: Str, value: Value) -> B
 
 // Says for each block whether it's current.
 pub fn Outline.find_current(self) -> List<Bool> {
-  claim result.size == @blocks.size
-  claim every at, flag in result { flag == meaning.is_current(@blocks, at) }
+  claim meaning.flags_current(result, @blocks)
 
   var current = List<Bool>()
   for at, block in @blocks {

@@ -4,8 +4,11 @@
 // run. One rerun can call for others both below it and above it, so each such need is written as a
 // rule, and the plan is the least that obeys them all.
 
+part proofs/planning
+
 import ./blocks { Block }
 import ./inference { Rule, consequences }
+import ./meaning
 import ./memory { Memory }
 import ./outline { Outline }
 
@@ -37,19 +40,34 @@ pub data Plan { steps: List<Step> = [], missing: List<MissingInput> = [] }
 type Fact = always | runs(Size) | changes(Text, Size?)
 
 pub fn plan_all(blocks: [Block], memory: Memory) -> Plan {
+  proved require meaning.has_unique_ids(blocks)
+  claim meaning.restores_inputs(blocks, memory, result.steps)
+  claim meaning.runs_stale_blocks(blocks, result.steps)
+
   outline = Outline(blocks)
-  var rules = block_rules(outline, memory, List.filled(blocks.size, true))
+  current = outline.find_current()
+  var rules = block_rules(outline, memory, current, List.filled(blocks.size, true))
 
   // At the end, memory has to be right for a block below all the others.
   for name in outline.written_names() {
-    rules.push(restoring_rule(outline, memory, :always, name, blocks.size))
+    invariant every at in 0..blocks.size { has_block_rules(rules, blocks, memory, at) }
+    invariant every at in 0..blocks.size {
+      meaning.is_current(blocks, at) or has_implication(rules, :always, :runs(at))
+    }
+
+    rules.push(restoring_rule(outline, memory, current, :always, name, blocks.size))
   }
 
-  var plan = plan_from(outline, memory, consequences(Fact.always, rules))
+  facts = consequences(Fact.always, rules)
+  proof obeying_is_enough(rules, blocks, memory, facts)
+  var plan = plan_from(outline, memory, facts)
 
   // Leftovers that weren't in any block's way go last.
   planned = Set.of(plan.steps)
   for name, value in memory.values {
+    invariant meaning.restores_inputs(blocks, memory, plan.steps)
+    invariant meaning.runs_stale_blocks(blocks, plan.steps)
+
     is_leftover = value.version() is not none and outline.writer_above(name, blocks.size) is none
     if is_leftover and not planned.has(:remove(name)) { plan.steps.push(:remove(name)) }
   }
@@ -58,41 +76,102 @@ pub fn plan_all(blocks: [Block], memory: Memory) -> Plan {
 }
 
 pub fn plan_block(blocks: [Block], memory: Memory, target: Size) -> Plan {
+  proved require meaning.has_unique_ids(blocks) and target < blocks.size
+  claim meaning.restores_inputs(blocks, memory, result.steps)
+  claim meaning.is_current(blocks, target) or result.steps.has(:run(blocks[target].key.id))
+
   outline = Outline(blocks)
-  rules = block_rules(outline, memory, outline.with_ancestors(target))
-  plan_from(outline, memory, consequences(Fact.always, rules))
+  rules = block_rules(outline, memory, outline.find_current(), outline.with_ancestors(target))
+  facts = consequences(Fact.always, rules)
+  proof obeying_is_enough(rules, blocks, memory, facts)
+  plan_from(outline, memory, facts)
 }
 
 // Returns the rules for making the wanted blocks current. Their writers have to be wanted too.
-fn block_rules(outline: Outline, memory: Memory, wanted: [Bool]) -> List<Rule<Fact>> {
-  current = outline.find_current()
+fn block_rules(
+  outline: Outline,
+  memory: Memory,
+  current: [Bool],
+  wanted: [Bool],
+) -> List<Rule<Fact>> {
+  spec blocks = outline.blocks
+
+  proved require meaning.flags_current(current, blocks) and wanted.size == blocks.size
+  claim every at in 0..blocks.size { has_block_rules(result, blocks, memory, at) }
+  claim every at in 0..blocks.size {
+    if wanted[at] and not current[at] { has_implication(result, :always, :runs(at)) }
+  }
+
   var rules = List<Rule<Fact>>()
-  for at, block in outline.blocks {
-    if wanted[at] and not current[at] { rules.push(implies(:always, :runs(at))) }
-    for name in block.expected.reads {
-      rules.push(restoring_rule(outline, memory, :runs(at), name, at))
-
-      // A rerun may write a new version, even when it's only there to restore the old one.
-      if wanted[at] and outline.writer_above(name, at) is some(writer) {
-        rules.push(implies(:runs(writer), :runs(at)))
-      }
+  for at in 0..outline.blocks.size {
+    invariant every above in 0..at { has_block_rules(rules, blocks, memory, above) }
+    invariant every above in 0..at {
+      if wanted[above] and not current[above] { has_implication(rules, :always, :runs(above)) }
     }
 
-    for name in block.expected.writes {
-      rules.push(implies(:runs(at), :changes(name, at)))
-      rules.push(implies(:changes(name, outline.writer_above(name, at)), :changes(name, at)))
-    }
+    rules.append(rules_for(outline, memory, current, at, wanted[at]))
   }
 
   rules
 }
 
-// If a variable is needed at this position, its writer has to run, unless that writer's value is in
+fn rules_for(
+  outline: Outline,
+  memory: Memory,
+  current: [Bool],
+  at: Size,
+  is_wanted: Bool,
+) -> List<Rule<Fact>> {
+  spec blocks = outline.blocks
+
+  proved require meaning.flags_current(current, blocks) and at < blocks.size
+  claim has_block_rules(result, blocks, memory, at)
+  claim if is_wanted and not current[at] { has_implication(result, :always, :runs(at)) }
+
+  expected = outline.blocks[at].expected
+  var rules = List<Rule<Fact>>()
+  for name in expected.reads {
+    invariant every done in expected.reads {
+      _rest.has(done) or has_read_rule(rules, blocks, memory, done, at)
+    }
+
+    rules.push(restoring_rule(outline, memory, current, :runs(at), name, at))
+
+    // A rerun may write a new version, even when it's only there to restore the old one.
+    if is_wanted and outline.writer_above(name, at) is some(writer) {
+      rules.push(implies(:runs(writer), :runs(at)))
+    }
+  }
+
+  for name in expected.writes {
+    invariant every done in expected.reads { has_read_rule(rules, blocks, memory, done, at) }
+    invariant every done in expected.writes {
+      _rest.has(done) or has_write_rules(rules, blocks, done, at)
+    }
+
+    rules.push(implies(:runs(at), :changes(name, at)))
+    rules.push(implies(:changes(name, outline.writer_above(name, at)), :changes(name, at)))
+  }
+
+  if is_wanted and not current[at] { rules.push(implies(:always, :runs(at))) }
+  rules
+}
+
+// If a variable is needed at this position, its writer has to run, unless the right value is in
 // memory now and the plan won't overwrite it on the way down.
-fn restoring_rule(outline: Outline, memory: Memory, need: Fact, name: Str, at: Size) -> Rule<Fact> {
+fn restoring_rule(
+  outline: Outline,
+  memory: Memory,
+  current: [Bool],
+  need: Fact,
+  name: Str,
+  at: Size,
+) -> Rule<Fact> {
+  proved require meaning.flags_current(current, outline.blocks) and at <= outline.blocks.size
+
   writer = outline.writer_above(name, at)
   restores: Fact = if writer is some(above) { :runs(above) } else { :changes(name, none) }
-  if outline.is_latest_from(writer, name, memory.get(name)) {
+  if outline.is_valid(name, memory.get(name), at, current) {
     Rule { given: need, also: :changes(name, writer), then: restores }
   } else {
     implies(need, restores)
@@ -103,10 +182,35 @@ fn implies(given: Fact, then: Fact) -> Rule<Fact> { Rule { given, also: given, t
 
 // A removal can't be undone, so each one comes as late as it can.
 fn plan_from(outline: Outline, memory: Memory, facts: Set<Fact>) -> Plan {
+  spec blocks = outline.blocks
+
+  proved require meaning.has_unique_ids(blocks) and is_enough(facts, blocks, memory)
+  claim meaning.restores_inputs(blocks, memory, result.steps)
+  claim every at, block in blocks {
+    if facts.has(:runs(at)) { result.steps.has(:run(block.key.id)) }
+  }
+
   var plan = Plan {}, removed = Set<Text>()
   for at, block in outline.blocks {
+    invariant meaning.restores_inputs(blocks, memory, plan.steps)
+    invariant every above in 0..at {
+      if facts.has(:runs(above)) { plan.steps.has(:run(blocks[above].key.id)) }
+    }
+
+    invariant every name: Text { follows(plan.steps, removed, facts, blocks, name, at) }
+
     if not facts.has(:runs(at)) { continue }
     for name in block.expected.reads {
+      invariant meaning.restores_inputs(blocks, memory, plan.steps)
+      invariant every above in 0..at {
+        if facts.has(:runs(above)) { plan.steps.has(:run(blocks[above].key.id)) }
+      }
+
+      invariant every other: Text { follows(plan.steps, removed, facts, blocks, other, at) }
+      invariant every done in block.expected.reads {
+        _rest.has(done) or meaning.is_in_place(blocks, memory, plan.steps, done, at)
+      }
+
       if outline.writer_above(name, at) is not none { continue }
       if memory.get(name) is not :unset and removed.add(name) { plan.steps.push(:remove(name)) }
       if block.last_run.reads.get(name) is some(value) and value.version() is not none {

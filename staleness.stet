@@ -95,8 +95,7 @@ pub fn stale_variables(blocks: [Block], memory: Memory) -> List<StaleValue> {
 }
 
 type Review { outline: Outline, current: List<Bool>, positions: Map<BlockKey, Size> }
-  claim @current.size == @outline.blocks.size
-  claim every at, flag in @current { flag == meaning.is_current(@outline.blocks, at) }
+  claim meaning.flags_current(@current, @outline.blocks)
 
 fn Review.new(blocks: [Block]) -> Review {
   claim identical(result.outline.blocks, blocks)

@@ -232,10 +232,23 @@ pub fn Worksheet.stale_variables(self) -> List<StaleValue> {
 // Plans the steps that make every block current, and leave memory as a run from top to bottom
 // would. It assumes that each block will read and write what it's expected to, so take one step,
 // report it, and ask again.
-pub fn Worksheet.plan(self) -> Plan { planning.plan_all(@blocks, @memory) }
+pub fn Worksheet.plan(self) -> Plan {
+  claim meaning.restores_inputs(@blocks, @memory, result.steps)
+  claim meaning.runs_stale_blocks(@blocks, result.steps)
+
+  planning.plan_all(@blocks, @memory)
+}
 
 // Plans just the steps that make one block current. Other blocks may stay stale, or become so.
 pub fn Worksheet.plan_for(self, id: Str) -> Plan fails Refusal {
+  claim fails == not @ids().has(id)
+  claim if succeeds { meaning.restores_inputs(@blocks, @memory, result.steps) }
+  claim every at, block in @blocks {
+    if succeeds and block.key.id == id {
+      meaning.is_current(@blocks, at) or result.steps.has(:run(id))
+    }
+  }
+
   planning.plan_block(@blocks, @memory, @position_of(id))
 }
 

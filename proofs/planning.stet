@@ -1,0 +1,99 @@
+// Why a plan restores its inputs: the rules cover every read and write, facts that obey them are
+// enough, and the steps follow the facts.
+
+part of planning
+
+spec fn has_implication(rules: [Rule<Fact>], given: Fact, then: Fact) -> Bool {
+  rules.has(Rule { given, also: given, then })
+}
+
+spec fn changes_above(blocks: [Block], name: Text, at: Size) -> Fact {
+  if meaning.nearest_writer(blocks, name, at) is some(writer) {
+    :changes(name, writer)
+  } else {
+    :changes(name, none)
+  }
+}
+
+spec fn restores(blocks: [Block], name: Text, at: Size) -> Fact {
+  if meaning.nearest_writer(blocks, name, at) is some(writer) {
+    :runs(writer)
+  } else {
+    :changes(name, none)
+  }
+}
+
+spec fn is_in_memory(blocks: [Block], memory: Memory, name: Text, at: Size) -> Bool {
+  meaning.is_valid(blocks, name, meaning.value_of(memory, name), at)
+}
+
+spec fn has_read_rule(
+  rules: [Rule<Fact>],
+  blocks: [Block],
+  memory: Memory,
+  name: Text,
+  at: Size,
+) -> Bool {
+  also: Fact = if is_in_memory(blocks, memory, name, at) {
+    changes_above(blocks, name, at)
+  } else {
+    :runs(at)
+  }
+
+  rules.has(Rule { given: Fact.runs(at), also, then: restores(blocks, name, at) })
+}
+
+spec fn has_write_rules(rules: [Rule<Fact>], blocks: [Block], name: Text, at: Size) -> Bool {
+  has_implication(rules, :runs(at), :changes(name, at))
+    and has_implication(rules, changes_above(blocks, name, at), :changes(name, at))
+}
+
+spec fn has_block_rules(rules: [Rule<Fact>], blocks: [Block], memory: Memory, at: Size) -> Bool {
+  at < blocks.size
+    and (every name in blocks[at].expected.reads { has_read_rule(rules, blocks, memory, name, at) })
+    and every name in blocks[at].expected.writes { has_write_rules(rules, blocks, name, at) }
+}
+
+spec fn is_enough_for(facts: Set<Fact>, blocks: [Block], memory: Memory, at: Size) -> Bool {
+  if at >= blocks.size { return false }
+  has_inputs = every name in blocks[at].expected.reads {
+    is_kept =
+      is_in_memory(blocks, memory, name, at) and not facts.has(changes_above(blocks, name, at))
+    if facts.has(:runs(at)) { is_kept or facts.has(restores(blocks, name, at)) }
+  }
+
+  has_inputs and every name in blocks[at].expected.writes {
+    if facts.has(:runs(at)) or facts.has(changes_above(blocks, name, at)) {
+      facts.has(:changes(name, at))
+    }
+  }
+}
+
+spec fn is_enough(facts: Set<Fact>, blocks: [Block], memory: Memory) -> Bool {
+  blocks.size <= 1 << 56 and every at in 0..blocks.size { is_enough_for(facts, blocks, memory, at) }
+}
+
+proof fn obeying_is_enough(rules: [Rule<Fact>], blocks: [Block], memory: Memory, facts: Set<Fact>) {
+  require blocks.size <= 1 << 56
+  require every at in 0..blocks.size { has_block_rules(rules, blocks, memory, at) }
+  require every rule in rules { inference.is_obeyed(rule, facts) }
+  claim is_enough(facts, blocks, memory)
+}
+
+// What the steps for the blocks above `at` have done to a variable.
+spec fn follows(
+  steps: [Step],
+  removed: Set<Text>,
+  facts: Set<Fact>,
+  blocks: [Block],
+  name: Text,
+  at: Size,
+) -> Bool {
+  last = meaning.last_change(blocks, steps, name)
+  if last is not none and not facts.has(changes_above(blocks, name, at)) { return false }
+  writer = meaning.nearest_writer(blocks, name, at) else {
+    return if removed.has(name) { last == Step.remove(name) } else { last is none }
+  }
+
+  not facts.has(:runs(writer)) or last == Step.run(blocks[writer].key.id)
+}
