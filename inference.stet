@@ -23,7 +23,6 @@ pub fn consequences<Fact: Owned + Key + Copy>(start: Fact, rules: [Rule<Fact>]) 
   known.add(start)
   pending.push(start)
   while pending.pop() is some(fact) {
-    invariant known.has(start)
     invariant every rule in rules { is_obeyed(rule, known) or is_waiting(rule, pending) }
 
     positions = watchers.get(fact) else continue

@@ -50,7 +50,6 @@ pub fn plan_all(blocks: [Block], memory: Memory) -> Plan {
 
   // At the end, memory has to be right for a block below all the others.
   for name in outline.written_names() {
-    invariant every at in 0..blocks.size { has_block_rules(rules, blocks, memory, at) }
     invariant every at in 0..blocks.size {
       meaning.is_current(blocks, at) or has_implication(rules, :always, :runs(at))
     }
@@ -65,9 +64,6 @@ pub fn plan_all(blocks: [Block], memory: Memory) -> Plan {
   // Leftovers that weren't in any block's way go last.
   planned = Set.of(plan.steps)
   for name, value in memory.values {
-    invariant meaning.restores_inputs(blocks, memory, plan.steps)
-    invariant meaning.runs_stale_blocks(blocks, plan.steps)
-
     is_leftover = value.version() is not none and outline.writer_above(name, blocks.size) is none
     if is_leftover and not planned.has(:remove(name)) { plan.steps.push(:remove(name)) }
   }

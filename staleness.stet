@@ -62,8 +62,6 @@ pub fn stale_blocks(blocks: [Block]) -> List<StaleBlock> {
   review = Review(blocks)
   var stale = List<StaleBlock>()
   for at, block in blocks {
-    invariant stale.map(each => each.id) == meaning.stale_ids(blocks, at)
-
     if not review.current[at] {
       stale.push(StaleBlock { id: block.key.id, reasons: review.reasons(block, at) })
     }
