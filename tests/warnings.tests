@@ -1,0 +1,109 @@
+// Which inputs a plan lists as missing.
+
+import worksheets { Plan, Worksheet }
+import ./helpers { run, sheet_of, steps }
+
+fn warnings(plan: Plan) -> Text {
+  plan.missing.map(input => "{input.block} {input.name}").join(", ")
+}
+
+// Reports a run that finds the variable undefined, and stops early.
+fn fail_without(edit sheet: Worksheet, id: Str, name: Str) {
+  sheet.start_run(id)
+  sheet.record_read(name, none)
+  sheet.fail_run()
+}
+
+test "a declared read of a deleted block's value is warned of" {
+  var sheet = sheet_of("train")
+  sheet.start_run("train")
+  sheet.record_write("model", 1)
+  sheet.finish_run()
+  sheet.delete("train")
+  sheet.append("score")
+  sheet.declare("score", ["model"], ["result"])
+  for plan in [sheet.plan(), sheet.plan_for("score")] {
+    expect steps(plan) == "remove model, run score"
+    expect plan.missing.map(input => "{input}")
+      == ["score reads model, which no block above it writes"]
+  }
+}
+
+test "a declared read of a value from farther down is warned of, if the plan runs the reader" {
+  var sheet = sheet_of("load")
+  sheet.start_run("load")
+  sheet.record_write("df", 1)
+  sheet.finish_run()
+  sheet.insert("peek", 0)
+  sheet.declare("peek", ["df"], [])
+  expect steps(sheet.plan()) == "remove df, run peek, run load"
+  expect warnings(sheet.plan()) == "peek df"
+  expect sheet.plan_for("load") == Plan {}
+}
+
+test "a declared write only supplies the blocks below it" {
+  var sheet = sheet_of("peek load")
+  sheet.declare("peek", ["df"], [])
+  sheet.declare("load", [], ["df"])
+  expect steps(sheet.plan()) == "run peek, run load"
+  expect warnings(sheet.plan()) == "peek df"
+  sheet.move("load", 0)
+  expect steps(sheet.plan()) == "run load, run peek"
+  expect warnings(sheet.plan()) == ""
+}
+
+test "a warning stays after the block fails for want of the variable" {
+  var sheet = sheet_of("train score")
+  sheet.start_run("train")
+  sheet.record_write("model", 1)
+  sheet.finish_run()
+  sheet.start_run("score")
+  sheet.record_read("model", 1)
+  sheet.finish_run()
+  sheet.delete("train")
+  sheet.record_outside_write("model", none)
+  fail_without(edit sheet, "score", "model")
+  expect steps(sheet.plan()) == "run score"
+  expect warnings(sheet.plan()) == "score model"
+}
+
+test "a block that finished without a variable isn't warned of, even after an edit or a failure" {
+  var sheet = sheet_of("options")
+  sheet.start_run("options")
+  sheet.record_read("debug", none)
+  sheet.finish_run()
+  sheet.mark_edited("options")
+  expect steps(sheet.plan()) == "run options"
+  expect warnings(sheet.plan()) == ""
+  fail_without(edit sheet, "options", "debug")
+  expect steps(sheet.plan()) == "run options"
+  expect warnings(sheet.plan()) == ""
+}
+
+test "a first run that fails on a variable is warned of, until the read is no longer expected" {
+  var sheet = sheet_of("sum")
+  fail_without(edit sheet, "sum", "totl")
+  expect steps(sheet.plan()) == "run sum"
+  expect warnings(sheet.plan()) == "sum totl"
+  sheet.mark_edited("sum")
+  sheet.declare("sum", [], [])
+  expect steps(sheet.plan()) == "run sum"
+  expect warnings(sheet.plan()) == ""
+}
+
+test "each block and variable is listed once, with blocks from top to bottom" {
+  var sheet = sheet_of("a b")
+  sheet.declare("a", ["x"], [])
+  sheet.declare("b", ["x", "y", "x"], [])
+  fail_without(edit sheet, "b", "x")
+  sheet.move("b", 0)
+  expect warnings(sheet.plan()) == "b x, b y, a x"
+}
+
+test "only the latest run that reached its end shows what a block can do without" {
+  var sheet = sheet_of("a")
+  run(edit sheet, "a", "x-")
+  run(edit sheet, "a", each("x1", ""))
+  fail_without(edit sheet, "a", "x")
+  expect warnings(sheet.plan()) == "a x"
+}
