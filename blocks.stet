@@ -9,12 +9,18 @@ pub data BlockKey { id: Text, serial: Int }
 // The names of the variables that a block is expected to read and write when it next runs.
 pub data Footprint { reads: Set<Text> = Set(), writes: Set<Text> = Set() }
 
-// The values that a run took from other code, and those that it left behind.
-pub data Run { reads: Map<Text, Value> = Map(), writes: Map<Text, Value> = Map() }
+// The values that a run took from other code, and those that it left behind. `found_undefined` has
+// each variable that any of those reads found undefined, even if another read found a value.
+pub data Run {
+  reads: Map<Text, Value> = Map(),
+  writes: Map<Text, Value> = Map(),
+  found_undefined: Set<Text> = Set(),
+}
 
 pub fn Run.add_read(edit self, name: Str, value: Value) {
   // Reading back its own write doesn't make a run depend on anything.
   if @writes.get(name) == value { return }
+  if value.version() is none { @found_undefined.add(name) }
 
   // If two reads differ, the variable was changed from outside while the block ran.
   has_changed = @reads.get(name) is some(earlier) and earlier != value
@@ -29,6 +35,7 @@ pub data Block {
   is_edited: Bool = false,  // This counts edits since the latest run started.
   last_run: Run = Run {},
   expected: Footprint = Footprint {},
+  can_do_without: Set<Text> = Set(),  // Its latest run that reached the end found these undefined.
 }
 
 // Whether the block has run to its end with the code that it has now.
@@ -36,6 +43,7 @@ pub fn Block.has_run_as_written(self) -> Bool { @progress is :finished and not @
 
 pub fn Block.end_run(edit self, take run: Run, has_finished: Bool) {
   @progress = if has_finished { :finished } else { :failed }
+  if has_finished { @can_do_without = run.found_undefined }
 
   // A run that stopped early, or ran old code, doesn't show all that the next one will do.
   if @has_run_as_written() { @expected = Footprint {} }

@@ -1,8 +1,8 @@
-// SPEC.md's rules, written as definitions for claims to use. None of this is compiled.
+// The rules of SPEC.md and NOTES.md, as definitions for claims to use. None of this is compiled.
 
 import ./blocks { Block, BlockKey, Run }
 import ./memory { Memory, Value }
-import ./planning { Step }
+import ./planning { MissingInput, Plan, Step }
 
 pub spec fn writes(blocks: [Block], at: Int, name: Text) -> Bool {
   0 <= at < blocks.size and blocks[at].expected.writes.has(name)
@@ -125,3 +125,23 @@ pub spec fn last_change(blocks: [Block], steps: [Step], name: Text) -> Step? {
 }
 
 pub spec fn value_of(memory: Memory, name: Text) -> Value { memory.values.get(name) else :unset }
+
+// The block is expected to read the variable, no block above is expected to write it, and the block
+// hasn't shown that it can do without.
+pub spec fn lacks(blocks: [Block], at: Int, name: Text) -> Bool {
+  0 <= at < blocks.size
+    and blocks[at].expected.reads.has(name)
+    and not blocks[at].can_do_without.has(name)
+    and every above in 0..at { not writes(blocks, above, name) }
+}
+
+// The plan warns of each input that's lacked by a block that it runs, and of nothing else.
+pub spec fn warns_exactly(blocks: [Block], plan: Plan) -> Bool {
+  every input: MissingInput {
+    plan.missing.has(input) == any at, block in blocks {
+      block.key.id == input.block
+        and plan.steps.has(:run(input.block))
+        and lacks(blocks, at, input.name)
+    }
+  }
+}

@@ -43,6 +43,7 @@ pub fn plan_all(blocks: [Block], memory: Memory) -> Plan {
   proved require meaning.has_unique_ids(blocks)
   claim meaning.restores_inputs(blocks, memory, result.steps)
   claim meaning.runs_stale_blocks(blocks, result.steps)
+  claim meaning.warns_exactly(blocks, result)
 
   outline = Outline(blocks)
   current = outline.find_current()
@@ -75,6 +76,7 @@ pub fn plan_block(blocks: [Block], memory: Memory, target: Size) -> Plan {
   proved require meaning.has_unique_ids(blocks) and target < blocks.size
   claim meaning.restores_inputs(blocks, memory, result.steps)
   claim meaning.is_current(blocks, target) or result.steps.has(:run(blocks[target].key.id))
+  claim meaning.warns_exactly(blocks, result)
 
   outline = Outline(blocks)
   rules = block_rules(outline, memory, outline.find_current(), outline.with_ancestors(target))
@@ -185,6 +187,8 @@ fn plan_from(outline: Outline, memory: Memory, facts: Set<Fact>) -> Plan {
   claim every at, block in blocks {
     if facts.has(:runs(at)) { result.steps.has(:run(block.key.id)) }
   }
+
+  claim meaning.warns_exactly(blocks, result)
 
   var plan = Plan {}, removed = Set<Text>()
   for at, block in outline.blocks {

@@ -235,6 +235,7 @@ pub fn Worksheet.stale_variables(self) -> List<StaleValue> {
 pub fn Worksheet.plan(self) -> Plan {
   claim meaning.restores_inputs(@blocks, @memory, result.steps)
   claim meaning.runs_stale_blocks(@blocks, result.steps)
+  claim meaning.warns_exactly(@blocks, result)
 
   planning.plan_all(@blocks, @memory)
 }
@@ -243,6 +244,7 @@ pub fn Worksheet.plan(self) -> Plan {
 pub fn Worksheet.plan_for(self, id: Str) -> Plan fails Refusal {
   claim fails == not @ids().has(id)
   claim if succeeds { meaning.restores_inputs(@blocks, @memory, result.steps) }
+  claim if succeeds { meaning.warns_exactly(@blocks, result) }
   claim every at, block in @blocks {
     if succeeds and block.key.id == id {
       meaning.is_current(@blocks, at) or result.steps.has(:run(id))

@@ -2,7 +2,7 @@
 // own records too, so that tests can judge the package's answers without using its code.
 
 import random
-import worksheets { Step, Worksheet }
+import worksheets { MissingInput, Step, Worksheet }
 
 pub const names: List<Text> = ["w", "x", "y", "z"]
 
@@ -30,7 +30,9 @@ pub data Cell {
   is_clean: Bool = false,  // It ran to its end, and hasn't been edited since.
   saw: Map<Text, Stamp?> = Map(),
   wrote: Map<Text, Stamp> = Map(),
+  may_read: Set<Text> = Set(),
   may_write: Set<Text> = Set(),
+  did_without: List<Text> = [],  // These had no value for its latest run that wasn't interrupted.
 }
 
 pub data Options { hashes_values: Bool, has_branches: Bool, declares: Bool }
@@ -105,6 +107,7 @@ fn Notebook.declare(edit self, at: Int) {
   if not @options.declares { return }
   edit cell = @cells[at]
   writes = cell.code.writes + cell.code.removes
+  cell.may_read = Set.of(cell.code.reads)
   cell.may_write = Set.of(writes)
   @sheet.declare(cell.id, cell.code.reads, writes)
 }
@@ -142,6 +145,7 @@ pub fn Notebook.run(edit self, at: Int, is_interrupted: Bool = false) {
     for name in code.odd_reads { result = mix(result, @load(name, edit cell)) }
   }
 
+  undefined = cell.saw.keys().filter(name => not @values.has(name))
   for name in code.writes { @save(name, result, edit cell) }
   if is_interrupted {
     @sheet.fail_run()
@@ -151,10 +155,13 @@ pub fn Notebook.run(edit self, at: Int, is_interrupted: Bool = false) {
     }
 
     for name in code.removes { @save(name, none, edit cell) }
+    cell.may_read.clear()
     cell.may_write.clear()
+    cell.did_without = undefined
     @sheet.finish_run()
   }
 
+  cell.may_read.extend(cell.saw.keys())
   cell.may_write.extend(cell.wrote.keys())
   cell.is_clean = not is_interrupted
   cell.output = result
@@ -191,6 +198,20 @@ pub fn Notebook.is_current(self, at: Int) -> Bool {
 pub fn Notebook.is_valid(self, name: Str, stamp: Stamp?, at: Int) -> Bool {
   writer = @cells[..at].find_last_where(cell => cell.may_write.has(name)) else return stamp is none
   stamp is not none and @cells[writer].wrote.get(name) == stamp and @is_current(writer)
+}
+
+// The warnings that a plan with these steps should have.
+pub fn Notebook.warnings(self, steps: [Step]) -> List<MissingInput> {
+  var warnings = List<MissingInput>()
+  for at, cell in @cells {
+    if not steps.has(:run(cell.id)) { continue }
+    for name in cell.may_read {
+      if @cells[..at].any(above => above.may_write.has(name)) { continue }
+      if not cell.did_without.has(name) { warnings.push(MissingInput { block: cell.id, name }) }
+    }
+  }
+
+  warnings
 }
 
 // Returns the notebook as it would be after a restart and a run of every cell in order.

@@ -1,7 +1,7 @@
 // Tries the package on many random sessions of a real notebook.
 
 import random
-import worksheets { Plan }
+import worksheets { MissingInput, Plan }
 import ./notebook { Notebook, Options, messy_notebook, names }
 
 // In a predictable session, the package is told just what each block will read and write.
@@ -122,6 +122,44 @@ test "planning again for one block makes it current, despite surprises" {
       }
 
       expect trial.is_current(at)
+    }
+  })
+}
+
+// The plan for the whole notebook, and the plan for each cell.
+fn all_plans(notebook: Notebook) -> List<Plan> {
+  [notebook.sheet.plan()] + notebook.cells.map(cell => notebook.sheet.plan_for(cell.id))
+}
+
+test "a plan warns of just the inputs that the rule gives, once each and from the top down" {
+  each_session(:surprising, (edit notebook, edit rng) => {
+    for _ in 0..3 {
+      notebook.act(edit rng)
+      for plan in all_plans(notebook) {
+        wanted = notebook.warnings(plan.steps)
+        expect Set.of(plan.missing) == Set.of(wanted)
+        expect plan.missing.map(input => input.block) == wanted.map(input => input.block)
+      }
+    }
+  })
+}
+
+// This goes by what the kernel holds when the block's turn comes, and not by who writes what.
+test "following a plan leaves a block without an input it needs just when the plan said so" {
+  each_session(:predictable, (edit notebook, edit _rng) => {
+    for plan in all_plans(notebook) {
+      var trial = copy notebook
+      for step in plan.steps {
+        if step is :run(id) and trial.cells.first_where(cell => cell.id == id) is some(cell) {
+          for name in cell.code.reads {
+            // A cell's removal leaves a stamp, since it counts as that cell's write.
+            is_lacking = not trial.stamps.has(name) and not cell.did_without.has(name)
+            expect plan.missing.has(MissingInput { block: id, name }) == is_lacking
+          }
+        }
+
+        trial.take_step(step)
+      }
     }
   })
 }
