@@ -135,13 +135,15 @@ pub spec fn lacks(blocks: [Block], at: Int, name: Text) -> Bool {
     and every above in 0..at { not writes(blocks, above, name) }
 }
 
-// The plan warns of each input that's lacked by a block that it runs, and of nothing else.
+// One of these steps runs the block, which lacks the variable.
+pub spec fn is_missing(blocks: [Block], steps: [Step], input: MissingInput) -> Bool {
+  steps.has(:run(input.block)) and any at, block in blocks {
+    block.key.id == input.block and lacks(blocks, at, input.name)
+  }
+}
+
 pub spec fn warns_exactly(blocks: [Block], plan: Plan) -> Bool {
   every input: MissingInput {
-    plan.missing.has(input) == any at, block in blocks {
-      block.key.id == input.block
-        and plan.steps.has(:run(input.block))
-        and lacks(blocks, at, input.name)
-    }
+    plan.missing.has(input) == is_missing(blocks, plan.steps, input)
   }
 }

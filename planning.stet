@@ -24,7 +24,8 @@ Step is Shown {
   }
 }
 
-// A variable that had a value when the block last read it, but that no block above writes.
+// A variable that the block is expected to read, and that no block above is expected to write. It
+// isn't missing if the block's latest run that reached the end found it undefined.
 pub data MissingInput { block: Text, name: Text }
 
 MissingInput is Shown {
@@ -198,6 +199,7 @@ fn plan_from(outline: Outline, memory: Memory, facts: Set<Fact>) -> Plan {
     }
 
     invariant every name: Text { follows(plan.steps, removed, facts, blocks, name, at) }
+    invariant meaning.warns_exactly(blocks, plan)
 
     if not facts.has(:runs(at)) { continue }
     for name in block.expected.reads {
@@ -211,9 +213,11 @@ fn plan_from(outline: Outline, memory: Memory, facts: Set<Fact>) -> Plan {
         _rest.has(done) or meaning.is_in_place(blocks, memory, plan.steps, done, at)
       }
 
+      invariant is_warning_of(plan, blocks, at, _rest)
+
       if outline.writer_above(name, at) is not none { continue }
       if memory.get(name) is not :unset and removed.add(name) { plan.steps.push(:remove(name)) }
-      if block.last_run.reads.get(name) is some(value) and value.version() is not none {
+      if not block.can_do_without.has(name) {
         plan.missing.push(MissingInput { block: block.key.id, name })
       }
     }

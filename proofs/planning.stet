@@ -97,3 +97,14 @@ spec fn follows(
 
   not facts.has(:runs(writer)) or last == Step.run(blocks[writer].key.id)
 }
+
+// The plan has the warnings for its steps so far, and those for the block at `at`, apart from the
+// reads that are left to look at.
+spec fn is_warning_of(plan: Plan, blocks: [Block], at: Size, left: SpecSet<Text>) -> Bool {
+  at < blocks.size and every input: MissingInput {
+    is_new = input.block == blocks[at].key.id
+      and not left.has(input.name)
+      and meaning.lacks(blocks, at, input.name)
+    plan.missing.has(input) == (is_new or meaning.is_missing(blocks, plan.steps, input))
+  }
+}

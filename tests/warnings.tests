@@ -107,3 +107,56 @@ test "only the latest run that reached its end shows what a block can do without
   fail_without(edit sheet, "a", "x")
   expect warnings(sheet.plan()) == "a x"
 }
+
+test "a run that reaches its end counts even if the block was edited while it ran" {
+  var sheet = sheet_of("a")
+  sheet.start_run("a")
+  sheet.record_read("x", none)
+  sheet.mark_edited("a")
+  sheet.finish_run()
+  expect steps(sheet.plan()) == "run a" and warnings(sheet.plan()) == ""
+}
+
+test "a run that's in progress, or that a restart cut short, shows nothing" {
+  var sheet = sheet_of("a")
+  run(edit sheet, "a", "x-")
+  sheet.mark_edited("a")
+  sheet.declare("a", ["x", "y"], [])
+  sheet.start_run("a")
+  sheet.record_read("y", none)
+  expect warnings(sheet.plan()) == "a y"
+  sheet.record_restart()
+  expect warnings(sheet.plan()) == "a y"
+}
+
+test "a run has found a variable undefined if any of its reads did" {
+  var sheet = sheet_of("a")
+  run(edit sheet, "a", each("x- x1", "x1 x-"))
+  expect steps(sheet.plan()).ends_with("run a") and warnings(sheet.plan()) == ""
+}
+
+test "reading back its own removal doesn't show that a block can do without" {
+  var sheet = sheet_of("a")
+  sheet.start_run("a")
+  sheet.record_read("x", 1)
+  sheet.record_write("x", none)
+  sheet.record_read("x", none)
+  sheet.finish_run()
+  expect warnings(sheet.plan()) == "a x"
+}
+
+test "a new block has shown nothing, even if it has a deleted block's id" {
+  var sheet = sheet_of("a")
+  run(edit sheet, "a", "x-")
+  sheet.delete("a")
+  sheet.append("a")
+  sheet.declare("a", ["x"], [])
+  expect warnings(sheet.plan()) == "a x"
+}
+
+test "a block above that removes a variable counts as writing it" {
+  var sheet = sheet_of("a b")
+  run(edit sheet, "a", "> x-")
+  fail_without(edit sheet, "b", "x")
+  expect steps(sheet.plan()) == "run b" and warnings(sheet.plan()) == ""
+}
