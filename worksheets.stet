@@ -64,6 +64,13 @@ pub type Worksheet {
     }
   }
 
+  // Only a run that reaches its end changes what a block has shown that it can do without.
+  claim every pub method except [finish_run] {
+    every key: BlockKey, name: Text {
+      @has_deleted(key) or @can_do_without(key, name) == (old self).can_do_without(key, name)
+    }
+  }
+
 pub fn Worksheet.new() -> Worksheet { Worksheet {} }
 
 // Returns the blocks' ids from top to bottom.
@@ -159,6 +166,16 @@ pub fn Worksheet.record_write(edit self, name: Str, version: Version?) fails Ref
 // Reports that the running block reached its end.
 pub fn Worksheet.finish_run(edit self) fails Refusal {
   claim if fails { identical(self, old self) }
+  claim every block in @blocks {
+    every name: Text {
+      block.can_do_without.has(name)
+        == if old @active is some(active) and active.key == block.key {
+          active.run.found_undefined.has(name)
+        } else {
+          (old self).can_do_without(block.key, name)
+        }
+    }
+  }
 
   if @active is none { fail :nothing_running }
   @end_any_run(has_finished: true)
@@ -270,4 +287,8 @@ spec fn Worksheet.has_deleted(self, key: BlockKey) -> Bool {
 
 spec fn Worksheet.is_from_deleted(self, value: Value) -> Bool {
   value is :written(write) and @has_deleted(write.by)
+}
+
+spec fn Worksheet.can_do_without(self, key: BlockKey, name: Text) -> Bool {
+  any block in @blocks { block.key == key and block.can_do_without.has(name) }
 }
