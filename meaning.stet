@@ -147,3 +147,27 @@ pub spec fn warns_exactly(blocks: [Block], plan: Plan) -> Bool {
     plan.missing.has(input) == is_missing(blocks, plan.steps, input)
   }
 }
+
+// Whenever a step runs a block while one of its inputs is unset, it has a warning, or has shown
+// that it can do without. This goes by what memory will hold, and not by who should supply it.
+pub spec fn warns_of_unset_inputs(
+  blocks: [Block],
+  memory: Memory,
+  steps: [Step],
+  missing: [MissingInput],
+) -> Bool {
+  last = steps.last() else return true
+  before = steps[..steps.size - 1]
+  warns_of_unset_inputs(blocks, memory, before, missing) and every block in blocks {
+    every name in block.expected.reads {
+      if last == :run(block.key.id) and is_unset_after(blocks, memory, before, name) {
+        block.can_do_without.has(name) or missing.has(MissingInput { block: block.key.id, name })
+      }
+    }
+  }
+}
+
+pub spec fn is_unset_after(blocks: [Block], memory: Memory, steps: [Step], name: Text) -> Bool {
+  step = last_change(blocks, steps, name) else return value_of(memory, name) is :unset
+  step is :remove(_)
+}

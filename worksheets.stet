@@ -253,6 +253,9 @@ pub fn Worksheet.plan(self) -> Plan {
   claim meaning.restores_inputs(@blocks, @memory, result.steps)
   claim meaning.runs_stale_blocks(@blocks, result.steps)
   claim meaning.warns_exactly(@blocks, result)
+  claim meaning.warns_of_unset_inputs(@blocks, @memory, result.steps, result.missing) by {
+    planning.unset_inputs_are_missing(@blocks, @memory, result.steps, result.missing)
+  }
 
   planning.plan_all(@blocks, @memory)
 }
@@ -262,6 +265,12 @@ pub fn Worksheet.plan_for(self, id: Str) -> Plan fails Refusal {
   claim fails == not @ids().has(id)
   claim if succeeds { meaning.restores_inputs(@blocks, @memory, result.steps) }
   claim if succeeds { meaning.warns_exactly(@blocks, result) }
+  claim if succeeds {
+    meaning.warns_of_unset_inputs(@blocks, @memory, result.steps, result.missing)
+  } by {
+    planning.unset_inputs_are_missing(@blocks, @memory, result.steps, result.missing)
+  }
+
   claim every at, block in @blocks {
     if succeeds and block.key.id == id {
       meaning.is_current(@blocks, at) or result.steps.has(:run(id))

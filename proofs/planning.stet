@@ -108,3 +108,23 @@ spec fn is_warning_of(plan: Plan, blocks: [Block], at: Size, left: SpecSet<Text>
     plan.missing.has(input) == (is_new or meaning.is_missing(blocks, plan.steps, input))
   }
 }
+
+// An unset input that's in place has no writer above, since no run leaves a variable unset.
+pub proof fn unset_inputs_are_missing(
+  blocks: [Block],
+  memory: Memory,
+  steps: [Step],
+  missing: [MissingInput],
+) {
+  require every block in blocks { meaning.is_faithful(block) }
+  require meaning.restores_inputs(blocks, memory, steps)
+  require every input: MissingInput {
+    if meaning.is_missing(blocks, steps, input) { missing.has(input) }
+  }
+
+  claim meaning.warns_of_unset_inputs(blocks, memory, steps, missing)
+
+  if steps.size > 0 {
+    unset_inputs_are_missing(blocks, memory, steps[..steps.size - 1], missing)
+  }
+}
