@@ -1,7 +1,7 @@
 // A tiny notebook, to show what a host has to report. Each block is one sum, such as
 // "total = price + 5".
 
-import worksheets { Worksheet }
+import worksheets { MissingInput, Worksheet }
 
 data Variable { value: Int, version: Int }
 
@@ -62,10 +62,18 @@ fn Notebook.load(edit self, name: Str) -> Int {
   variable?.value else fail Undefined { name }
 }
 
-// Plans again after each step, since a block may not read and write what it did last time. It stops
-// at a failure, because every later plan would include that block again.
+// Plans again after each step, since a block may not read and write what it did last time. So any
+// plan may have a new warning, and a real host would ask there whether to go on. It stops at a
+// failure, because every later plan would include that block again.
 pub fn Notebook.catch_up(edit self) {
-  while @sheet.plan().steps.first() is some(step) {
+  var shown = Set<MissingInput>()
+  loop {
+    plan = @sheet.plan()
+    for input in plan.missing {
+      if shown.add(input) { Console.print("  warning: {input}") }
+    }
+
+    step = plan.steps.first() else return
     match step {
       :run(id) => if not @run(id) { return }
       :remove(name) => {
