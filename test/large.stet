@@ -37,4 +37,8 @@ fn main() {
   sheet.delete("block 0")
   timed("stale_blocks", () => sheet.stale_blocks().size == block_count - 1)
   timed("stale_variables", () => sheet.stale_variables().size == block_count + 1)
+
+  // Every block that's left reads value 0, and the first of them has lost the table too.
+  timed("a plan with warnings", () => sheet.plan().missing.size == block_count)
+  timed("plan_for with warnings", () => sheet.plan_for(last).missing.size == block_count)
 }
