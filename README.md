@@ -62,9 +62,19 @@ An unknown or duplicate id, a bad position, or a report that doesn't fit the run
 Each takes time roughly in proportion to the worksheet's reads and writes. With 10,000 blocks and 70,000 of those, a plan takes about 0.1 s.
 
 ## Following a plan
-A step is `:run(id)` or `:remove(name)`. A variable is removed if it's left over, or if a block would read it though nothing above writes it. A plan's `missing` lists the blocks that will probably fail for that reason, so show it to the user before you start.
+A step is `:run(id)` or `:remove(name)`. A variable is removed if it's left over, or if a block would read it though nothing above writes it. A removal can't be undone, so show the user the plan's [warnings](#warnings) first.
 
 A plan is a forecast. It expects each block to read and write what it did last time, or what you declared. So **take the first step, report it, and plan again,** until the plan is empty or a block fails, as `catch_up` does in demo/host.stet. If a block reads something unexpected and gets the wrong value, it stays stale, and the next plan restores that input. Let the user interrupt that loop, since it may never end if something else, such as a background thread, keeps changing a variable.
+
+## Warnings
+A plan's `missing` warns of the blocks that will probably fail for want of an input, as in "score reads model, which no block above it writes". It lists a block and a variable exactly when all of these hold:
+- The plan runs the block, and the block is expected to read the variable.
+- No block above it is expected to write the variable. A block that removes a variable counts as writing it, so the readers below it get no warning.
+- The block hasn't shown that it can do without. It has shown that if the latest of its runs that reached the end found the variable undefined, even if the block has since been edited or has failed.
+
+Each pair is listed once, with blocks from top to bottom. A step that does something unexpected can bring a new warning, so look at `missing` each time that you plan again.
+
+**The reports can't tell a built-in name from a missing variable.** If you report or declare a read of a name such as `print`, it's warned of until the block has reached its end with that name undefined. So drop the warnings for your language's built-in names before you show the rest. Report a read of one with the version `none` unless a variable hides it, so that the reader goes stale if a block above defines that name. You can instead leave built-in names out of your reports and declarations, but then the package won't see that happen. Either way, the user isn't warned when a block loses their own `print` and falls back on the built-in one.
 
 ## What's proved
 These hold for the runs and expectations that the package has on record.
@@ -72,10 +82,13 @@ These hold for the runs and expectations that the package has on record.
 - A block that read a deleted block's value is never current, and such a value is always listed as stale while a variable holds it. That stays true if the id is used again.
 - Whenever a plan runs a block, each of its expected inputs is in place: it's valid in memory and no earlier step changes it, or the last step to change it ran the nearest earlier writer, or removed it if there's no such writer.
 - `plan` runs every stale block, and `plan_for` runs its block if that's stale.
+- A plan's `missing` has exactly the pairs that meet the three conditions above. If a plan runs a block while an expected input is undefined, it warns of that, unless the block has shown that it can do without or a block above removed the variable.
+- What a block has shown that it can do without changes only when its own run reaches the end, and is then what that run found undefined.
 - A refused call changes nothing.
 
 ## What's only tested
-- Keeping the order, refusing the right calls, tracing each reported read to its write, the reasons given for staleness, and a plan's `missing`.
+- Keeping the order, refusing the right calls, tracing each reported read to its write, noting which reads found a variable undefined, and the reasons given for staleness.
+- A plan lists each warning once, with blocks from top to bottom.
 - Following a plan gives the outputs and variables of a fresh run, and so does planning again after each step when blocks do the unexpected.
 - No rerun in a plan could be left out, supposing that every rerun writes new versions.
 

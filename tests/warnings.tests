@@ -160,3 +160,14 @@ test "a block above that removes a variable counts as writing it" {
   fail_without(edit sheet, "b", "x")
   expect steps(sheet.plan()) == "run b" and warnings(sheet.plan()) == ""
 }
+
+test "a built-in name is warned of until its reader finishes, and a block above can hide it" {
+  var sheet = sheet_of("a b")
+  run(edit sheet, "a", "")
+  sheet.declare("b", ["p"], [])
+  expect warnings(sheet.plan()) == "b p"
+  run(edit sheet, "b", "p-")
+  expect sheet.plan() == Plan {}
+  run(edit sheet, "a", "> p1")
+  expect steps(sheet.plan()) == "run b" and warnings(sheet.plan()) == ""
+}
