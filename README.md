@@ -72,7 +72,7 @@ A plan's `missing` warns of the blocks that will probably fail for want of an in
 - No block above it is expected to write the variable. A block that removes a variable counts as writing it, so the readers below it get no warning.
 - The block hasn't shown that it can do without. It has shown that if the latest of its runs that reached the end found the variable undefined, even if the block has since been edited or has failed.
 
-Each pair is listed once, with blocks from top to bottom. A step that does something unexpected can bring a new warning, so look at `missing` each time that you plan again.
+Each pair is listed once, with blocks from top to bottom. An edit that drops the read doesn't clear its warning until you `declare` the new code or it runs to its end. A step that does something unexpected can bring a new warning, so look at `missing` each time that you plan again.
 
 **The reports can't tell a built-in name from a missing variable.** If you report or declare a read of a name such as `print`, it's warned of until the block has reached its end with that name undefined. So drop the warnings for your language's built-in names before you show the rest. Report a read of one with the version `none` unless a variable hides it, so that the reader goes stale if a block above defines that name. You can instead leave built-in names out of your reports and declarations, but then the package won't see that happen. Either way, the user isn't warned when a block loses their own `print` and falls back on the built-in one.
 
