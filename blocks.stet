@@ -22,8 +22,8 @@ pub fn Run.add_read(edit self, name: Str, value: Value) {
   if @writes.get(name) == value { return }
   if value.version() is none { @found_undefined.add(name) }
 
-  // If two reads differ, the variable was changed from outside while the block ran.
-  has_changed = @reads.get(name) is some(earlier) and earlier != value
+  // If this isn't what the run last wrote or read, the variable was changed from outside meanwhile.
+  has_changed = @writes.has(name) or (@reads.get(name) is some(earlier) and earlier != value)
   @reads[name] = if has_changed { :outside(value.version()) } else { value }
 }
 

@@ -1,4 +1,4 @@
-import ./helpers { chain, current_ids, run, sheet_of }
+import ./helpers { chain, current_ids, run, sheet_of, steps }
 
 test "blocks that ran from top to bottom are current, and a new one isn't" {
   var sheet = chain()
@@ -73,6 +73,18 @@ test "a block isn't current if a variable changed between two of its reads" {
   sheet.record_read("x", none)
   sheet.finish_run()
   expect not sheet.is_current("a")
+}
+
+test "a block isn't current if its own write was removed before it read it back" {
+  var sheet = sheet_of("a b")
+  sheet.start_run("a")
+  sheet.record_write("x", 1)
+  if each(true, false) { sheet.record_outside_write("x", none) }
+  sheet.record_read("x", none)
+  sheet.finish_run()
+  run(edit sheet, "b", "> x2")
+  expect current_ids(sheet) == "b"
+  expect steps(sheet.plan()) == "remove x, run a, run b"
 }
 
 test "outputs survive a restart, but a version that's used again isn't trusted" {
