@@ -43,7 +43,14 @@ Refusal is Shown {
 }
 
 // This is kept apart from its block, which may be deleted while it runs.
-type ActiveRun { key: BlockKey, run: Run = Run {} }
+type ActiveRun { key: BlockKey, started_at: Size, run: Run = Run {} }
+
+// Returns the block's position, unless it has been deleted. This is needed for each write, so it
+// only searches if the block is no longer where it started.
+fn ActiveRun.position_in(self, blocks: [Block]) -> Size? {
+  if blocks.get(@started_at) is some(block) and block.key == @key { return @started_at }
+  blocks.find_where(block => block.key == @key)
+}
 
 pub type Worksheet {
   blocks: List<Block> = [],
@@ -133,6 +140,9 @@ pub fn Worksheet.declare(edit self, id: Str, reads: [Text], writes: [Text]) fail
   at = @position_of(id)
   if @blocks[at].has_run_as_written() { return }
   @blocks[at].expected = Footprint { reads: Set.of(reads), writes: Set.of(writes) }
+  if @active is some(active) and active.key == @blocks[at].key {
+    @blocks[at].expected.writes.extend(active.run.writes.keys())
+  }
 }
 
 // Reports that a block has begun to run, with the code that it has now. Runs can't overlap, since
@@ -144,7 +154,7 @@ pub fn Worksheet.start_run(edit self, id: Str) fails Refusal {
   at = @position_of(id)
   @blocks[at].progress = :running
   @blocks[at].is_edited = false
-  @active = ActiveRun { key: @blocks[at].key }
+  @active = ActiveRun { key: @blocks[at].key, started_at: at }
 }
 
 // Reports that the running block read a variable. The version is none if it wasn't defined.
@@ -161,6 +171,9 @@ pub fn Worksheet.record_write(edit self, name: Str, version: Version?) fails Ref
 
   edit active = @active else fail :nothing_running
   active.run.writes[name] = @memory.write(name, version, active.key)
+
+  // The block is a writer from now on, and not just once it ends, which may be hours away.
+  if active.position_in(@blocks) is some(at) { @blocks[at].expected.writes.add(name) }
 }
 
 // Reports that the running block reached its end.
@@ -282,7 +295,7 @@ pub fn Worksheet.plan_for(self, id: Str) -> Plan fails Refusal {
 
 fn Worksheet.end_any_run(edit self, has_finished: Bool) {
   active = @active.take() else return
-  at = @blocks.find_where(block => block.key == active.key) else return  // It has been deleted.
+  at = active.position_in(@blocks) else return
   @blocks[at].end_run(active.run, has_finished)
 }
 

@@ -86,6 +86,14 @@ test "a block that failed is still expected to write what it used to" {
   expect steps(sheet.plan()) == "run b, run c"
 }
 
+test "what a running block has just written isn't a leftover, or missing for a block below" {
+  var sheet = sheet_of("a b")
+  sheet.declare("b", ["x"], [])
+  sheet.start_run("a")
+  sheet.record_write("x", 1)
+  expect steps(sheet.plan()) == "run a, run b" and sheet.plan().missing == []
+}
+
 test "after a restart, every variable is written again" {
   var sheet = chain()
   sheet.record_restart()

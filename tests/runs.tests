@@ -54,6 +54,18 @@ test "a block that's edited while it runs isn't current" {
   expect not sheet.is_current("a")
 }
 
+test "a running block's new write makes the readers below it stale at once" {
+  var sheet = chain()
+  sheet.insert("new", 1)
+  sheet.start_run("new")
+  if each(true, false) { sheet.insert("top", 0) }
+  expect current_ids(sheet) == "a b c"
+  sheet.record_write("x", 2)
+  expect current_ids(sheet) == "a"
+  sheet.declare("new", [], [])
+  expect current_ids(sheet) == "a"
+}
+
 test "a run doesn't count for a block that replaced the running one" {
   var sheet = sheet_of("a b")
   sheet.start_run("a")
