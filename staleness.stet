@@ -145,7 +145,10 @@ fn Review.problem(self, name: Str, value: Value, at: Size) -> Problem? {
   if origin == at { return :from_itself }
   if writer is some(nearest) and nearest > origin { return :missed_writer(@id_at(nearest)) }
   if @outline.is_latest_from(writer, name, value) { return :stale_writer(author.id) }
-  :outdated(author.id)
+
+  // Which of a running block's values is its latest isn't settled until it ends.
+  is_being_written = writer == origin and @outline.blocks[origin].progress is :running
+  if is_being_written { :stale_writer(author.id) } else { :outdated(author.id) }
 }
 
 fn Review.id_at(self, at: Size) -> Text { @outline.blocks[at].key.id }

@@ -80,6 +80,14 @@ test "a value is outdated once its block stops writing it" {
   expect variables(sheet) == ["y came from an outdated run of b"]
 }
 
+test "a value that a running block has just written is stale, but not outdated" {
+  var sheet = chain()
+  sheet.start_run("b")
+  sheet.record_write("y", 2)
+  sheet.record_write("z", 1)
+  expect variables(sheet) == ["y came from b, which is stale", "z came from b, which is stale"]
+}
+
 test "a value from outside is never valid, whether or not its write was reported" {
   var sheet = chain()
   if each(true, false) { sheet.record_outside_write("y", 7) }
