@@ -3,24 +3,15 @@
 
 import random
 import worksheets { MissingInput, Step, Worksheet }
-
-pub const names: List<Text> = ["w", "x", "y", "z"]
-
-// Code reads its inputs, mixes them with its salt, and writes the result. If the result so far is
-// odd, it makes its odd reads and writes too, so that what it touches can depend on its data.
-pub data Code {
-  salt: Int,
-  reads: List<Text>,
-  odd_reads: List<Text>,
-  writes: List<Text>,
-  odd_writes: List<Text>,
-  removes: List<Text>,
-}
+import ./programs { Code, mix, names, random_code }
 
 // Says where a value came from. The author is a cell's number, or `console`.
 pub data Stamp { author: Int, session: Int, version: Int? }
 
 const console = -1
+
+// A read of anything but the run's own latest write.
+data Input { name: Text, stamp: Stamp? }
 
 pub data Cell {
   id: Text,
@@ -28,7 +19,7 @@ pub data Cell {
   code: Code,
   output: Int? = none,
   is_clean: Bool = false,  // It ran to its end, and hasn't been edited since.
-  saw: Map<Text, Stamp?> = Map(),
+  saw: List<Input> = [],
   wrote: Map<Text, Stamp> = Map(),
   may_read: Set<Text> = Set(),
   may_write: Set<Text> = Set(),
@@ -52,7 +43,7 @@ pub data Notebook {
 pub fn messy_notebook(edit rng: random.Rng, options: Options) -> Notebook {
   var notebook = Notebook { options }
   for at in 0..2 + rng.below(5) {
-    notebook.insert("{at}", at, random_code(edit rng, options))
+    notebook.insert("{at}", at, random_code(edit rng, options.has_branches))
     notebook.run(at)
   }
 
@@ -64,13 +55,13 @@ pub fn messy_notebook(edit rng: random.Rng, options: Options) -> Notebook {
 pub fn Notebook.act(edit self, edit rng: random.Rng) {
   id = "{rng.below(7)}"
   at = @cells.find_where(cell => cell.id == id) else {
-    @insert(id, rng.below(@cells.size + 1), random_code(edit rng, @options))
+    @insert(id, rng.below(@cells.size + 1), random_code(edit rng, @options.has_branches))
     return
   }
 
   match rng.below(14) {
     0 | 1 => {
-      @cells[at].code = random_code(edit rng, @options)
+      @cells[at].code = random_code(edit rng, @options.has_branches)
       @cells[at].is_clean = false
       @sheet.mark_edited(id)
       @declare(at)
@@ -85,7 +76,7 @@ pub fn Notebook.act(edit self, edit rng: random.Rng) {
       _ = @cells.remove(at)
       @sheet.delete(id)
     }
-    5 => @run(at, is_interrupted: true)
+    5 => @run(at, interrupt_at: rng.below(@cells[at].code.statements.size + 1))
     6 => {
       name = names[rng.below(names.size)]
       @sheet.record_outside_write(name, @store(name, rng.below(1000), console).version)
@@ -102,14 +93,13 @@ fn Notebook.insert(edit self, id: Str, at: Int, code: Code) {
   @declare(at)
 }
 
-// Declares what the code always does, which leaves out its odd branch.
+// Declares what the code always does, which leaves out its branches.
 fn Notebook.declare(edit self, at: Int) {
   if not @options.declares { return }
   edit cell = @cells[at]
-  writes = cell.code.writes + cell.code.removes
-  cell.may_read = Set.of(cell.code.reads)
-  cell.may_write = Set.of(writes)
-  @sheet.declare(cell.id, cell.code.reads, writes)
+  cell.may_read = Set.of(cell.code.inputs())
+  cell.may_write = Set.of(cell.code.outputs())
+  @sheet.declare(cell.id, cell.code.inputs(), cell.code.outputs())
 }
 
 pub fn Notebook.take_step(edit self, step: Step) {
@@ -131,7 +121,7 @@ pub fn Notebook.restart(edit self) {
   @sheet.record_restart()
 }
 
-pub fn Notebook.run(edit self, at: Int, is_interrupted: Bool = false) {
+pub fn Notebook.run(edit self, at: Int, interrupt_at: Int? = none) {
   var cell = @cells[at]
   code = cell.code
   cell.saw.clear()
@@ -139,38 +129,36 @@ pub fn Notebook.run(edit self, at: Int, is_interrupted: Bool = false) {
   @sheet.start_run(cell.id)
 
   var result = code.salt
-  for name in code.reads { result = mix(result, @load(name, edit cell)) }
-  is_odd = result % 2 == 1
-  if is_odd {
-    for name in code.odd_reads { result = mix(result, @load(name, edit cell)) }
+  for statement in code.statements[..interrupt_at else code.statements.size] {
+    if statement.is_branch and result % 2 == 0 { continue }
+    match statement.action {
+      :load => result = mix(result, @load(statement.name, edit cell))
+      :save => @save(statement.name, result, edit cell)
+      :remove => @save(statement.name, none, edit cell)
+    }
   }
 
-  undefined = cell.saw.keys().filter(name => not @values.has(name))
-  for name in code.writes { @save(name, result, edit cell) }
-  if is_interrupted {
-    @sheet.fail_run()
-  } else {
-    if is_odd {
-      for name in code.odd_writes { @save(name, result + 1, edit cell) }
-    }
-
-    for name in code.removes { @save(name, none, edit cell) }
+  if interrupt_at is none {
     cell.may_read.clear()
     cell.may_write.clear()
-    cell.did_without = undefined
+    cell.did_without =
+      cell.saw.filter(input => input.stamp?.version is none).map(input => input.name)
     @sheet.finish_run()
+  } else {
+    @sheet.fail_run()
   }
 
-  cell.may_read.extend(cell.saw.keys())
+  cell.may_read.extend(cell.saw.map(input => input.name))
   cell.may_write.extend(cell.wrote.keys())
-  cell.is_clean = not is_interrupted
+  cell.is_clean = interrupt_at is none
   cell.output = result
   @cells[at] = cell
 }
 
 fn Notebook.load(edit self, name: Str, edit cell: Cell) -> Int? {
-  cell.saw[name] = @stamps.get(name)
-  @sheet.record_read(name, @stamps.get(name)?.version)
+  stamp = @stamps.get(name)
+  if not cell.wrote.has(name) { cell.saw.push(Input { name, stamp }) }
+  @sheet.record_read(name, stamp?.version)
   @values.get(name)
 }
 
@@ -192,7 +180,7 @@ fn Notebook.store(edit self, name: Str, value: Int?, author: Int) -> Stamp {
 // SPEC.md's definition: a block is current if it is unedited, and every read came from the nearest
 // earlier writer, itself current.
 pub fn Notebook.is_current(self, at: Int) -> Bool {
-  @cells[at].is_clean and @cells[at].saw.all((name, stamp) => @is_valid(name, stamp, at))
+  @cells[at].is_clean and @cells[at].saw.all(input => @is_valid(input.name, input.stamp, at))
 }
 
 pub fn Notebook.is_valid(self, name: Str, stamp: Stamp?, at: Int) -> Bool {
@@ -220,22 +208,4 @@ pub fn Notebook.fresh_run(self) -> Notebook {
   fresh.restart()
   for at in 0..@cells.size { fresh.run(at) }
   fresh
-}
-
-fn mix(result: Int, input: Int?) -> Int { (result * 31 + (input else -1) + 1) % 1_000_003 }
-
-fn random_code(edit rng: random.Rng, options: Options) -> Code {
-  branch_percent = if options.has_branches { 20 } else { 0 }
-  Code {
-    salt: rng.below(1000),
-    reads: some_names(edit rng, 25),
-    odd_reads: some_names(edit rng, branch_percent),
-    writes: some_names(edit rng, 30),
-    odd_writes: some_names(edit rng, branch_percent),
-    removes: some_names(edit rng, 4),
-  }
-}
-
-fn some_names(edit rng: random.Rng, percent: Int) -> List<Text> {
-  names.filter(_ => rng.below(100) < percent)
 }

@@ -2,7 +2,8 @@
 
 import random
 import worksheets { MissingInput, Plan }
-import ./notebook { Notebook, Options, messy_notebook, names }
+import ./notebook { Notebook, Options, messy_notebook }
+import ./programs { names }
 
 // In a predictable session, the package is told just what each block will read and write.
 type Kind = predictable | surprising
@@ -151,7 +152,7 @@ test "following a plan leaves a block without an input it needs just when the pl
       var trial = copy notebook
       for step in plan.steps {
         if step is :run(id) and trial.cells.first_where(cell => cell.id == id) is some(cell) {
-          for name in cell.code.reads {
+          for name in cell.code.inputs() {
             // A cell's removal leaves a stamp, since it counts as that cell's write.
             is_lacking = not trial.stamps.has(name) and not cell.did_without.has(name)
             expect plan.missing.has(MissingInput { block: id, name }) == is_lacking
@@ -169,15 +170,17 @@ fn after_running(notebook: Notebook, chosen: Int) -> Notebook {
   var trial = copy notebook
   for at, cell in notebook.cells {
     if ((chosen >> at) & 1) == 0 { continue }
-    for name in cell.code.reads {
+    for name in cell.code.inputs() {
       if not trial.cells[..at].any(above => above.may_write.has(name)) {
         trial.take_step(:remove(name))
       }
     }
 
     // A removal has no version to change, so here the rerun gives that variable a value instead.
-    trial.cells[at].code.writes += cell.code.removes
-    trial.cells[at].code.removes.clear()
+    for edit statement in trial.cells[at].code.statements {
+      if statement.action is :remove { statement.action = :save }
+    }
+
     trial.run(at)
   }
 
