@@ -18,15 +18,16 @@ pub data Cell {
   number: Int,
   code: Code,
   output: Int? = none,
-  is_clean: Bool = false,  // It ran to its end, and hasn't been edited since.
+  is_clean: Bool = false,   // It ran to its end, and hasn't been edited since.
+  failed_on: Text? = none,  // Its latest run needed this variable, which was undefined.
   saw: List<Input> = [],
   wrote: Map<Text, Stamp> = Map(),
   may_read: Set<Text> = Set(),
   may_write: Set<Text> = Set(),
-  did_without: List<Text> = [],  // These had no value for its latest run that wasn't interrupted.
+  did_without: List<Text> = [],  // These had no value for its latest run that reached the end.
 }
 
-pub data Options { hashes_values: Bool, has_branches: Bool, declares: Bool }
+pub data Options { hashes_values: Bool, has_branches: Bool, declares: Bool, can_fail: Bool }
 
 pub data Notebook {
   options: Options,
@@ -43,7 +44,7 @@ pub data Notebook {
 pub fn messy_notebook(edit rng: random.Rng, options: Options) -> Notebook {
   var notebook = Notebook { options }
   for at in 0..2 + rng.below(5) {
-    notebook.insert("{at}", at, random_code(edit rng, options.has_branches))
+    notebook.insert("{at}", at, notebook.new_code(edit rng))
     notebook.run(at)
   }
 
@@ -55,13 +56,13 @@ pub fn messy_notebook(edit rng: random.Rng, options: Options) -> Notebook {
 pub fn Notebook.act(edit self, edit rng: random.Rng) {
   id = "{rng.below(7)}"
   at = @cells.find_where(cell => cell.id == id) else {
-    @insert(id, rng.below(@cells.size + 1), random_code(edit rng, @options.has_branches))
+    @insert(id, rng.below(@cells.size + 1), @new_code(edit rng))
     return
   }
 
   match rng.below(14) {
     0 | 1 => {
-      @cells[at].code = random_code(edit rng, @options.has_branches)
+      @cells[at].code = @new_code(edit rng)
       @cells[at].is_clean = false
       @sheet.mark_edited(id)
       @declare(at)
@@ -86,6 +87,10 @@ pub fn Notebook.act(edit self, edit rng: random.Rng) {
   }
 }
 
+fn Notebook.new_code(self, edit rng: random.Rng) -> Code {
+  random_code(edit rng, @options.has_branches, @options.can_fail)
+}
+
 fn Notebook.insert(edit self, id: Str, at: Int, code: Code) {
   @cells.insert(at, Cell { id, number: @cell_count, code })
   @cell_count += 1
@@ -102,9 +107,13 @@ fn Notebook.declare(edit self, at: Int) {
   @sheet.declare(cell.id, cell.code.inputs(), cell.code.outputs())
 }
 
+pub fn Notebook.position_of(self, id: Str) -> Int {
+  @cells.find_where(cell => cell.id == id) else panic("no such cell")
+}
+
 pub fn Notebook.take_step(edit self, step: Step) {
   match step {
-    :run(id) => @run(@cells.find_where(cell => cell.id == id) else panic("no such cell"))
+    :run(id) => @run(@position_of(id))
     :remove(name) => {
       @values.swap_remove(name)
       @stamps.swap_remove(name)
@@ -126,19 +135,26 @@ pub fn Notebook.run(edit self, at: Int, interrupt_at: Int? = none) {
   code = cell.code
   cell.saw.clear()
   cell.wrote.clear()
+  cell.failed_on = none
   @sheet.start_run(cell.id)
 
   var result = code.salt
   for statement in code.statements[..interrupt_at else code.statements.size] {
     if statement.is_branch and result % 2 == 0 { continue }
     match statement.action {
-      :load => result = mix(result, @load(statement.name, edit cell))
+      :load | :need => result = mix(result, @load(statement.name, edit cell))
       :save => @save(statement.name, result, edit cell)
       :remove => @save(statement.name, none, edit cell)
     }
+
+    if statement.action is :need and not @values.has(statement.name) {
+      cell.failed_on = statement.name
+      break
+    }
   }
 
-  if interrupt_at is none {
+  has_finished = interrupt_at is none and cell.failed_on is none
+  if has_finished {
     cell.may_read.clear()
     cell.may_write.clear()
     cell.did_without =
@@ -150,7 +166,7 @@ pub fn Notebook.run(edit self, at: Int, interrupt_at: Int? = none) {
 
   cell.may_read.extend(cell.saw.map(input => input.name))
   cell.may_write.extend(cell.wrote.keys())
-  cell.is_clean = interrupt_at is none
+  cell.is_clean = has_finished
   cell.output = result
   @cells[at] = cell
 }
@@ -179,8 +195,10 @@ fn Notebook.store(edit self, name: Str, value: Int?, author: Int) -> Stamp {
 
 // SPEC.md's definition: a block is current if it is unedited, and every read came from the nearest
 // earlier writer, itself current.
-pub fn Notebook.is_current(self, at: Int) -> Bool {
-  @cells[at].is_clean and @cells[at].saw.all(input => @is_valid(input.name, input.stamp, at))
+pub fn Notebook.is_current(self, at: Int) -> Bool { @cells[at].is_clean and @had_valid_inputs(at) }
+
+pub fn Notebook.had_valid_inputs(self, at: Int) -> Bool {
+  @cells[at].saw.all(input => @is_valid(input.name, input.stamp, at))
 }
 
 pub fn Notebook.is_valid(self, name: Str, stamp: Stamp?, at: Int) -> Bool {

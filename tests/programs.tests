@@ -4,7 +4,8 @@ import random
 
 pub const names: List<Text> = ["w", "x", "y", "z"]
 
-pub type Action = load | save | remove
+// A `need` is a load that fails if the variable is undefined.
+pub type Action = load | need | save | remove
 
 // A branch is only taken if the result so far is odd, so what code touches can depend on its data.
 pub data Statement { action: Action, name: Text, is_branch: Bool }
@@ -34,7 +35,7 @@ pub fn Code.outputs(self) -> List<Text> {
 fn Statement.changes_it(self) -> Bool { @action is :save | :remove }
 
 // Code has a second, thinner round of statements, so that it may read or write a name again.
-pub fn random_code(edit rng: random.Rng, has_branches: Bool) -> Code {
+pub fn random_code(edit rng: random.Rng, has_branches: Bool, can_fail: Bool) -> Code {
   branch_percent = if has_branches { 20 } else { 0 }
   rounds: List<(Action, Bool, Int)> = [
     (:load, false, 25),
@@ -49,7 +50,9 @@ pub fn random_code(edit rng: random.Rng, has_branches: Bool) -> Code {
   var statements = List<Statement>()
   for (action, is_branch, percent) in rounds {
     for name in names {
-      if rng.below(100) < percent { statements.push(Statement { action, name, is_branch }) }
+      if rng.below(100) >= percent { continue }
+      is_strict = can_fail and action is :load and rng.below(2) == 0
+      statements.push(Statement { action: if is_strict { :need } else { action }, name, is_branch })
     }
   }
 

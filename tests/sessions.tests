@@ -5,16 +5,23 @@ import worksheets { MissingInput, Plan }
 import ./notebook { Notebook, Options, messy_notebook }
 import ./programs { names }
 
-// In a predictable session, the package is told just what each block will read and write.
-type Kind = predictable | surprising
+// In a predictable session, the package is told just what each block will read and write. In a
+// strict one, code may fail on an undefined variable.
+table Kind          | is_predictable: Bool | is_strict: Bool {
+  predictable       | true                 | false
+  surprising        | false                | false
+  strict            | true                 | true
+  strict_surprising | false                | true
+}
 
 fn each_session(kind: Kind, check: fn(edit Notebook, edit random.Rng)) {
   for seed in 0..1000 {
     var rng = random.new(u64(seed))
     options = Options {
       hashes_values: seed % 2 == 0,
-      has_branches: kind is :surprising,
-      declares: kind is :predictable or seed % 3 == 0,
+      has_branches: not kind.is_predictable,
+      declares: kind.is_predictable or seed % 3 == 0,
+      can_fail: kind.is_strict,
     }
 
     var notebook = messy_notebook(edit rng, options)
@@ -23,7 +30,7 @@ fn each_session(kind: Kind, check: fn(edit Notebook, edit random.Rng)) {
 }
 
 test "stale blocks and variables are just those that the spec's definition gives" {
-  each_session(:surprising, (edit notebook, edit rng) => {
+  each_session(each(Kind.surprising, :strict_surprising), (edit notebook, edit rng) => {
     for _ in 0..10 {
       notebook.act(edit rng)
       stale = notebook.sheet.stale_blocks()
@@ -45,7 +52,7 @@ test "stale blocks and variables are just those that the spec's definition gives
 
 // A stale block might write anything when it next runs, so this stops at the first of those.
 test "the outputs above the first stale block are those of a fresh run" {
-  each_session(:surprising, (edit notebook, edit _rng) => {
+  each_session(each(Kind.surprising, :strict_surprising), (edit notebook, edit _rng) => {
     fresh = notebook.fresh_run()
     for at, cell in notebook.cells {
       if not notebook.sheet.is_current(cell.id) { break }
@@ -98,6 +105,38 @@ test "planning again after each step ends as a fresh run does, despite surprises
   })
 }
 
+// Plans again after each step, until the plan is empty or a cell fails on the right inputs. Returns
+// that cell's position.
+fn catch_up(edit notebook: Notebook) -> Int? {
+  for _ in 0..100 {
+    step = try notebook.sheet.plan().steps.first()
+    notebook.take_step(step)
+    :run(id) = step else continue
+    at = notebook.position_of(id)
+
+    // Only an unexpected read can give a cell a wrong input.
+    if not notebook.had_valid_inputs(at) {
+      expect notebook.options.has_branches
+    } else if notebook.cells[at].failed_on is not none {
+      return at
+    }
+  }
+
+  panic("the plans never end")
+}
+
+test "following the plans gets as far as a fresh run does, and fails just where it does" {
+  each_session(each(Kind.strict, :strict_surprising), (edit notebook, edit _rng) => {
+    fresh = notebook.fresh_run()
+    failure = catch_up(edit notebook)
+    expect failure == fresh.cells.find_where(cell => cell.failed_on is not none)
+    at = failure else return expect_restored(notebook)
+    expect notebook.cells[at].failed_on == fresh.cells[at].failed_on
+    expect every above in 0..at { notebook.cells[above].output == fresh.cells[above].output }
+    expect notebook.sheet.stale_blocks()[0].id == notebook.cells[at].id
+  })
+}
+
 test "a plan for one block runs each block on the right inputs, and gives it its fresh output" {
   each_session(:predictable, (edit notebook, edit _rng) => {
     fresh = notebook.fresh_run()
@@ -133,7 +172,7 @@ fn all_plans(notebook: Notebook) -> List<Plan> {
 }
 
 test "a plan warns of just the inputs that the rule gives, once each and from the top down" {
-  each_session(:surprising, (edit notebook, edit rng) => {
+  each_session(each(Kind.surprising, :strict_surprising), (edit notebook, edit rng) => {
     for _ in 0..3 {
       notebook.act(edit rng)
       for plan in all_plans(notebook) {
@@ -160,6 +199,28 @@ test "following a plan leaves a block without an input it needs just when the pl
         }
 
         trial.take_step(step)
+      }
+    }
+  })
+}
+
+test "a block that fails for want of an input was warned of, and still is afterward" {
+  each_session(:strict, (edit notebook, edit _rng) => {
+    for plan in all_plans(notebook) {
+      var trial = copy notebook
+      for step in plan.steps {
+        trial.take_step(step)
+        :run(id) = step else continue
+        cell = trial.cells[trial.position_of(id)]
+        name = cell.failed_on else continue
+        if cell.wrote.has(name) { break }  // It removed the variable itself.
+
+        // There's no warning if a cell above removed the variable, or if older code did without it.
+        is_due = not trial.stamps.has(name) and not cell.did_without.has(name)
+        input = MissingInput { block: id, name }
+        expect plan.missing.has(input) == is_due
+        expect trial.sheet.plan().missing.has(input) == is_due
+        break
       }
     }
   })
