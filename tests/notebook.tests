@@ -11,7 +11,7 @@ pub data Stamp { author: Int, session: Int, version: Int? }
 const console = -1
 
 // A read of anything but the run's own latest write.
-data Input { name: Text, stamp: Stamp? }
+data Input { name: Text, stamp: Stamp?, missed_own_write: Bool }
 
 pub data Cell {
   id: Text,
@@ -27,12 +27,31 @@ pub data Cell {
   did_without: List<Text> = [],  // These had no value for its latest run that reached the end.
 }
 
-pub data Options { hashes_values: Bool, has_branches: Bool, declares: Bool, can_fail: Bool }
+// A run in progress, of the code that its cell had when it started.
+pub data Job {
+  id: Text,
+  number: Int,
+  code: Code,
+  result: Int,
+  next: Int = 0,
+  is_edited: Bool = false,
+  saw: List<Input> = [],
+  wrote: Map<Text, Stamp> = Map(),
+}
+
+pub data Options {
+  hashes_values: Bool,
+  has_branches: Bool,
+  declares: Bool,
+  can_fail: Bool,
+  overlaps: Bool,  // The user carries on while a cell runs.
+}
 
 pub data Notebook {
   options: Options,
   sheet: Worksheet = Worksheet(),
   cells: List<Cell> = [],
+  job: Job? = none,
   values: Map<Text, Int> = Map(),
   stamps: Map<Text, Stamp> = Map(),
   session: Int = 0,
@@ -48,25 +67,31 @@ pub fn messy_notebook(edit rng: random.Rng, options: Options) -> Notebook {
     notebook.run(at)
   }
 
-  for _ in 0..rng.below(6) { notebook.act(edit rng) }
+  for _ in 0..rng.below(if options.overlaps { 40 } else { 6 }) { notebook.act(edit rng) }
+  notebook.finish()
   notebook
 }
 
-// Does one thing that a user might. Ids are few, so those of deleted cells get used again.
+// Does one thing that a user might, or lets the run in progress go on a little. Ids are few, so
+// those of deleted cells get used again.
 pub fn Notebook.act(edit self, edit rng: random.Rng) {
-  id = "{rng.below(7)}"
+  var id = "{rng.below(7)}"
+  if @job is some(job) {
+    match rng.below(8) {
+      0..=4 => return @advance()
+      5 => return @meddle(edit rng)
+      6 => id = job.id
+      else => {}
+    }
+  }
+
   at = @cells.find_where(cell => cell.id == id) else {
     @insert(id, rng.below(@cells.size + 1), @new_code(edit rng))
     return
   }
 
   match rng.below(14) {
-    0 | 1 => {
-      @cells[at].code = @new_code(edit rng)
-      @cells[at].is_clean = false
-      @sheet.mark_edited(id)
-      @declare(at)
-    }
+    0 | 1 => @rewrite(at, @new_code(edit rng))
     2 | 3 => {
       to = rng.below(@cells.size)
       cell = @cells.remove(at)
@@ -77,14 +102,41 @@ pub fn Notebook.act(edit self, edit rng: random.Rng) {
       _ = @cells.remove(at)
       @sheet.delete(id)
     }
-    5 => @run(at, interrupt_at: rng.below(@cells[at].code.statements.size + 1))
-    6 => {
-      name = names[rng.below(names.size)]
-      @sheet.record_outside_write(name, @store(name, rng.below(1000), console).version)
+    5 => {
+      if @job is none { @start_and_advance(at, edit rng) }
+      @interrupt()
     }
+    6 => @meddle(edit rng)
     7 => @restart()
-    else => @run(at)
+    else => if @job is some(job) {
+      expect @sheet.start_run(id) fails :already_running(running) and running == job.id
+    } else if @options.overlaps {
+      @start(at)
+    } else {
+      @run(at)
+    }
   }
+}
+
+// Leaves the cell partway through its run, unless it fails first.
+pub fn Notebook.start_and_advance(edit self, at: Int, edit rng: random.Rng) {
+  @start(at)
+  for _ in 0..rng.below(@cells[at].code.statements.size + 1) { @advance() }
+}
+
+// Sets or removes a variable from the console.
+fn Notebook.meddle(edit self, edit rng: random.Rng) {
+  name = names[rng.below(names.size)]
+  if rng.below(2) == 0 { return @take_step(:remove(name)) }
+  @sheet.record_outside_write(name, @store(name, rng.below(1000), console).version)
+}
+
+fn Notebook.rewrite(edit self, at: Int, code: Code) {
+  @cells[at].code = code
+  @cells[at].is_clean = false
+  if edit @job is some(job) and job.number == @cells[at].number { job.is_edited = true }
+  @sheet.mark_edited(@cells[at].id)
+  @declare(at)
 }
 
 fn Notebook.new_code(self, edit rng: random.Rng) -> Code {
@@ -104,6 +156,7 @@ fn Notebook.declare(edit self, at: Int) {
   edit cell = @cells[at]
   cell.may_read = Set.of(cell.code.inputs())
   cell.may_write = Set.of(cell.code.outputs())
+  if @job is some(job) and job.number == cell.number { cell.may_write.extend(job.wrote.keys()) }
   @sheet.declare(cell.id, cell.code.inputs(), cell.code.outputs())
 }
 
@@ -123,6 +176,7 @@ pub fn Notebook.take_step(edit self, step: Step) {
 }
 
 pub fn Notebook.restart(edit self) {
+  if @job.take() is some(job) { @end(job, has_finished: false) }
   @values.clear()
   @stamps.clear()
   @session += 1
@@ -130,57 +184,93 @@ pub fn Notebook.restart(edit self) {
   @sheet.record_restart()
 }
 
-pub fn Notebook.run(edit self, at: Int, interrupt_at: Int? = none) {
-  var cell = @cells[at]
-  code = cell.code
-  cell.saw.clear()
-  cell.wrote.clear()
-  cell.failed_on = none
-  @sheet.start_run(cell.id)
+pub fn Notebook.run(edit self, at: Int) {
+  @start(at)
+  @finish()
+}
 
-  var result = code.salt
-  for statement in code.statements[..interrupt_at else code.statements.size] {
-    if statement.is_branch and result % 2 == 0 { continue }
+pub fn Notebook.start(edit self, at: Int) {
+  edit cell = @cells[at]
+  cell.is_clean = false
+  @job = Job { id: cell.id, number: cell.number, code: cell.code, result: cell.code.salt }
+  @sheet.start_run(cell.id)
+}
+
+// Lets any run in progress go on until it ends.
+pub fn Notebook.finish(edit self) {
+  while @job is not none { @advance() }
+}
+
+// Carries out the next statement of any run in progress, or ends it if there are no more.
+pub fn Notebook.advance(edit self) {
+  var job = @job.take() else return
+  statement = job.code.statements.get(job.next) else {
+    @sheet.finish_run()
+    return @end(job, has_finished: true)
+  }
+
+  if not statement.is_branch or job.result % 2 == 1 {
     match statement.action {
-      :load | :need => result = mix(result, @load(statement.name, edit cell))
-      :save => @save(statement.name, result, edit cell)
-      :remove => @save(statement.name, none, edit cell)
+      :load | :need => job.result = mix(job.result, @load(statement.name, edit job))
+      :save => @save(statement.name, job.result, edit job)
+      :remove => @save(statement.name, none, edit job)
     }
 
     if statement.action is :need and not @values.has(statement.name) {
-      cell.failed_on = statement.name
-      break
+      @sheet.fail_run()
+      return @end(job, has_finished: false, failed_on: statement.name)
     }
   }
 
-  has_finished = interrupt_at is none and cell.failed_on is none
-  if has_finished {
-    cell.may_read.clear()
-    cell.may_write.clear()
-    cell.did_without =
-      cell.saw.filter(input => input.stamp?.version is none).map(input => input.name)
-    @sheet.finish_run()
-  } else {
-    @sheet.fail_run()
-  }
-
-  cell.may_read.extend(cell.saw.map(input => input.name))
-  cell.may_write.extend(cell.wrote.keys())
-  cell.is_clean = has_finished
-  cell.output = result
-  @cells[at] = cell
+  job.next += 1
+  @job = job
 }
 
-fn Notebook.load(edit self, name: Str, edit cell: Cell) -> Int? {
+pub fn Notebook.interrupt(edit self) {
+  job = @job.take() else return
+  @sheet.fail_run()
+  @end(job, has_finished: false)
+}
+
+fn Notebook.end(edit self, job: Job, has_finished: Bool, failed_on: Text? = none) {
+  edit cell = @cells.first_where(each => each.number == job.number) else return
+  cell.output = job.result
+  cell.is_clean = has_finished and not job.is_edited
+  cell.failed_on = failed_on
+  cell.saw = job.saw
+  cell.wrote = job.wrote
+  if has_finished {
+    cell.did_without =
+      job.saw.filter(input => input.stamp?.version is none).map(input => input.name)
+  }
+
+  if cell.is_clean {
+    cell.may_read.clear()
+    cell.may_write.clear()
+  }
+
+  cell.may_read.extend(job.saw.map(input => input.name))
+  cell.may_write.extend(job.wrote.keys())
+}
+
+fn Notebook.load(edit self, name: Str, edit job: Job) -> Int? {
   stamp = @stamps.get(name)
-  if not cell.wrote.has(name) { cell.saw.push(Input { name, stamp }) }
+  own = job.wrote.get(name)
+  if own is none or own != stamp {
+    job.saw.push(Input { name, stamp, missed_own_write: own is not none })
+  }
+
   @sheet.record_read(name, stamp?.version)
   @values.get(name)
 }
 
-fn Notebook.save(edit self, name: Str, value: Int?, edit cell: Cell) {
-  stamp = @store(name, value, cell.number)
-  cell.wrote[name] = stamp
+fn Notebook.save(edit self, name: Str, value: Int?, edit job: Job) {
+  stamp = @store(name, value, job.number)
+  job.wrote[name] = stamp
+  if edit @cells.first_where(each => each.number == job.number) is some(cell) {
+    cell.may_write.add(name)
+  }
+
   @sheet.record_write(name, stamp.version)
 }
 
@@ -198,7 +288,7 @@ fn Notebook.store(edit self, name: Str, value: Int?, author: Int) -> Stamp {
 pub fn Notebook.is_current(self, at: Int) -> Bool { @cells[at].is_clean and @had_valid_inputs(at) }
 
 pub fn Notebook.had_valid_inputs(self, at: Int) -> Bool {
-  @cells[at].saw.all(input => @is_valid(input.name, input.stamp, at))
+  @cells[at].saw.all(input => not input.missed_own_write and @is_valid(input.name, input.stamp, at))
 }
 
 pub fn Notebook.is_valid(self, name: Str, stamp: Stamp?, at: Int) -> Bool {

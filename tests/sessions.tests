@@ -6,12 +6,14 @@ import ./notebook { Notebook, Options, messy_notebook }
 import ./programs { names }
 
 // In a predictable session, the package is told just what each block will read and write. In a
-// strict one, code may fail on an undefined variable.
-table Kind          | is_predictable: Bool | is_strict: Bool {
-  predictable       | true                 | false
-  surprising        | false                | false
-  strict            | true                 | true
-  strict_surprising | false                | true
+// strict one, code may fail on an undefined variable. In a hectic one, the user also edits, moves,
+// deletes and uses the console while a cell runs.
+table Kind          | is_predictable: Bool | is_strict: Bool | overlaps: Bool {
+  predictable       | true                 | false           | false
+  surprising        | false                | false           | false
+  strict            | true                 | true            | false
+  strict_surprising | false                | true            | false
+  hectic            | false                | true            | true
 }
 
 fn each_session(kind: Kind, check: fn(edit Notebook, edit random.Rng)) {
@@ -22,6 +24,7 @@ fn each_session(kind: Kind, check: fn(edit Notebook, edit random.Rng)) {
       has_branches: not kind.is_predictable,
       declares: kind.is_predictable or seed % 3 == 0,
       can_fail: kind.is_strict,
+      overlaps: kind.overlaps,
     }
 
     var notebook = messy_notebook(edit rng, options)
@@ -30,8 +33,8 @@ fn each_session(kind: Kind, check: fn(edit Notebook, edit random.Rng)) {
 }
 
 test "stale blocks and variables are just those that the spec's definition gives" {
-  each_session(each(Kind.surprising, :strict_surprising), (edit notebook, edit rng) => {
-    for _ in 0..10 {
+  each_session(each(Kind.surprising, :strict_surprising, :hectic), (edit notebook, edit rng) => {
+    for _ in 0..if notebook.options.overlaps { 30 } else { 10 } {
       notebook.act(edit rng)
       stale = notebook.sheet.stale_blocks()
       expect stale.all(block => not block.reasons.is_empty())
@@ -52,7 +55,7 @@ test "stale blocks and variables are just those that the spec's definition gives
 
 // A stale block might write anything when it next runs, so this stops at the first of those.
 test "the outputs above the first stale block are those of a fresh run" {
-  each_session(each(Kind.surprising, :strict_surprising), (edit notebook, edit _rng) => {
+  each_session(each(Kind.surprising, :strict_surprising, :hectic), (edit notebook, edit _rng) => {
     fresh = notebook.fresh_run()
     for at, cell in notebook.cells {
       if not notebook.sheet.is_current(cell.id) { break }
@@ -76,6 +79,17 @@ test "a whole plan runs each block on the right inputs, and ends as a fresh run 
       if step is :run(id) { expect notebook.sheet.is_current(id) }
     }
 
+    expect_restored(notebook)
+  })
+}
+
+test "a plan that's made in the middle of a run is right once that run is interrupted" {
+  each_session(:predictable, (edit notebook, edit rng) => {
+    if notebook.cells.is_empty() { return }
+    notebook.start_and_advance(rng.below(notebook.cells.size), edit rng)
+    plan = notebook.sheet.plan()
+    notebook.interrupt()
+    for step in plan.steps { notebook.take_step(step) }
     expect_restored(notebook)
   })
 }
@@ -126,7 +140,7 @@ fn catch_up(edit notebook: Notebook) -> Int? {
 }
 
 test "following the plans gets as far as a fresh run does, and fails just where it does" {
-  each_session(each(Kind.strict, :strict_surprising), (edit notebook, edit _rng) => {
+  each_session(each(Kind.strict, :strict_surprising, :hectic), (edit notebook, edit _rng) => {
     fresh = notebook.fresh_run()
     failure = catch_up(edit notebook)
     expect failure == fresh.cells.find_where(cell => cell.failed_on is not none)
@@ -172,7 +186,7 @@ fn all_plans(notebook: Notebook) -> List<Plan> {
 }
 
 test "a plan warns of just the inputs that the rule gives, once each and from the top down" {
-  each_session(each(Kind.surprising, :strict_surprising), (edit notebook, edit rng) => {
+  each_session(each(Kind.surprising, :strict_surprising, :hectic), (edit notebook, edit rng) => {
     for _ in 0..3 {
       notebook.act(edit rng)
       for plan in all_plans(notebook) {
