@@ -10,8 +10,10 @@ pub data Stamp { author: Int, session: Int, version: Int? }
 
 const console = -1
 
+pub fn Stamp.is_from_console(self) -> Bool { @author == console }
+
 // A read of anything but the run's own latest write.
-data Input { name: Text, stamp: Stamp?, missed_own_write: Bool }
+pub data Input { name: Text, stamp: Stamp?, missed_own_write: Bool }
 
 pub data Cell {
   id: Text,

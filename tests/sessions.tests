@@ -1,8 +1,8 @@
 // Tries the package on many random sessions of a real notebook.
 
 import random
-import worksheets { MissingInput, Plan }
-import ./notebook { Notebook, Options, messy_notebook }
+import worksheets { MissingInput, Plan, StaleValue }
+import ./notebook { Notebook, Options, Stamp, messy_notebook }
 import ./programs { names }
 
 // In a predictable session, the package is told just what each block will read and write. In a
@@ -49,6 +49,55 @@ test "stale blocks and variables are just those that the spec's definition gives
       })
 
       expect notebook.sheet.stale_variables().map(value => value.name).sorted() == invalid.sorted()
+    }
+  })
+}
+
+// Whether the problem says something true of this value, as seen from this position.
+fn is_true(notebook: Notebook, stale: StaleValue, stamp: Stamp?, at: Int) -> Bool {
+  cells = notebook.cells
+  writer = cells[..at].find_last_where(cell => cell.may_write.has(stale.name))
+  origin = cells.find_where(cell => cell.number == stamp?.author) else return match stale.problem {
+    :missed_writer(id) => stamp is none and writer == notebook.position_of(id)
+    :from_deleted(_) => stamp is some(known) and not known.is_from_console()
+    :from_outside => stamp is some(known) and known.is_from_console()
+    else => false
+  }
+
+  author = cells[origin]
+  is_latest = author.wrote.get(stale.name) == stamp
+  is_running = notebook.job?.number == author.number
+  match stale.problem {
+    :from_deleted(_) | :from_outside => false
+    :from_below(id) => id == author.id and origin > at
+    :from_itself => origin == at
+    :missed_writer(id) => writer == notebook.position_of(id) and origin < notebook.position_of(id)
+    :stale_writer(id) => id == author.id and writer == origin and (is_latest or is_running)
+    :outdated(id) =>
+      id == author.id and origin < at and (writer != origin or not (is_latest or is_running))
+  }
+}
+
+test "each reason that's given for a stale value is true" {
+  each_session(:hectic, (edit notebook, edit rng) => {
+    for _ in 0..20 {
+      notebook.act(edit rng)
+      for stale in notebook.sheet.stale_variables() {
+        expect is_true(notebook, stale, notebook.stamps.get(stale.name), notebook.cells.size)
+      }
+
+      for block in notebook.sheet.stale_blocks() {
+        at = notebook.position_of(block.id)
+        for reason in block.reasons {
+          :bad_read(stale) = reason else continue
+          inputs = notebook.cells[at].saw.filter(input => input.name == stale.name)
+          if inputs.any(input => input.missed_own_write or input.stamp != inputs[0].stamp) {
+            expect stale.problem is :from_outside
+          } else {
+            expect is_true(notebook, stale, inputs[0].stamp, at)
+          }
+        }
+      }
     }
   })
 }
