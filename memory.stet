@@ -20,7 +20,7 @@ pub fn Value.version(self) -> Version? {
   }
 }
 
-pub type Memory { pub readonly values: Map<Text, Value> = Map(), session: Int = 0 }
+pub type Memory { pub readonly values: Map<Text, Value> = Map(), pub readonly session: Int = 0 }
 
 pub fn Memory.new() -> Memory { Memory {} }
 

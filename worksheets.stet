@@ -8,6 +8,7 @@ import ./meaning
 import ./memory { Memory, Value }
 import ./outline { Outline }
 import ./planning
+import ./recording
 import ./staleness
 
 // The host's number for a value, such as a count of writes or a hash of its contents. Until the
@@ -62,7 +63,19 @@ pub type Worksheet {
   claim every block in @blocks {
     block.key.serial < @next_serial and meaning.is_faithful(block)
   }
-  claim if @active is some(active) { meaning.is_run_by(active.run, active.key) }
+  claim if @active is some(active) {
+    active.key.serial < @next_serial and meaning.is_run_by(active.run, active.key)
+  }
+
+  // Just one block is running, and it already counts as a writer of all that it has written.
+  claim every block in @blocks {
+    if @active is some(active) and active.key == block.key {
+      block.progress is :running
+        and every name, _ in active.run.writes { block.expected.writes.has(name) }
+    } else {
+      block.progress is not :running
+    }
+  }
 
   // A deleted block never comes back, even if its id does.
   claim every pub method {
@@ -149,6 +162,16 @@ pub fn Worksheet.declare(edit self, id: Str, reads: [Text], writes: [Text]) fail
 // there would be no telling whose reads were whose.
 pub fn Worksheet.start_run(edit self, id: Str) fails Refusal {
   claim if fails { identical(self, old self) }
+  claim succeeds == (old @active is none and (old self).has_block(id))
+  claim identical(@memory, old @memory) and recording.changes_only(old @blocks, @blocks, id)
+  claim every at, block in old @blocks {
+    if succeeds and block.key.id == id {
+      identical(@blocks[at], Block { ..block, progress: :running, is_edited: false })
+        and @active is some(active)
+        and active.key == block.key
+        and recording.is_blank(active.run)
+    }
+  }
 
   if @active is some(active) { fail :already_running(active.key.id) }
   at = @position_of(id)
@@ -160,6 +183,15 @@ pub fn Worksheet.start_run(edit self, id: Str) fails Refusal {
 // Reports that the running block read a variable. The version is none if it wasn't defined.
 pub fn Worksheet.record_read(edit self, name: Str, version: Version?) fails Refusal {
   claim if fails { identical(self, old self) }
+  claim fails == (old @active is none)
+  claim identical(@blocks, old @blocks)
+  claim if old @active is some(before) {
+    value = recording.value_seen(old @memory, name, version)
+    recording.sets(old @memory, @memory, name, value)
+      and @active is some(after)
+      and after.key == before.key
+      and recording.adds_read(before.run, after.run, name, value)
+  }
 
   edit active = @active else fail :nothing_running
   active.run.add_read(name, @memory.observe(name, version))
@@ -168,6 +200,22 @@ pub fn Worksheet.record_read(edit self, name: Str, version: Version?) fails Refu
 // Reports that the running block wrote a variable. The version is none if it removed it.
 pub fn Worksheet.record_write(edit self, name: Str, version: Version?) fails Refusal {
   claim if fails { identical(self, old self) }
+  claim fails == (old @active is none)
+  claim if old @active is some(before) {
+    value = recording.written_value(old @memory, before.key, version)
+    recording.sets(old @memory, @memory, name, value)
+      and @active is some(after)
+      and after.key == before.key
+      and recording.adds_write(before.run, after.run, name, value)
+  }
+
+  claim @blocks.size == old @blocks.size and every at, block in old @blocks {
+    if old @active is some(active) and active.key == block.key {
+      recording.adds_output(block, @blocks[at], name)
+    } else {
+      identical(@blocks[at], block)
+    }
+  }
 
   edit active = @active else fail :nothing_running
   active.run.writes[name] = @memory.write(name, version, active.key)
@@ -179,6 +227,8 @@ pub fn Worksheet.record_write(edit self, name: Str, version: Version?) fails Ref
 // Reports that the running block reached its end.
 pub fn Worksheet.finish_run(edit self) fails Refusal {
   claim if fails { identical(self, old self) }
+  claim fails == (old @active is none)
+  claim @has_ended_run(old self, has_finished: true) and identical(@memory, old @memory)
   claim every block in @blocks {
     every name: Text {
       block.can_do_without.has(name)
@@ -197,6 +247,8 @@ pub fn Worksheet.finish_run(edit self) fails Refusal {
 // Reports that the running block stopped early, by an error or an interrupt.
 pub fn Worksheet.fail_run(edit self) fails Refusal {
   claim if fails { identical(self, old self) }
+  claim fails == (old @active is none)
+  claim @has_ended_run(old self, has_finished: false) and identical(@memory, old @memory)
 
   if @active is none { fail :nothing_running }
   @end_any_run(has_finished: false)
@@ -205,11 +257,17 @@ pub fn Worksheet.fail_run(edit self) fails Refusal {
 // Reports a write that no block made, such as one from a console. The version is none if the
 // variable was removed.
 pub fn Worksheet.record_outside_write(edit self, name: Str, version: Version?) {
+  claim identical(self, Worksheet { ..old self, memory: @memory })
+  claim recording.sets(old @memory, @memory, name, recording.outside_value(version))
+
   @memory.write_outside(name, version)
 }
 
 // Reports that the kernel has lost all its variables. A run that was in progress has failed.
 pub fn Worksheet.record_restart(edit self) {
+  claim @has_ended_run(old self, has_finished: false)
+  claim @memory.values.is_empty() and @memory.session > old @memory.session
+
   @end_any_run(has_finished: false)
   @memory.restart()
 }
@@ -301,6 +359,20 @@ fn Worksheet.end_any_run(edit self, has_finished: Bool) {
 
 fn Worksheet.position_of(self, id: Str) -> Size fails Refusal {
   @blocks.find_where(block => block.key.id == id) else fail :unknown_block(id)
+}
+
+spec fn Worksheet.has_block(self, id: Text) -> Bool {
+  any block in @blocks { block.key.id == id }
+}
+
+// Any run that was in progress before is now on record as its block's last.
+spec fn Worksheet.has_ended_run(self, before: Worksheet, has_finished: Bool) -> Bool {
+  @active is none
+    and if before.active is some(active) {
+      recording.ends_run_of(before.blocks, @blocks, active.key, active.run, has_finished)
+    } else {
+      identical(@blocks, before.blocks)
+    }
 }
 
 spec fn Worksheet.has_deleted(self, key: BlockKey) -> Bool {

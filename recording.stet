@@ -1,0 +1,108 @@
+// What each report has to do to the record, as definitions for claims to use. None of this is
+// compiled.
+
+import ./blocks { Block, BlockKey, Run }
+import ./meaning { value_of }
+import ./memory { Memory, Value, Version, Write }
+
+pub spec fn version_of(value: Value) -> Version? {
+  match value {
+    :unset => none
+    :outside(version) => version
+    :written(write) => write.version
+  }
+}
+
+pub spec fn outside_value(version: Version?) -> Value {
+  if version is none { :unset } else { :outside(version) }
+}
+
+pub spec fn written_value(memory: Memory, by: BlockKey, version: Version?) -> Value {
+  :written(Write { by, session: memory.session, version })
+}
+
+// A read is traced to the write that memory holds, but only if their versions agree.
+pub spec fn value_seen(memory: Memory, name: Text, version: Version?) -> Value {
+  held = value_of(memory, name)
+  if version_of(held) == version { held } else { outside_value(version) }
+}
+
+// The variable now holds this value, and nothing else in memory has changed.
+pub spec fn sets(before: Memory, after: Memory, name: Text, value: Value) -> Bool {
+  after.session == before.session and every other: Text {
+    value_of(after, other) == if other == name { value } else { value_of(before, other) }
+  }
+}
+
+pub spec fn is_blank(run: Run) -> Bool {
+  run.reads.is_empty() and run.writes.is_empty() and run.found_undefined.is_empty()
+}
+
+// A run depends on all that it reads, other than its own latest write. If it has already written
+// the variable or read another value of it, no block gets the credit.
+pub spec fn adds_read(before: Run, after: Run, name: Text, value: Value) -> Bool {
+  if before.writes.get(name) == value { return identical(after, before) }
+  is_consistent = not before.writes.has(name) and (before.reads.get(name) else value) == value
+  input: Value = if is_consistent { value } else { :outside(version_of(value)) }
+  identical(after.writes, before.writes) and every other: Text {
+    is_newly_undefined = other == name and version_of(value) is none
+    after.reads.get(other) == (if other == name { input } else { before.reads.get(other) })
+      and after.found_undefined.has(other)
+        == (before.found_undefined.has(other) or is_newly_undefined)
+  }
+}
+
+pub spec fn adds_write(before: Run, after: Run, name: Text, value: Value) -> Bool {
+  identical(after, Run { ..before, writes: after.writes }) and every other: Text {
+    after.writes.get(other) == if other == name { value } else { before.writes.get(other) }
+  }
+}
+
+// The same blocks are in the same order, and only the one with this id may have changed.
+pub spec fn changes_only(before: [Block], after: [Block], id: Text) -> Bool {
+  after.size == before.size and every at, block in before {
+    after[at].key == block.key and (block.key.id == id or identical(after[at], block))
+  }
+}
+
+// The block is now expected to write this variable too, and is otherwise the same.
+pub spec fn adds_output(before: Block, after: Block, name: Text) -> Bool {
+  identical(after, Block { ..before, expected: after.expected })
+    and identical(after.expected.reads, before.expected.reads)
+    and every other: Text {
+      after.expected.writes.has(other) == (other == name or before.expected.writes.has(other))
+    }
+}
+
+// The run is now on record as the block's last. What was expected of the block before still is,
+// unless this run shows all that its present code does.
+pub spec fn ends_run(before: Block, after: Block, run: Run, has_finished: Bool) -> Bool {
+  is_partial = not has_finished or before.is_edited
+  identical(after.last_run, run)
+    and after.progress == (if has_finished { :finished } else { :failed })
+    and after.is_edited == before.is_edited
+    and every name: Text {
+      after.expected.reads.has(name)
+          == (run.reads.has(name) or (is_partial and before.expected.reads.has(name)))
+        and after.expected.writes.has(name)
+          == (run.writes.has(name) or (is_partial and before.expected.writes.has(name)))
+    }
+}
+
+// Any run by this block has ended, and no other block has changed.
+pub spec fn ends_run_of(
+  before: [Block],
+  after: [Block],
+  key: BlockKey,
+  run: Run,
+  has_finished: Bool,
+) -> Bool {
+  after.size == before.size and every at, block in before {
+    after[at].key == block.key
+      and if block.key == key {
+        ends_run(block, after[at], run, has_finished)
+      } else {
+        identical(after[at], block)
+      }
+  }
+}
