@@ -38,6 +38,32 @@ pub spec fn is_blank(run: Run) -> Bool {
   run.reads.is_empty() and run.writes.is_empty() and run.found_undefined.is_empty()
 }
 
+pub spec fn is_new(block: Block, id: Text) -> Bool {
+  block.key.id == id
+    and block.progress is :never_run
+    and is_blank(block.last_run)
+    and block.expected.reads.is_empty()
+    and block.expected.writes.is_empty()
+    and block.can_do_without.is_empty()
+}
+
+// A declaration only changes what's expected of a block. It can't overrule a whole run of its
+// present code, or take back a write of its run in progress.
+pub spec fn declares(
+  before: Block,
+  after: Block,
+  reads: [Text],
+  writes: [Text],
+  active: Run?,
+) -> Bool {
+  if before.progress is :finished and not before.is_edited { return identical(after, before) }
+  identical(after, Block { ..before, expected: after.expected }) and every name: Text {
+    has_written = before.progress is :running and active is some(run) and run.writes.has(name)
+    after.expected.reads.has(name) == reads.has(name)
+      and after.expected.writes.has(name) == (writes.has(name) or has_written)
+  }
+}
+
 // A run depends on all that it reads, other than its own latest write. If it has already written
 // the variable or read another value of it, no block gets the credit.
 pub spec fn adds_read(before: Run, after: Run, name: Text, value: Value) -> Bool {

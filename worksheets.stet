@@ -94,11 +94,17 @@ pub type Worksheet {
 pub fn Worksheet.new() -> Worksheet { Worksheet {} }
 
 // Returns the blocks' ids from top to bottom.
-pub fn Worksheet.ids(self) -> List<Text> { @blocks.map(block => block.key.id) }
+pub fn Worksheet.ids(self) -> List<Text> {
+  claim result.size == @blocks.size and every at, id in result { id == @blocks[at].key.id }
+
+  @blocks.map(block => block.key.id)
+}
 
 // Adds a block that hasn't run yet. Position 0 is the top.
 pub fn Worksheet.insert(edit self, id: Str, position: Int) fails Refusal {
   claim if fails { identical(self, old self) }
+  claim succeeds == (not (old self).has_block(id) and 0 <= position <= old @blocks.size)
+  claim if succeeds { @has_inserted(old self, id, position) }
 
   if @blocks.any(block => block.key.id == id) { fail :duplicate_block(id) }
   if not (0 <= position <= @blocks.size) { fail :bad_position(position) }
@@ -109,6 +115,8 @@ pub fn Worksheet.insert(edit self, id: Str, position: Int) fails Refusal {
 // Adds a block at the bottom.
 pub fn Worksheet.append(edit self, id: Str) fails Refusal {
   claim if fails { identical(self, old self) }
+  claim fails == (old self).has_block(id)
+  claim if succeeds { @has_inserted(old self, id, old @blocks.size) }
 
   @insert(id, @blocks.size)
 }
@@ -116,6 +124,13 @@ pub fn Worksheet.append(edit self, id: Str) fails Refusal {
 // Moves a block so that it ends up at the given position.
 pub fn Worksheet.move(edit self, id: Str, position: Int) fails Refusal {
   claim if fails { identical(self, old self) }
+  claim succeeds == ((old self).has_block(id) and 0 <= position < old @blocks.size)
+  claim @keeps_kernel(old self) and every at, block in old @blocks {
+    if succeeds and block.key.id == id {
+      identical(@blocks[position], block)
+        and identical(@blocks.without(position), (old @blocks).without(at))
+    }
+  }
 
   from = @position_of(id)
   if not (0 <= position < @blocks.size) { fail :bad_position(position) }
@@ -126,6 +141,11 @@ pub fn Worksheet.move(edit self, id: Str, position: Int) fails Refusal {
 // Deletes a block. The values that it wrote stay in memory, but are never valid again.
 pub fn Worksheet.delete(edit self, id: Str) fails Refusal {
   claim if fails { identical(self, old self) }
+  claim succeeds == (old self).has_block(id)
+  claim @keeps_kernel(old self) and every at, block in old @blocks {
+    if block.key.id == id { identical(@blocks, (old @blocks).without(at)) }
+  }
+
   claim every block in old @blocks {
     if block.key.id == id { @has_deleted(block.key) }
   }
@@ -136,6 +156,12 @@ pub fn Worksheet.delete(edit self, id: Str) fails Refusal {
 // Reports that a block's code has changed.
 pub fn Worksheet.mark_edited(edit self, id: Str) fails Refusal {
   claim if fails { identical(self, old self) }
+  claim succeeds == (old self).has_block(id)
+  claim @keeps_kernel(old self) and recording.changes_only(old @blocks, @blocks, id)
+  claim every at, block in old @blocks {
+    if block.key.id == id { identical(@blocks[at], Block { ..block, is_edited: true }) }
+  }
+
   claim every at, block in @blocks {
     if block.key.id == id { not meaning.is_current(@blocks, at) }
   }
@@ -149,6 +175,13 @@ pub fn Worksheet.mark_edited(edit self, id: Str) fails Refusal {
 // already run as it's written, since that run is better evidence.
 pub fn Worksheet.declare(edit self, id: Str, reads: [Text], writes: [Text]) fails Refusal {
   claim if fails { identical(self, old self) }
+  claim succeeds == (old self).has_block(id)
+  claim @keeps_kernel(old self) and recording.changes_only(old @blocks, @blocks, id)
+  claim every at, block in old @blocks {
+    if block.key.id == id {
+      recording.declares(block, @blocks[at], reads, writes, @active?.run)
+    }
+  }
 
   at = @position_of(id)
   if @blocks[at].has_run_as_written() { return }
@@ -363,6 +396,19 @@ fn Worksheet.position_of(self, id: Str) -> Size fails Refusal {
 
 spec fn Worksheet.has_block(self, id: Text) -> Bool {
   any block in @blocks { block.key.id == id }
+}
+
+// Memory and any run in progress are as they were before.
+spec fn Worksheet.keeps_kernel(self, before: Worksheet) -> Bool {
+  identical(@memory, before.memory) and identical(@active, before.active)
+}
+
+// The only change is a block at this position that has no past.
+spec fn Worksheet.has_inserted(self, before: Worksheet, id: Text, position: Int) -> Bool {
+  @keeps_kernel(before)
+    and 0 <= position < @blocks.size
+    and recording.is_new(@blocks[position], id)
+    and identical(@blocks.without(position), before.blocks)
 }
 
 // Any run that was in progress before is now on record as its block's last.
