@@ -3,6 +3,8 @@
 
 pub module
 
+part histories
+
 import ./blocks { Block, BlockKey, Footprint, Run }
 import ./meaning
 import ./memory { Memory, Value }
@@ -81,6 +83,25 @@ pub type Worksheet {
   claim every pub method {
     every key: BlockKey {
       if (old self).has_deleted(key) { @has_deleted(key) }
+    }
+  }
+
+  // An edit is remembered until the block starts another run.
+  claim every pub method except [start_run] {
+    every before in (old self).blocks {
+      every block in @blocks {
+        if block.key == before.key and before.is_edited { block.is_edited }
+      }
+    }
+  }
+
+  // Only a run that reaches its end can make a block count as having run as it's written, and what
+  // that run read and wrote stays on record for as long as it does.
+  claim every pub method except [finish_run] {
+    every block in @blocks {
+      if block.has_run_as_written() {
+        any before in (old self).blocks { identical(block, before) }
+      }
     }
   }
 
