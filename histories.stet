@@ -71,3 +71,71 @@ spec fn rerun_after(calls: [Call], id: Text) -> Rerun {
     else => before
   }
 }
+
+// A block that's current after a run has read just the versions that a run from the top would have
+// given it, and what's on record for the blocks below is just what it last wrote. This goes by the
+// reports, whatever else the host does in between.
+fn current_run_read_right_versions(edit sheet: Worksheet, id: Str, calls: [Call]) fails Refusal {
+  proved require every call in calls { call is not (:finish_run | :fail_run | :record_restart) }
+  claim every at, block in sheet.blocks {
+    if succeeds and block.key.id == id and meaning.is_current(sheet.blocks, at) {
+      has_writes_of(block.last_run, calls) and every index, call in calls {
+        if call is :record_read(name, version) {
+          version == version_due(sheet.blocks, at, calls[..index], name)
+        }
+      }
+    }
+  }
+
+  sheet.start_run(id)
+  for done, call in calls {
+    invariant sheet.active is some(active)
+      and has_writes_of(active.run, calls[..done])
+      and has_reads_of(active.run, calls[..done])
+    invariant every block in sheet.blocks {
+      if block.key.id == id { block.progress is :running | :never_run }
+    }
+
+    sheet.make(call)
+  }
+
+  sheet.finish_run()
+}
+
+// The version that a block should find, after these calls in its run: its own latest write, or else
+// the nearest earlier writer's.
+spec fn version_due(blocks: [Block], at: Int, calls: [Call], name: Text) -> Version? {
+  if last_write(calls, name) is some(:record_write(_, version)) { return version }
+  writer = meaning.nearest_writer(blocks, name, at) else return none
+  recording.version_of(blocks[writer].last_run.writes.get(name) else :unset)
+}
+
+spec fn last_write(calls: [Call], name: Text) -> Call? {
+  last = try calls.last()
+  if last is :record_write(written, _) and written == name { return last }
+  last_write(calls[..calls.size - 1], name)
+}
+
+spec fn has_writes_of(run: Run, calls: [Call]) -> Bool {
+  every name: Text {
+    if run.writes.get(name) is some(value) {
+      last_write(calls, name) == Call.record_write(name, recording.version_of(value))
+    } else {
+      last_write(calls, name) is none
+    }
+  }
+}
+
+// Each read is of the run's own latest write or is on record, unless the run is spoiled anyway.
+spec fn has_reads_of(run: Run, calls: [Call]) -> Bool {
+  every index, call in calls {
+    if call is :record_read(name, version) {
+      run.reads.get(name) is some(:outside(_))
+        or if last_write(calls[..index], name) is some(own) {
+          own == :record_write(name, version)
+        } else {
+          run.reads.get(name) is some(value) and recording.version_of(value) == version
+        }
+    }
+  }
+}
