@@ -83,8 +83,36 @@ pub spec fn flags_current(flags: [Bool], blocks: [Block]) -> Bool {
   flags.size == blocks.size and every at, flag in flags { flag == is_current(blocks, at) }
 }
 
+// Each block that this one is expected to read from is flagged.
+pub spec fn flags_writers(flags: [Bool], blocks: [Block], at: Int) -> Bool {
+  flags.size == blocks.size and 0 <= at < blocks.size and every name in blocks[at].expected.reads {
+    if nearest_writer(blocks, name, at) is some(writer) { flags[writer] }
+  }
+}
+
 pub spec fn runs_stale_blocks(blocks: [Block], steps: [Step]) -> Bool {
   every at, block in blocks { is_current(blocks, at) or steps.has(:run(block.key.id)) }
+}
+
+// These steps leave the block current, if each of them has its inputs in place. That's so even if
+// every rerun writes new versions.
+pub spec fn ends_current(blocks: [Block], steps: [Step], at: Int) -> Bool {
+  decreases max(at, 0)
+
+  if not (0 <= at < blocks.size) { return false }
+  is_settled(blocks, steps, at) and every name in blocks[at].expected.reads {
+    if nearest_writer(blocks, name, at) is some(writer) { ends_current(blocks, steps, writer) }
+  }
+}
+
+// The block was current or one of these steps runs it, and no block that it reads from runs later.
+pub spec fn is_settled(blocks: [Block], steps: [Step], at: Int) -> Bool {
+  if not (0 <= at < blocks.size) { return false }
+  last = steps.last() else return is_current(blocks, at)
+  if last == :run(blocks[at].key.id) { return true }
+  is_settled(blocks, steps[..steps.size - 1], at) and every name in blocks[at].expected.reads {
+    if nearest_writer(blocks, name, at) is some(writer) { last != :run(blocks[writer].key.id) }
+  }
 }
 
 // Whenever a step runs a block, the steps before it have left each of its inputs in place.

@@ -53,12 +53,29 @@ pub fn Outline.writer_above(self, name: Str, at: Size) -> Size? {
 // Flags the target, and each block that it's expected to read from, directly or through others.
 pub fn Outline.with_ancestors(self, target: Size) -> List<Bool> {
   claim result.size == @blocks.size and result[target]
+  claim every at in 0..@blocks.size {
+    if result[at] { meaning.flags_writers(result, @blocks, at) }
+  }
 
   var flags = List.filled(@blocks.size, false)
   flags[target] = true
   for at in reverse 0..target + 1 {
+    invariant every below in at..@blocks.size {
+      if flags[below] { meaning.flags_writers(flags, @blocks, below) }
+    }
+
     if not flags[at] { continue }
-    for name in @blocks[at].expected.reads {
+    reads = @blocks[at].expected.reads
+    for name in reads {
+      invariant every below in at + 1..@blocks.size {
+        if flags[below] { meaning.flags_writers(flags, @blocks, below) }
+      }
+
+      invariant every done in reads {
+        _rest.has(done)
+          or if meaning.nearest_writer(@blocks, done, at) is some(writer) { flags[writer] }
+      }
+
       if @writer_above(name, at) is some(writer) { flags[writer] = true }
     }
   }

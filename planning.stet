@@ -44,17 +44,21 @@ pub fn plan_all(blocks: [Block], memory: Memory) -> Plan {
   proved require meaning.has_unique_ids(blocks)
   claim meaning.restores_inputs(blocks, memory, result.steps)
   claim meaning.runs_stale_blocks(blocks, result.steps)
+  claim every at in 0..blocks.size { meaning.ends_current(blocks, result.steps, at) }
   claim meaning.warns_exactly(blocks, result)
 
   outline = Outline(blocks)
   current = outline.find_current()
-  var rules = block_rules(outline, memory, current, List.filled(blocks.size, true))
+  wanted = List.filled(blocks.size, true)
+  var rules = block_rules(outline, memory, current, wanted)
 
   // At the end, memory has to be right for a block below all the others.
   for name in outline.written_names() {
     invariant every at in 0..blocks.size {
       meaning.is_current(blocks, at) or has_implication(rules, :always, :runs(at))
     }
+
+    invariant every at in 0..blocks.size { has_reader_rules(rules, blocks, at) }
 
     rules.push(restoring_rule(outline, memory, current, :always, name, blocks.size))
   }
@@ -66,10 +70,13 @@ pub fn plan_all(blocks: [Block], memory: Memory) -> Plan {
   // Leftovers that weren't in any block's way go last.
   planned = Set.of(plan.steps)
   for name, value in memory.values {
+    invariant every at in 0..blocks.size { meaning.is_settled(blocks, plan.steps, at) }
+
     is_leftover = value.version() is not none and outline.writer_above(name, blocks.size) is none
     if is_leftover and not planned.has(:remove(name)) { plan.steps.push(:remove(name)) }
   }
 
+  proof settled_is_enough(blocks, plan.steps, wanted, blocks.size)
   plan
 }
 
@@ -77,13 +84,17 @@ pub fn plan_block(blocks: [Block], memory: Memory, target: Size) -> Plan {
   proved require meaning.has_unique_ids(blocks) and target < blocks.size
   claim meaning.restores_inputs(blocks, memory, result.steps)
   claim meaning.is_current(blocks, target) or result.steps.has(:run(blocks[target].key.id))
+  claim meaning.ends_current(blocks, result.steps, target)
   claim meaning.warns_exactly(blocks, result)
 
   outline = Outline(blocks)
-  rules = block_rules(outline, memory, outline.find_current(), outline.with_ancestors(target))
+  wanted = outline.with_ancestors(target)
+  rules = block_rules(outline, memory, outline.find_current(), wanted)
   facts = consequences(Fact.always, rules)
   proof obeying_is_enough(rules, blocks, memory, facts)
-  plan_from(outline, memory, facts)
+  plan = plan_from(outline, memory, facts)
+  proof settled_is_enough(blocks, plan.steps, wanted, blocks.size)
+  plan
 }
 
 // Returns the rules for making the wanted blocks current. Their writers have to be wanted too.
@@ -101,11 +112,19 @@ fn block_rules(
     if wanted[at] and not current[at] { has_implication(result, :always, :runs(at)) }
   }
 
+  claim every at in 0..blocks.size {
+    if wanted[at] { has_reader_rules(result, blocks, at) }
+  }
+
   var rules = List<Rule<Fact>>()
   for at in 0..outline.blocks.size {
     invariant every above in 0..at { has_block_rules(rules, blocks, memory, above) }
     invariant every above in 0..at {
       if wanted[above] and not current[above] { has_implication(rules, :always, :runs(above)) }
+    }
+
+    invariant every above in 0..at {
+      if wanted[above] { has_reader_rules(rules, blocks, above) }
     }
 
     rules.append(rules_for(outline, memory, current, at, wanted[at]))
@@ -126,12 +145,17 @@ fn rules_for(
   proved require meaning.flags_current(current, blocks) and at < blocks.size
   claim has_block_rules(result, blocks, memory, at)
   claim if is_wanted and not current[at] { has_implication(result, :always, :runs(at)) }
+  claim if is_wanted { has_reader_rules(result, blocks, at) }
 
   expected = outline.blocks[at].expected
   var rules = List<Rule<Fact>>()
   for name in expected.reads {
     invariant every done in expected.reads {
       _rest.has(done) or has_read_rule(rules, blocks, memory, done, at)
+    }
+
+    invariant every done in expected.reads {
+      if is_wanted and not _rest.has(done) { has_reader_rule(rules, blocks, done, at) }
     }
 
     rules.push(restoring_rule(outline, memory, current, :runs(at), name, at))
@@ -144,6 +168,7 @@ fn rules_for(
 
   for name in expected.writes {
     invariant every done in expected.reads { has_read_rule(rules, blocks, memory, done, at) }
+    invariant if is_wanted { has_reader_rules(rules, blocks, at) }
     invariant every done in expected.writes {
       _rest.has(done) or has_write_rules(rules, blocks, done, at)
     }
@@ -189,6 +214,10 @@ fn plan_from(outline: Outline, memory: Memory, facts: Set<Fact>) -> Plan {
     if facts.has(:runs(at)) { result.steps.has(:run(block.key.id)) }
   }
 
+  claim every at in 0..blocks.size {
+    if keeps_up(facts, blocks, at) { meaning.is_settled(blocks, result.steps, at) }
+  }
+
   claim meaning.warns_exactly(blocks, result)
 
   var plan = Plan {}, removed = Set<Text>()
@@ -199,6 +228,7 @@ fn plan_from(outline: Outline, memory: Memory, facts: Set<Fact>) -> Plan {
     }
 
     invariant every name: Text { follows(plan.steps, removed, facts, blocks, name, at) }
+    invariant settles_up_to(plan.steps, facts, blocks, at)
     invariant meaning.warns_exactly(blocks, plan)
 
     if not facts.has(:runs(at)) { continue }
@@ -213,6 +243,7 @@ fn plan_from(outline: Outline, memory: Memory, facts: Set<Fact>) -> Plan {
         _rest.has(done) or meaning.is_in_place(blocks, memory, plan.steps, done, at)
       }
 
+      invariant settles_up_to(plan.steps, facts, blocks, at)
       invariant is_warning_of(plan, blocks, at, _rest)
 
       if outline.writer_above(name, at) is not none { continue }

@@ -377,6 +377,7 @@ pub fn Worksheet.stale_variables(self) -> List<StaleValue> {
 pub fn Worksheet.plan(self) -> Plan {
   claim meaning.restores_inputs(@blocks, @memory, result.steps)
   claim meaning.runs_stale_blocks(@blocks, result.steps)
+  claim every at in 0..@blocks.size { meaning.ends_current(@blocks, result.steps, at) }
   claim meaning.warns_exactly(@blocks, result)
   claim meaning.warns_of_unset_inputs(@blocks, @memory, result.steps, result.missing) by {
     planning.unset_inputs_are_missing(@blocks, @memory, result.steps, result.missing)
@@ -400,6 +401,10 @@ pub fn Worksheet.plan_for(self, id: Str) -> Plan fails Refusal {
     if succeeds and block.key.id == id {
       meaning.is_current(@blocks, at) or result.steps.has(:run(id))
     }
+  }
+
+  claim every at, block in @blocks {
+    if succeeds and block.key.id == id { meaning.ends_current(@blocks, result.steps, at) }
   }
 
   planning.plan_block(@blocks, @memory, @position_of(id))

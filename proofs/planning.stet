@@ -1,5 +1,5 @@
-// Why a plan restores its inputs: the rules cover every read and write, facts that obey them are
-// enough, and the steps follow the facts.
+// Why a plan restores its inputs and leaves its blocks current: the rules cover every read and
+// write, facts that obey them are enough, and the steps follow the facts.
 
 part of planning
 
@@ -96,6 +96,49 @@ spec fn follows(
   }
 
   not facts.has(:runs(writer)) or last == Step.run(blocks[writer].key.id)
+}
+
+spec fn has_reader_rule(rules: [Rule<Fact>], blocks: [Block], name: Text, at: Size) -> Bool {
+  writer = meaning.nearest_writer(blocks, name, at) else return true
+  has_implication(rules, :runs(writer), :runs(at))
+}
+
+spec fn has_reader_rules(rules: [Rule<Fact>], blocks: [Block], at: Size) -> Bool {
+  at < blocks.size
+    and every name in blocks[at].expected.reads { has_reader_rule(rules, blocks, name, at) }
+}
+
+// The block runs if it's stale, or if any block that it reads from runs.
+spec fn keeps_up(facts: Set<Fact>, blocks: [Block], at: Size) -> Bool {
+  if at >= blocks.size { return false }
+  facts.has(:runs(at))
+    or (meaning.is_current(blocks, at) and every name in blocks[at].expected.reads {
+      if meaning.nearest_writer(blocks, name, at) is some(writer) { not facts.has(:runs(writer)) }
+    })
+}
+
+// A block that keeps up is settled, unless its own step is still to come.
+spec fn settles_up_to(steps: [Step], facts: Set<Fact>, blocks: [Block], end: Size) -> Bool {
+  blocks.size <= 1 << 56 and every at in 0..blocks.size {
+    if keeps_up(facts, blocks, at) and (at < end or not facts.has(:runs(at))) {
+      meaning.is_settled(blocks, steps, at)
+    }
+  }
+}
+
+proof fn settled_is_enough(blocks: [Block], steps: [Step], wanted: [Bool], end: Int) {
+  require wanted.size == blocks.size and 0 <= end <= blocks.size
+  require every at in 0..blocks.size {
+    if wanted[at] {
+      meaning.is_settled(blocks, steps, at) and meaning.flags_writers(wanted, blocks, at)
+    }
+  }
+
+  claim every at in 0..end {
+    if wanted[at] { meaning.ends_current(blocks, steps, at) }
+  }
+
+  if end > 0 { settled_is_enough(blocks, steps, wanted, end - 1) }
 }
 
 // The plan has the warnings for its steps so far, and those for the block at `at`, apart from the
