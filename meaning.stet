@@ -115,6 +115,17 @@ pub spec fn is_settled(blocks: [Block], steps: [Step], at: Int) -> Bool {
   }
 }
 
+// After these steps, each variable holds what its last writer gives it, and the rest are undefined.
+pub spec fn ends_with_right_memory(blocks: [Block], memory: Memory, steps: [Step]) -> Bool {
+  every name: Text {
+    if nearest_writer(blocks, name, blocks.size) is none {
+      steps.has(:remove(name)) or value_of(memory, name).version() is none
+    } else {
+      is_in_place(blocks, memory, steps, name, blocks.size)
+    }
+  }
+}
+
 // Whenever a step runs a block, the steps before it have left each of its inputs in place.
 pub spec fn restores_inputs(blocks: [Block], memory: Memory, steps: [Step]) -> Bool {
   last = steps.last() else return true

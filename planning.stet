@@ -45,6 +45,7 @@ pub fn plan_all(blocks: [Block], memory: Memory) -> Plan {
   claim meaning.restores_inputs(blocks, memory, result.steps)
   claim meaning.runs_stale_blocks(blocks, result.steps)
   claim every at in 0..blocks.size { meaning.ends_current(blocks, result.steps, at) }
+  claim meaning.ends_with_right_memory(blocks, memory, result.steps)
   claim meaning.warns_exactly(blocks, result)
 
   outline = Outline(blocks)
@@ -53,24 +54,42 @@ pub fn plan_all(blocks: [Block], memory: Memory) -> Plan {
   var rules = block_rules(outline, memory, current, wanted)
 
   // At the end, memory has to be right for a block below all the others.
-  for name in outline.written_names() {
+  names = outline.written_names()
+  for done, name in names {
     invariant every at in 0..blocks.size {
       meaning.is_current(blocks, at) or has_implication(rules, :always, :runs(at))
     }
 
     invariant every at in 0..blocks.size { has_reader_rules(rules, blocks, at) }
+    invariant every earlier in names[..done] {
+      has_restoring_rule(rules, blocks, memory, :always, earlier, blocks.size)
+    }
 
     rules.push(restoring_rule(outline, memory, current, :always, name, blocks.size))
   }
 
   facts = consequences(Fact.always, rules)
   proof obeying_is_enough(rules, blocks, memory, facts)
+
+  // Without this, the proof takes a far longer search.
+  proof wanted_blocks_keep_up(rules, blocks, facts, wanted)
   var plan = plan_from(outline, memory, facts)
 
   // Leftovers that weren't in any block's way go last.
   planned = Set.of(plan.steps)
   for name, value in memory.values {
     invariant every at in 0..blocks.size { meaning.is_settled(blocks, plan.steps, at) }
+    invariant every other: Text {
+      if meaning.nearest_writer(blocks, other, blocks.size) is none {
+        _rest.has(other)
+          or plan.steps.has(:remove(other))
+          or meaning.value_of(memory, other).version() is none
+      } else {
+        meaning.is_in_place(blocks, memory, plan.steps, other, blocks.size)
+      }
+    }
+
+    invariant every step in planned { plan.steps.has(step) }
 
     is_leftover = value.version() is not none and outline.writer_above(name, blocks.size) is none
     if is_leftover and not planned.has(:remove(name)) { plan.steps.push(:remove(name)) }
@@ -151,7 +170,7 @@ fn rules_for(
   var rules = List<Rule<Fact>>()
   for name in expected.reads {
     invariant every done in expected.reads {
-      _rest.has(done) or has_read_rule(rules, blocks, memory, done, at)
+      _rest.has(done) or has_restoring_rule(rules, blocks, memory, :runs(at), done, at)
     }
 
     invariant every done in expected.reads {
@@ -167,7 +186,10 @@ fn rules_for(
   }
 
   for name in expected.writes {
-    invariant every done in expected.reads { has_read_rule(rules, blocks, memory, done, at) }
+    invariant every done in expected.reads {
+      has_restoring_rule(rules, blocks, memory, :runs(at), done, at)
+    }
+
     invariant if is_wanted { has_reader_rules(rules, blocks, at) }
     invariant every done in expected.writes {
       _rest.has(done) or has_write_rules(rules, blocks, done, at)
@@ -216,6 +238,13 @@ fn plan_from(outline: Outline, memory: Memory, facts: Set<Fact>) -> Plan {
 
   claim every at in 0..blocks.size {
     if keeps_up(facts, blocks, at) { meaning.is_settled(blocks, result.steps, at) }
+  }
+
+  claim every name: Text {
+    if meaning.nearest_writer(blocks, name, blocks.size) is not none
+        and supplies(facts, blocks, memory, name, blocks.size) {
+      meaning.is_in_place(blocks, memory, result.steps, name, blocks.size)
+    }
   }
 
   claim meaning.warns_exactly(blocks, result)

@@ -378,6 +378,7 @@ pub fn Worksheet.plan(self) -> Plan {
   claim meaning.restores_inputs(@blocks, @memory, result.steps)
   claim meaning.runs_stale_blocks(@blocks, result.steps)
   claim every at in 0..@blocks.size { meaning.ends_current(@blocks, result.steps, at) }
+  claim meaning.ends_with_right_memory(@blocks, @memory, result.steps)
   claim meaning.warns_exactly(@blocks, result)
   claim meaning.warns_of_unset_inputs(@blocks, @memory, result.steps, result.missing) by {
     planning.unset_inputs_are_missing(@blocks, @memory, result.steps, result.missing)

@@ -27,20 +27,21 @@ spec fn is_in_memory(blocks: [Block], memory: Memory, name: Text, at: Size) -> B
   meaning.is_valid(blocks, name, meaning.value_of(memory, name), at)
 }
 
-spec fn has_read_rule(
+spec fn has_restoring_rule(
   rules: [Rule<Fact>],
   blocks: [Block],
   memory: Memory,
+  need: Fact,
   name: Text,
   at: Size,
 ) -> Bool {
   also: Fact = if is_in_memory(blocks, memory, name, at) {
     changes_above(blocks, name, at)
   } else {
-    :runs(at)
+    need
   }
 
-  rules.has(Rule { given: Fact.runs(at), also, then: restores(blocks, name, at) })
+  rules.has(Rule { given: need, also, then: restores(blocks, name, at) })
 }
 
 spec fn has_write_rules(rules: [Rule<Fact>], blocks: [Block], name: Text, at: Size) -> Bool {
@@ -50,16 +51,23 @@ spec fn has_write_rules(rules: [Rule<Fact>], blocks: [Block], name: Text, at: Si
 
 spec fn has_block_rules(rules: [Rule<Fact>], blocks: [Block], memory: Memory, at: Size) -> Bool {
   at < blocks.size
-    and (every name in blocks[at].expected.reads { has_read_rule(rules, blocks, memory, name, at) })
+    and (every name in blocks[at].expected.reads {
+      has_restoring_rule(rules, blocks, memory, :runs(at), name, at)
+    })
     and every name in blocks[at].expected.writes { has_write_rules(rules, blocks, name, at) }
+}
+
+// The right value for this position is either kept in memory or restored.
+spec fn supplies(facts: Set<Fact>, blocks: [Block], memory: Memory, name: Text, at: Size) -> Bool {
+  is_kept =
+    is_in_memory(blocks, memory, name, at) and not facts.has(changes_above(blocks, name, at))
+  is_kept or facts.has(restores(blocks, name, at))
 }
 
 spec fn is_enough_for(facts: Set<Fact>, blocks: [Block], memory: Memory, at: Size) -> Bool {
   if at >= blocks.size { return false }
   has_inputs = every name in blocks[at].expected.reads {
-    is_kept =
-      is_in_memory(blocks, memory, name, at) and not facts.has(changes_above(blocks, name, at))
-    if facts.has(:runs(at)) { is_kept or facts.has(restores(blocks, name, at)) }
+    if facts.has(:runs(at)) { supplies(facts, blocks, memory, name, at) }
   }
 
   has_inputs and every name in blocks[at].expected.writes {
@@ -115,6 +123,26 @@ spec fn keeps_up(facts: Set<Fact>, blocks: [Block], at: Size) -> Bool {
     or (meaning.is_current(blocks, at) and every name in blocks[at].expected.reads {
       if meaning.nearest_writer(blocks, name, at) is some(writer) { not facts.has(:runs(writer)) }
     })
+}
+
+proof fn wanted_blocks_keep_up(
+  rules: [Rule<Fact>],
+  blocks: [Block],
+  facts: Set<Fact>,
+  wanted: [Bool],
+) {
+  require blocks.size <= 1 << 56 and wanted.size == blocks.size and facts.has(:always)
+  require every rule in rules { inference.is_obeyed(rule, facts) }
+  require every at in 0..blocks.size {
+    if wanted[at] {
+      has_reader_rules(rules, blocks, at)
+        and (meaning.is_current(blocks, at) or has_implication(rules, :always, :runs(at)))
+    }
+  }
+
+  claim every at in 0..blocks.size {
+    if wanted[at] { keeps_up(facts, blocks, at) }
+  }
 }
 
 // A block that keeps up is settled, unless its own step is still to come.
