@@ -90,6 +90,14 @@ pub spec fn flags_writers(flags: [Bool], blocks: [Block], at: Int) -> Bool {
   }
 }
 
+pub spec fn runs_known_blocks(blocks: [Block], steps: [Step]) -> Bool {
+  every step in steps {
+    if step is :run(id) {
+      any block in blocks { block.key.id == id }
+    }
+  }
+}
+
 pub spec fn runs_stale_blocks(blocks: [Block], steps: [Step]) -> Bool {
   every at, block in blocks { is_current(blocks, at) or steps.has(:run(block.key.id)) }
 }

@@ -42,6 +42,7 @@ type Fact = always | runs(Size) | changes(Text, Size?)
 
 pub fn plan_all(blocks: [Block], memory: Memory) -> Plan {
   proved require meaning.has_unique_ids(blocks)
+  claim meaning.runs_known_blocks(blocks, result.steps)
   claim meaning.restores_inputs(blocks, memory, result.steps)
   claim meaning.runs_stale_blocks(blocks, result.steps)
   claim every at in 0..blocks.size { meaning.ends_current(blocks, result.steps, at) }
@@ -101,6 +102,7 @@ pub fn plan_all(blocks: [Block], memory: Memory) -> Plan {
 
 pub fn plan_block(blocks: [Block], memory: Memory, target: Size) -> Plan {
   proved require meaning.has_unique_ids(blocks) and target < blocks.size
+  claim meaning.runs_known_blocks(blocks, result.steps)
   claim meaning.restores_inputs(blocks, memory, result.steps)
   claim meaning.is_current(blocks, target) or result.steps.has(:run(blocks[target].key.id))
   claim meaning.ends_current(blocks, result.steps, target)
@@ -231,6 +233,7 @@ fn plan_from(outline: Outline, memory: Memory, facts: Set<Fact>) -> Plan {
   spec blocks = outline.blocks
 
   proved require meaning.has_unique_ids(blocks) and is_enough(facts, blocks, memory)
+  claim meaning.runs_known_blocks(blocks, result.steps)
   claim meaning.restores_inputs(blocks, memory, result.steps)
   claim every at, block in blocks {
     if facts.has(:runs(at)) { result.steps.has(:run(block.key.id)) }

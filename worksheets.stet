@@ -3,7 +3,7 @@
 
 pub module
 
-part histories
+part following, histories, proofs/following
 
 import ./blocks { Block, BlockKey, Footprint, Run }
 import ./meaning
@@ -375,6 +375,7 @@ pub fn Worksheet.stale_variables(self) -> List<StaleValue> {
 // would. It assumes that each block will read and write what it's expected to, so take one step,
 // report it, and ask again.
 pub fn Worksheet.plan(self) -> Plan {
+  claim meaning.runs_known_blocks(@blocks, result.steps)
   claim meaning.restores_inputs(@blocks, @memory, result.steps)
   claim meaning.runs_stale_blocks(@blocks, result.steps)
   claim every at in 0..@blocks.size { meaning.ends_current(@blocks, result.steps, at) }
@@ -390,6 +391,7 @@ pub fn Worksheet.plan(self) -> Plan {
 // Plans just the steps that make one block current. Other blocks may stay stale, or become so.
 pub fn Worksheet.plan_for(self, id: Str) -> Plan fails Refusal {
   claim fails == not @ids().has(id)
+  claim if succeeds { meaning.runs_known_blocks(@blocks, result.steps) }
   claim if succeeds { meaning.restores_inputs(@blocks, @memory, result.steps) }
   claim if succeeds { meaning.warns_exactly(@blocks, result) }
   claim if succeeds {
