@@ -7,20 +7,13 @@ part of worksheets
 // variable that's left out is removed. The claims hold for any choice of these.
 type Versions = Map<(Int, Text), Version>
 
-// A plan's steps are all accepted. Afterward every block is current, each variable holds what its
-// last writer gave it, and the rest are undefined.
+// A plan's steps are all accepted. Afterward every block is current and memory is right, so the
+// next plan is empty.
 fn follow_plan(edit sheet: Worksheet, versions: Versions) fails Refusal {
   proved require sheet.active is none
   claim succeeds
-  claim every at in 0..sheet.blocks.size { meaning.is_current(sheet.blocks, at) }
-  claim every name: Text {
-    value = meaning.value_of(sheet.memory, name)
-    if meaning.nearest_writer(sheet.blocks, name, sheet.blocks.size) is some(writer) {
-      sheet.blocks[writer].last_run.writes.get(name) == value
-    } else {
-      recording.version_of(value) is none
-    }
-  }
+  claim meaning.is_restored(sheet.blocks, sheet.memory)
+  claim if sheet.plan() returns next { next.steps.is_empty() }
 
   spec start = sheet
   steps = sheet.plan().steps

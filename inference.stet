@@ -7,6 +7,9 @@ pub data Rule<Fact: Owned> { given: Fact, also: Fact, then: Fact }
 pub fn consequences<Fact: Owned + Key + Copy>(start: Fact, rules: [Rule<Fact>]) -> Set<Fact> {
   claim result.has(start)
   claim every rule in rules { is_obeyed(rule, result) }
+  claim if is_idle(start, rules) {
+    every fact in result { fact == start }
+  }
 
   var watchers = Map<Fact, List<Size>>()
   for at, rule in rules {
@@ -44,6 +47,11 @@ pub fn consequences<Fact: Owned + Key + Copy>(start: Fact, rules: [Rule<Fact>]) 
 
 pub spec fn is_obeyed<Fact: Owned + Key>(rule: Rule<Fact>, known: Set<Fact>) -> Bool {
   known.has(rule.then) or not known.has(rule.given) or not known.has(rule.also)
+}
+
+// No rule applies to `start` alone.
+pub spec fn is_idle<Fact: Owned + Key>(start: Fact, rules: [Rule<Fact>]) -> Bool {
+  every rule in rules { rule.given != start or rule.also != start }
 }
 
 spec fn is_waiting<Fact: Owned + Key>(rule: Rule<Fact>, pending: [Fact]) -> Bool {

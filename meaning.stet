@@ -55,6 +55,18 @@ pub spec fn is_stale_variable(blocks: [Block], memory: Memory, name: Text) -> Bo
     and not is_valid(blocks, name, value, blocks.size)
 }
 
+// Every block is current, each variable holds what its last writer gave it, and the rest are
+// undefined.
+pub spec fn is_restored(blocks: [Block], memory: Memory) -> Bool {
+  (every at in 0..blocks.size { is_current(blocks, at) }) and every name: Text {
+    if nearest_writer(blocks, name, blocks.size) is some(writer) {
+      blocks[writer].last_run.writes.get(name) == value_of(memory, name)
+    } else {
+      value_of(memory, name).version() is none
+    }
+  }
+}
+
 pub spec fn has_unique_ids(blocks: [Block]) -> Bool {
   every at in 0..blocks.size {
     every above in 0..at { blocks[above].key.id != blocks[at].key.id }

@@ -10,6 +10,7 @@ pub type Outline { pub readonly blocks: [Block], writers: Map<Text, List<Size>> 
   claim every name: Text {
     positions_of(@writers, name) == writers_up_to(@blocks, name, @blocks.size)
   }
+  claim every _, positions in @writers { not positions.is_empty() }
 
 pub fn Outline.new(blocks: [Block]) -> Outline {
   claim identical(result.blocks, blocks)
@@ -38,6 +39,10 @@ pub fn Outline.written_names(self) -> List<Text> {
     every name in block.expected.writes { result.has(name) }
   }
 
+  claim every name in result {
+    meaning.nearest_writer(@blocks, name, @blocks.size) is not none
+  }
+
   @writers.keys()
 }
 
@@ -55,6 +60,13 @@ pub fn Outline.with_ancestors(self, target: Size) -> List<Bool> {
   claim result.size == @blocks.size and result[target]
   claim every at in 0..@blocks.size {
     if result[at] { meaning.flags_writers(result, @blocks, at) }
+  }
+
+  claim if meaning.is_current(@blocks, target)
+      and every block in @blocks { meaning.is_faithful(block) } {
+    every at, flag in result {
+      if flag { meaning.is_current(@blocks, at) }
+    }
   }
 
   var flags = List.filled(@blocks.size, false)

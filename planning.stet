@@ -47,6 +47,7 @@ pub fn plan_all(blocks: [Block], memory: Memory) -> Plan {
   claim meaning.runs_stale_blocks(blocks, result.steps)
   claim every at in 0..blocks.size { meaning.ends_current(blocks, result.steps, at) }
   claim meaning.ends_with_right_memory(blocks, memory, result.steps)
+  claim if meaning.is_restored(blocks, memory) { result.steps.is_empty() }
   claim meaning.warns_exactly(blocks, result)
 
   outline = Outline(blocks)
@@ -102,10 +103,12 @@ pub fn plan_all(blocks: [Block], memory: Memory) -> Plan {
 
 pub fn plan_block(blocks: [Block], memory: Memory, target: Size) -> Plan {
   proved require meaning.has_unique_ids(blocks) and target < blocks.size
+  proved require every block in blocks { meaning.is_faithful(block) }
   claim meaning.runs_known_blocks(blocks, result.steps)
   claim meaning.restores_inputs(blocks, memory, result.steps)
   claim meaning.is_current(blocks, target) or result.steps.has(:run(blocks[target].key.id))
   claim meaning.ends_current(blocks, result.steps, target)
+  claim if meaning.is_current(blocks, target) { result.steps.is_empty() }
   claim meaning.warns_exactly(blocks, result)
 
   outline = Outline(blocks)
@@ -135,6 +138,10 @@ fn block_rules(
 
   claim every at in 0..blocks.size {
     if wanted[at] { has_reader_rules(result, blocks, at) }
+  }
+
+  claim if every at in 0..blocks.size { current[at] or not wanted[at] } {
+    inference.is_idle(Fact.always, result)
   }
 
   var rules = List<Rule<Fact>>()
@@ -167,6 +174,7 @@ fn rules_for(
   claim has_block_rules(result, blocks, memory, at)
   claim if is_wanted and not current[at] { has_implication(result, :always, :runs(at)) }
   claim if is_wanted { has_reader_rules(result, blocks, at) }
+  claim if current[at] or not is_wanted { inference.is_idle(Fact.always, result) }
 
   expected = outline.blocks[at].expected
   var rules = List<Rule<Fact>>()
@@ -250,6 +258,7 @@ fn plan_from(outline: Outline, memory: Memory, facts: Set<Fact>) -> Plan {
     }
   }
 
+  claim if every fact in facts { fact is :always } { result.steps.is_empty() }
   claim meaning.warns_exactly(blocks, result)
 
   var plan = Plan {}, removed = Set<Text>()

@@ -380,6 +380,7 @@ pub fn Worksheet.plan(self) -> Plan {
   claim meaning.runs_stale_blocks(@blocks, result.steps)
   claim every at in 0..@blocks.size { meaning.ends_current(@blocks, result.steps, at) }
   claim meaning.ends_with_right_memory(@blocks, @memory, result.steps)
+  claim if meaning.is_restored(@blocks, @memory) { result.steps.is_empty() }
   claim meaning.warns_exactly(@blocks, result)
   claim meaning.warns_of_unset_inputs(@blocks, @memory, result.steps, result.missing) by {
     planning.unset_inputs_are_missing(@blocks, @memory, result.steps, result.missing)
@@ -408,6 +409,12 @@ pub fn Worksheet.plan_for(self, id: Str) -> Plan fails Refusal {
 
   claim every at, block in @blocks {
     if succeeds and block.key.id == id { meaning.ends_current(@blocks, result.steps, at) }
+  }
+
+  claim every at, block in @blocks {
+    if succeeds and block.key.id == id and meaning.is_current(@blocks, at) {
+      result.steps.is_empty()
+    }
   }
 
   planning.plan_block(@blocks, @memory, @position_of(id))
