@@ -19,7 +19,6 @@ fn follow_plan(edit sheet: Worksheet, versions: Versions) fails Refusal {
   steps = sheet.plan().steps
   follow(edit sheet, steps, versions)
   proof forecast_comes_true(start.blocks, steps, sheet.blocks, start.blocks.size)
-  proof same_writers(start.blocks, sheet.blocks)
 }
 
 // The same goes for a plan for one block, after which that block is current.
@@ -43,9 +42,7 @@ fn follow(edit sheet: Worksheet, steps: [Step], versions: Versions) fails Refusa
   claim has_followed(old sheet.blocks, old sheet.memory, steps, sheet.blocks, sheet.memory)
 
   spec start = sheet
-  proof nothing_followed(sheet.blocks, sheet.memory)
   for done, step in steps {
-    invariant sheet.active is none
     invariant has_followed(start.blocks, start.memory, steps[..done], sheet.blocks, sheet.memory)
 
     spec before = sheet

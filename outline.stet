@@ -72,6 +72,7 @@ pub fn Outline.with_ancestors(self, target: Size) -> List<Bool> {
   var flags = List.filled(@blocks.size, false)
   flags[target] = true
   for at in reverse 0..target + 1 {
+    // A block's writers are all above it, so one pass from the bottom is enough.
     invariant every below in at..@blocks.size {
       if flags[below] { meaning.flags_writers(flags, @blocks, below) }
     }

@@ -151,10 +151,6 @@ fn block_rules(
       if wanted[above] and not current[above] { has_implication(rules, :always, :runs(above)) }
     }
 
-    invariant every above in 0..at {
-      if wanted[above] { has_reader_rules(rules, blocks, above) }
-    }
-
     rules.append(rules_for(outline, memory, current, at, wanted[at]))
   }
 

@@ -13,15 +13,6 @@ spec fn has_same_shape(start: [Block], now: [Block]) -> Bool {
   }
 }
 
-proof fn same_writers(start: [Block], now: [Block]) {
-  require has_same_shape(start, now)
-  claim every name: Text {
-    every at in 0..=start.size {
-      meaning.nearest_writer(now, name, at) == meaning.nearest_writer(start, name, at)
-    }
-  }
-}
-
 // The value is now the nearest earlier writer's latest, whether or not that writer is current.
 spec fn is_latest(start: [Block], now: [Block], name: Text, value: Value, at: Int) -> Bool {
   writer = meaning.nearest_writer(start, name, at) else return value is :unset
@@ -114,11 +105,6 @@ spec fn has_run(
     }
 }
 
-proof fn nothing_followed(start: [Block], memory: Memory) {
-  require every block in start { meaning.is_faithful(block) }
-  claim has_followed(start, memory, [], start, memory)
-}
-
 proof fn removal_followed(
   start: [Block],
   start_memory: Memory,
@@ -161,6 +147,5 @@ proof fn forecast_comes_true(start: [Block], steps: [Step], now: [Block], end: I
     if meaning.ends_current(start, steps, at) { meaning.is_current(now, at) }
   }
 
-  same_writers(start, now)
   if end > 0 { forecast_comes_true(start, steps, now, end - 1) }
 }
