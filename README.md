@@ -77,19 +77,32 @@ Each pair is listed once, with blocks from top to bottom. An edit that drops the
 **The reports can't tell a built-in name from a missing variable.** If you report or declare a read of a name such as `print`, it's warned of until the block has reached its end with that name undefined. So drop the warnings for your language's built-in names before you show the rest. Report a read of one with the version `none` unless a variable hides it, so that the reader goes stale if a block above defines that name. You can instead leave built-in names out of your reports and declarations, but then the package won't see that happen. Either way, the user isn't warned when a block loses their own `print` and falls back on the built-in one.
 
 ## What's proved
-These hold for the runs and expectations that the package has on record.
+**The record follows your reports** (worksheets.stet, recording.stet and histories.stet).
+- Each call is refused just when it should be, and a refused call changes nothing. An accepted one makes its own change to the order, the runs, the expectations or memory, and no other.
+- A read is credited to the write that memory holds only if their versions agree. When a run ends, its block's record is just what that run read and wrote. A read of its own latest write is left out.
+- If a block is current when its run finishes, each read that you reported had the version that it should: the run's own latest write, or else the nearest earlier writer's, or none if there's no writer. That holds whatever else you reported during the run.
+- After an edit, whatever calls follow, a block isn't current until a run that started after its latest edit has reached its end.
+- What a block has shown that it can do without changes only when its own run reaches the end, and is then what that run found undefined.
+
+**The answers follow the record** (worksheets.stet and meaning.stet).
 - A block is called current exactly when it meets the definition above, and `stale_blocks` lists exactly the rest. `stale_variables` lists exactly the defined variables that a block at the very bottom would be wrong to read.
 - A block that read a deleted block's value is never current, and such a value is always listed as stale while a variable holds it. That stays true if the id is used again.
 - Whenever a plan runs a block, each of its expected inputs is in place: it's valid in memory and no earlier step changes it, or the last step to change it ran the nearest earlier writer, or removed it if there's no such writer.
-- `plan` runs every stale block, and `plan_for` runs its block if that's stale.
+- `plan` runs every stale block, and `plan_for` runs its block if that's stale. `plan` is empty if every block is current and memory is right, and `plan_for` is empty if its block is current.
 - A plan's `missing` has exactly the pairs that meet the three conditions above. If a plan runs a block while an expected input is undefined, it warns of that, unless the block has shown that it can do without or a block above removed the variable.
-- What a block has shown that it can do without changes only when its own run reaches the end, and is then what that run found undefined.
-- A refused call changes nothing.
+
+**Following a plan works** (following.stet). Suppose that no run is in progress, and that you report each of a plan's steps and nothing else. Suppose too that each block reads what it's expected to, then writes what it's expected to, with any versions at all, and reaches its end.
+- Every one of those reports is accepted.
+- After `plan`, every block is current and memory is right: each variable holds what its last writer gave it, and the rest are undefined. The next plan is empty.
+- After `plan_for`, its block is current.
+
+The proofs stop at your reports. They're about versions and not values, and know nothing of a read, write or edit that you leave out. They also only cover calls that return. Some indexes, and one assumption behind the reasons for staleness, are checked at run time, where only a bug in the package could fail them.
 
 ## What's only tested
-- Keeping the order, refusing the right calls, tracing each reported read to its write, noting which reads found a variable undefined, and the reasons given for staleness.
-- A plan lists each warning once, with blocks from top to bottom.
-- Following a plan gives the outputs and variables of a fresh run, and so does planning again after each step when blocks do the unexpected.
+- Following a plan gives the outputs and values of a fresh run. So does planning again after each step when blocks do the unexpected, and it gets just as far as a fresh run when a block fails on an undefined variable.
 - No rerun in a plan could be left out, supposing that every rerun writes new versions.
+- A version from before a restart never matches one from after it.
+- The reasons given for staleness, and which `Refusal` a refused call fails with.
+- A plan lists each warning once, with blocks from top to bottom.
 
-Most of that is tested on thousands of random sessions with a small real kernel, in tests/. Some indexes are checked at run time, where only a bug in the package could fail them.
+Most of that is tested on thousands of random sessions with a small real kernel, in tests/. Its code branches, reads back its own writes and fails on undefined variables. Its user also edits, moves, deletes, uses the console, restarts and asks questions in the middle of a run.
