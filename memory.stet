@@ -1,6 +1,7 @@
 // What each variable holds now, and where that value came from.
 
 import ./blocks { BlockKey }
+import ./recording
 
 // The host's number for a value, such as a count of writes or a hash of its contents.
 pub type Version = Int
@@ -13,6 +14,9 @@ pub data Write { by: BlockKey, session: Int, version: Version? }
 pub type Value = unset | outside(Version?) | written(Write)
 
 pub fn Value.version(self) -> Version? {
+  // Other claims call this, so a slip here would otherwise change them along with the code.
+  claim result == recording.version_of(self)
+
   match self {
     :unset => none
     :outside(version) => version
