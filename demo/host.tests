@@ -17,3 +17,25 @@ test "a warning that only a later plan has is shown once, before the steps that 
     "  [bill] total = postage + 100 fails, as postage is undefined",
   ]
 }
+
+test "catching up goes on if a block fails on an input that the plan didn't know it needs" {
+  var notebook = Notebook()
+  with Console = FakeStdout.new() {
+    notebook.append("top", "first = price")
+    notebook.append("list", "price = 100")
+    notebook.append("bill", "total = 1")
+    notebook.append("sale", "price = 80")
+    for id in ["list", "top", "bill", "sale"] { _ = notebook.run(id) }
+
+    // This removes price for top, which fails.
+    notebook.catch_up()
+
+    // Nothing is wrong with the code now, but bill isn't yet known to read price.
+    notebook.rewrite("top", "first = 1")
+    notebook.rewrite("bill", "total = price + 5")
+    notebook.catch_up()
+  }
+
+  expect notebook.sheet.stale_blocks() == []
+  expect notebook.variables["total"].value == 105
+}
