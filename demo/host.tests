@@ -1,3 +1,4 @@
+import random
 import system { FakeStdout }
 
 test "a warning that only a later plan has is shown once, before the steps that it's about" {
@@ -38,4 +39,50 @@ test "catching up goes on if a block fails on an input that the plan didn't know
 
   expect notebook.sheet.stale_blocks() == []
   expect notebook.variables["total"].value == 105
+}
+
+fn random_sum(edit rng: random.Rng) -> Text {
+  names = ["x", "y", "z"]
+  var code = "{names[rng.below(names.size)]} = {rng.below(100)}"
+  for name in names {
+    if rng.below(4) == 0 { code += " + {name}" }
+  }
+
+  code
+}
+
+// Runs the same code in order in a new notebook. Returns that, and the first block that failed.
+fn Notebook.fresh_run(self) -> (Notebook, Text?) {
+  var fresh = Notebook()
+  for id in @sheet.ids() {
+    fresh.append(id, @code[id])
+    if not fresh.run(id) { return (fresh, id) }
+  }
+
+  (fresh, none)
+}
+
+fn Notebook.values(self) -> List<(Text, Int)> {
+  @variables.map((name, variable) => (name, variable.value)).sorted()
+}
+
+test "catching up gets just as far as a fresh run does" with Console = FakeStdout.new() {
+  for seed in 0..300 {
+    var rng = random.new(u64(seed)), notebook = Notebook()
+    for _ in 0..40 {
+      id = "{rng.below(5)}"
+      if not notebook.code.has(id) { notebook.append(id, random_sum(edit rng)) }
+      match rng.below(8) {
+        0 => notebook.delete(id)
+        1 | 2 => _ = notebook.run(id)
+        3..=5 => notebook.rewrite(id, random_sum(edit rng))
+        else => {
+          notebook.catch_up()
+          (fresh, failure) = notebook.fresh_run()
+          expect notebook.sheet.stale_blocks().first()?.id == failure
+          if failure is none { expect notebook.values() == fresh.values() }
+        }
+      }
+    }
+  }
 }
