@@ -64,7 +64,7 @@ Each takes time roughly in proportion to the worksheet's reads and writes. With 
 ## Following a plan
 A step is `:run(id)` or `:remove(name)`. A variable is removed if it's left over, or if a block would read it though nothing above writes it. A removal can't be undone, so show the user the plan's [warnings](#warnings) first.
 
-A plan is a forecast. It expects each block to read and write what it did last time, or what you declared. So **take the first step, report it, and plan again,** until the plan is empty or a block fails, as `catch_up` does in demo/host.stet. If a block reads something unexpected and gets the wrong value, it stays stale, and the next plan restores that input. Let the user interrupt that loop, since it may never end if something else, such as a background thread, keeps changing a variable.
+A plan is a forecast. It expects each block to read and write what it did last time, or what you declared. So **take the first step, report it, and plan again,** until the plan is empty or a block fails on the right inputs, as `catch_up` does in demo/host.stet. If a block reads something unexpected and gets the wrong value, `stale_blocks` gives a `:bad_read` among its reasons, and the next plan restores that input. So go on in that case, even if the block failed. Let the user interrupt that loop, since it may never end if something else, such as a background thread, keeps changing a variable.
 
 ## Warnings
 A plan's `missing` warns of the blocks that will probably fail for want of an input, as in "score reads model, which no block above it writes". It lists a block and a variable exactly when all of these hold:

@@ -63,8 +63,8 @@ fn Notebook.load(edit self, name: Str) -> Int {
 }
 
 // Plans again after each step, since a block may not read and write what it did last time. So any
-// plan may have a new warning, and a real host would ask there whether to go on. It stops at a
-// failure, because every later plan would include that block again.
+// plan may have a new warning, and a real host would ask there whether to go on. It stops when
+// a block fails on the right inputs, because every later plan would include that block again.
 pub fn Notebook.catch_up(edit self) {
   var shown = Set<MissingInput>()
   loop {
@@ -75,7 +75,7 @@ pub fn Notebook.catch_up(edit self) {
 
     step = plan.steps.first() else return
     match step {
-      :run(id) => if not @run(id) { return }
+      :run(id) => if not @run(id) and not @had_wrong_input(id) { return }
       :remove(name) => {
         @variables.swap_remove(name)
         @sheet.record_outside_write(name, none)
@@ -83,4 +83,11 @@ pub fn Notebook.catch_up(edit self) {
       }
     }
   }
+}
+
+// If so, the plan didn't know that the block needs it, and the next plan will restore it.
+fn Notebook.had_wrong_input(self, id: Str) -> Bool {
+  @sheet.stale_blocks().any(block => {
+    block.id == id and block.reasons.any(reason => reason is :bad_read(_))
+  })
 }

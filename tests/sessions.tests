@@ -177,8 +177,13 @@ fn catch_up(edit notebook: Notebook) -> Int? {
     :run(id) = step else continue
     at = notebook.position_of(id)
 
+    // A host has only the package's word for this.
+    reasons = notebook.sheet.stale_blocks().first_where(block => block.id == id)?.reasons else []
+    had_wrong_input = reasons.any(reason => reason is :bad_read(_))
+    expect had_wrong_input == not notebook.had_valid_inputs(at)
+
     // Only an unexpected read can give a cell a wrong input.
-    if not notebook.had_valid_inputs(at) {
+    if had_wrong_input {
       expect notebook.options.has_branches
     } else if notebook.cells[at].failed_on is not none {
       return at
