@@ -73,6 +73,33 @@ test "deleting a later writer brings back the earlier one's value" {
   expect steps(sheet.plan()) == "run a, run b"
 }
 
+// Blocks a and b each use t and then remove it, and c shows what b made.
+fn tidy() -> Worksheet {
+  var sheet = sheet_of("a b c")
+  run(edit sheet, "a", "> t1 t-")
+  run(edit sheet, "b", "> t2 m1 t-")
+  run(edit sheet, "c", "m1")
+  sheet
+}
+
+test "a block isn't rerun to remove a variable that's already undefined" {
+  var sheet = tidy()
+  run(edit sheet, "a", "> t3 t-")
+  expect sheet.stale_blocks() == [] and sheet.stale_variables() == []
+  expect steps(sheet.plan()) == ""
+}
+
+test "a variable that its last writer removed is a leftover if it comes back" {
+  var sheet = tidy()
+  sheet.record_outside_write("t", 3)
+  expect steps(sheet.plan()) == "remove t"
+  sheet.record_outside_write("t", none)
+  sheet.mark_edited("a")
+  expect steps(sheet.plan()) == "run a, remove t"
+  sheet.mark_edited("b")
+  expect steps(sheet.plan()) == "run a, run b, run c"
+}
+
 test "a value from farther down is removed for its reader, and then written again" {
   var sheet = chain()
   sheet.move("c", 0)
