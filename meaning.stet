@@ -55,11 +55,19 @@ pub spec fn is_stale_variable(blocks: [Block], memory: Memory, name: Text) -> Bo
     and not is_valid(blocks, name, value, blocks.size)
 }
 
-// Every block is current, each variable holds what its last writer gave it, and the rest are
-// undefined.
+// The block's last run left the variable undefined by removing it.
+pub spec fn removed(blocks: [Block], at: Int, name: Text) -> Bool {
+  0 <= at < blocks.size
+    and blocks[at].last_run.writes.get(name) is some(value)
+    and value.version() is none
+}
+
+// Every block is current, each variable holds any value that its last writer gave it, and the rest
+// are undefined.
 pub spec fn is_restored(blocks: [Block], memory: Memory) -> Bool {
   (every at in 0..blocks.size { is_current(blocks, at) }) and every name: Text {
-    if nearest_writer(blocks, name, blocks.size) is some(writer) {
+    if nearest_writer(blocks, name, blocks.size) is some(writer)
+        and not removed(blocks, writer, name) {
       blocks[writer].last_run.writes.get(name) == value_of(memory, name)
     } else {
       value_of(memory, name).version() is none
@@ -177,7 +185,7 @@ pub spec fn last_change(blocks: [Block], steps: [Step], name: Text) -> Step? {
   last = try steps.last()
   changes_it = match last {
     :run(id) => any at, block in blocks { block.key.id == id and writes(blocks, at, name) }
-    :remove(removed) => removed == name
+    :remove(other) => other == name
   }
 
   if changes_it { last } else { last_change(blocks, steps[..steps.size - 1], name) }

@@ -316,9 +316,14 @@ fn after_running(notebook: Notebook, chosen: Int) -> Notebook {
   trial
 }
 
+// Whether no more reruns are needed. A variable that should be undefined can simply be removed.
 fn is_restored(notebook: Notebook) -> Bool {
   bottom = notebook.cells.size
-  written = names.filter(name => notebook.cells.any(cell => cell.may_write.has(name)))
+  written = names.filter(name => {
+    writer = notebook.cells.last_where(cell => cell.may_write.has(name)) else return false
+    writer.wrote.get(name)?.version is not none
+  })
+
   (every at in 0..bottom { notebook.is_current(at) })
     and written.all(name => notebook.is_valid(name, notebook.stamps.get(name), bottom))
 }
