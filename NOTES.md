@@ -18,6 +18,7 @@ Rules 3 to 5, 7 and 8 are about what each block is expected to read and write. T
 ## Other rules
 - A rerun keeps its readers current only if it reports the same version.
 - If no block above is expected to write a block's input, a plan removes that variable and runs the block, as a fresh run from the top would. It warns of that as README.md says.
+- If a variable's last writer removed it, and it's defined again, it's a leftover. A plan removes it, and doesn't rerun that block for it.
 - A run has found a variable undefined if any of its reads did, even if another found a value. Reading back its own removal doesn't count.
 - Undoing an edit doesn't make a block current. Only a run does.
 - Moving a block isn't an edit, so it's current wherever its reads still have the same nearest writers.

@@ -93,7 +93,7 @@ Each pair is listed once, with blocks from top to bottom. An edit that drops the
 
 **Following a plan works** (following.stet). Suppose that no run is in progress, and that you report each of a plan's steps and nothing else. Suppose too that each block reads what it's expected to, then writes what it's expected to, with any versions at all, and reaches its end.
 - Every one of those reports is accepted.
-- After `plan`, every block is current and memory is right: each variable holds what its last writer gave it, and the rest are undefined. The next plan is empty.
+- After `plan`, every block is current and memory is right: each variable holds any value that its last writer gave it, and the rest are undefined. The next plan is empty.
 - After `plan_for`, its block is current.
 
 The proofs stop at your reports. They're about versions and not values, and know nothing of a read, write or edit that you leave out. They also only cover calls that return. Some indexes, and one assumption behind the reasons for staleness, are checked at run time, where only a bug in the package could fail them.

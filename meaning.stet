@@ -146,12 +146,23 @@ pub spec fn is_settled(blocks: [Block], steps: [Step], at: Int) -> Bool {
 // After these steps, each variable holds what its last writer gives it, and the rest are undefined.
 pub spec fn ends_with_right_memory(blocks: [Block], memory: Memory, steps: [Step]) -> Bool {
   every name: Text {
-    if nearest_writer(blocks, name, blocks.size) is none {
-      steps.has(:remove(name)) or value_of(memory, name).version() is none
+    if is_unwanted(blocks, steps, name) {
+      is_undefined_after(blocks, memory, steps, name)
     } else {
       is_in_place(blocks, memory, steps, name, blocks.size)
     }
   }
+}
+
+// No block writes the variable, or its last writer removed it and none of these steps reruns that.
+pub spec fn is_unwanted(blocks: [Block], steps: [Step], name: Text) -> Bool {
+  writer = nearest_writer(blocks, name, blocks.size) else return true
+  removed(blocks, writer, name) and not steps.has(:run(blocks[writer].key.id))
+}
+
+pub spec fn is_undefined_after(blocks: [Block], memory: Memory, steps: [Step], name: Text) -> Bool {
+  step = last_change(blocks, steps, name) else return value_of(memory, name).version() is none
+  step is :remove(_)
 }
 
 // Whenever a step runs a block, the steps before it have left each of its inputs in place.

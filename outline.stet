@@ -103,6 +103,11 @@ pub fn Outline.is_latest_from(self, writer: Size?, name: Str, value: Value) -> B
   @blocks[at].last_run.writes.get(name) == value
 }
 
+// Whether this writer's last run left the variable undefined by removing it.
+pub fn Outline.has_removed(self, writer: Size, name: Str) -> Bool {
+  @blocks[writer].last_run.writes.get(name) is some(value) and value.version() is none
+}
+
 // Says for each block whether it's current.
 pub fn Outline.find_current(self) -> List<Bool> {
   claim meaning.flags_current(result, @blocks)

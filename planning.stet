@@ -63,8 +63,15 @@ pub fn plan_all(blocks: [Block], memory: Memory) -> Plan {
     }
 
     invariant every at in 0..blocks.size { has_reader_rules(rules, blocks, at) }
+    invariant if meaning.is_restored(blocks, memory) { inference.is_idle(Fact.always, rules) }
     invariant every earlier in names[..done] {
-      has_restoring_rule(rules, blocks, memory, :always, earlier, blocks.size)
+      meaning.is_unwanted(blocks, [], earlier)
+        or has_restoring_rule(rules, blocks, memory, :always, earlier, blocks.size)
+    }
+
+    // It takes no rerun to leave a variable undefined.
+    if outline.writer_above(name, blocks.size) is some(last) and outline.has_removed(last, name) {
+      continue
     }
 
     rules.push(restoring_rule(outline, memory, current, :always, name, blocks.size))
@@ -78,27 +85,56 @@ pub fn plan_all(blocks: [Block], memory: Memory) -> Plan {
   var plan = plan_from(outline, memory, facts)
 
   // Leftovers that weren't in any block's way go last.
+  spec reruns = plan.steps
   planned = Set.of(plan.steps)
-  for name, value in memory.values {
+  defined = defined_after(blocks, memory, planned)
+  proof the_rest_are_undefined(blocks, memory, reruns, planned, defined)
+  proof the_wanted_are_supplied(rules, blocks, memory, facts, reruns, names)
+  for name in defined {
     invariant every at in 0..blocks.size { meaning.is_settled(blocks, plan.steps, at) }
+    invariant every id: Text { plan.steps.has(:run(id)) == reruns.has(:run(id)) }
+    invariant if meaning.is_restored(blocks, memory) { plan.steps.is_empty() }
     invariant every other: Text {
-      if meaning.nearest_writer(blocks, other, blocks.size) is none {
-        _rest.has(other)
-          or plan.steps.has(:remove(other))
-          or meaning.value_of(memory, other).version() is none
+      if meaning.is_unwanted(blocks, reruns, other) {
+        _rest.has(other) or meaning.is_undefined_after(blocks, memory, plan.steps, other)
       } else {
         meaning.is_in_place(blocks, memory, plan.steps, other, blocks.size)
       }
     }
 
-    invariant every step in planned { plan.steps.has(step) }
-
-    is_leftover = value.version() is not none and outline.writer_above(name, blocks.size) is none
-    if is_leftover and not planned.has(:remove(name)) { plan.steps.push(:remove(name)) }
+    is_wanted = outline.writer_above(name, blocks.size) is some(last)
+      and (planned.has(:run(blocks[last].key.id)) or not outline.has_removed(last, name))
+    if not is_wanted { plan.steps.push(:remove(name)) }
   }
 
   proof settled_is_enough(blocks, plan.steps, wanted, blocks.size)
   plan
+}
+
+// Returns the variables that may be defined once these steps have been taken.
+fn defined_after(blocks: [Block], memory: Memory, steps: Set<Step>) -> Set<Text> {
+  claim every name: Text {
+    result.has(name) == may_be_defined(blocks, memory, steps, name, blocks.size)
+  }
+
+  var names = Set<Text>()
+  for name, value in memory.values {
+    invariant every other: Text {
+      names.has(other) == (not _rest.has(other) and may_be_defined(blocks, memory, steps, other, 0))
+    }
+
+    if value.version() is not none and not steps.has(:remove(name)) { names.add(name) }
+  }
+
+  for at, block in blocks {
+    invariant every name: Text {
+      names.has(name) == may_be_defined(blocks, memory, steps, name, at)
+    }
+
+    if steps.has(:run(block.key.id)) { names.add_all(block.expected.writes) }
+  }
+
+  names
 }
 
 pub fn plan_block(blocks: [Block], memory: Memory, target: Size) -> Plan {
@@ -239,9 +275,7 @@ fn plan_from(outline: Outline, memory: Memory, facts: Set<Fact>) -> Plan {
   proved require meaning.has_unique_ids(blocks) and is_enough(facts, blocks, memory)
   claim meaning.runs_known_blocks(blocks, result.steps)
   claim meaning.restores_inputs(blocks, memory, result.steps)
-  claim every at, block in blocks {
-    if facts.has(:runs(at)) { result.steps.has(:run(block.key.id)) }
-  }
+  claim every at, block in blocks { result.steps.has(:run(block.key.id)) == facts.has(:runs(at)) }
 
   claim every at in 0..blocks.size {
     if keeps_up(facts, blocks, at) { meaning.is_settled(blocks, result.steps, at) }
@@ -260,8 +294,8 @@ fn plan_from(outline: Outline, memory: Memory, facts: Set<Fact>) -> Plan {
   var plan = Plan {}, removed = Set<Text>()
   for at, block in outline.blocks {
     invariant meaning.restores_inputs(blocks, memory, plan.steps)
-    invariant every above in 0..at {
-      if facts.has(:runs(above)) { plan.steps.has(:run(blocks[above].key.id)) }
+    invariant every other in 0..blocks.size {
+      plan.steps.has(:run(blocks[other].key.id)) == (other < at and facts.has(:runs(other)))
     }
 
     invariant every name: Text { follows(plan.steps, removed, facts, blocks, name, at) }
@@ -271,8 +305,8 @@ fn plan_from(outline: Outline, memory: Memory, facts: Set<Fact>) -> Plan {
     if not facts.has(:runs(at)) { continue }
     for name in block.expected.reads {
       invariant meaning.restores_inputs(blocks, memory, plan.steps)
-      invariant every above in 0..at {
-        if facts.has(:runs(above)) { plan.steps.has(:run(blocks[above].key.id)) }
+      invariant every other in 0..blocks.size {
+        plan.steps.has(:run(blocks[other].key.id)) == (other < at and facts.has(:runs(other)))
       }
 
       invariant every other: Text { follows(plan.steps, removed, facts, blocks, other, at) }

@@ -38,6 +38,7 @@ spec fn has_followed(
   memory: Memory,
 ) -> Bool {
   has_same_shape(start, now)
+    and (every at, block in start { steps.has(:run(block.key.id)) or identical(now[at], block) })
     and keeps_settled(start, steps, now)
     and keeps_in_place(start, start_memory, steps, now, memory)
     and keeps_undefined(start, start_memory, steps, memory)
@@ -65,7 +66,6 @@ spec fn keeps_in_place(
   }
 }
 
-// Once a variable that no block writes is undefined, it stays so.
 spec fn keeps_undefined(
   start: [Block],
   start_memory: Memory,
@@ -73,9 +73,7 @@ spec fn keeps_undefined(
   memory: Memory,
 ) -> Bool {
   every name: Text {
-    is_undefined =
-      steps.has(:remove(name)) or meaning.value_of(start_memory, name).version() is none
-    if is_undefined and meaning.nearest_writer(start, name, start.size) is none {
+    if meaning.is_undefined_after(start, start_memory, steps, name) {
       recording.version_of(meaning.value_of(memory, name)) is none
     }
   }

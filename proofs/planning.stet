@@ -169,6 +169,75 @@ proof fn settled_is_enough(blocks: [Block], steps: [Step], wanted: [Bool], end: 
   if end > 0 { settled_is_enough(blocks, steps, wanted, end - 1) }
 }
 
+// The variable is defined and no step removes it, or a step runs a writer of it that's above `end`.
+spec fn may_be_defined(
+  blocks: [Block],
+  memory: Memory,
+  steps: Set<Step>,
+  name: Text,
+  end: Int,
+) -> Bool {
+  is_kept = meaning.value_of(memory, name).version() is not none and not steps.has(:remove(name))
+  is_kept or any at in 0..end {
+    meaning.writes(blocks, at, name) and steps.has(:run(blocks[at].key.id))
+  }
+}
+
+proof fn the_rest_are_undefined(
+  blocks: [Block],
+  memory: Memory,
+  steps: [Step],
+  planned: Set<Step>,
+  defined: Set<Text>,
+) {
+  require every step: Step { planned.has(step) == steps.has(step) }
+  require every name: Text {
+    defined.has(name) == may_be_defined(blocks, memory, planned, name, blocks.size)
+  }
+
+  claim every name: Text {
+    defined.has(name) or meaning.is_undefined_after(blocks, memory, steps, name)
+  } by {
+    only_removals_change(blocks, steps, name)
+  }
+}
+
+proof fn only_removals_change(blocks: [Block], steps: [Step], name: Text) {
+  claim if every at, block in blocks {
+    not (meaning.writes(blocks, at, name) and steps.has(:run(block.key.id)))
+  } {
+    meaning.last_change(blocks, steps, name)
+      == if steps.has(:remove(name)) { Step.remove(name) } else { none }
+  }
+
+  if steps.size > 0 { only_removals_change(blocks, steps[..steps.size - 1], name) }
+}
+
+proof fn the_wanted_are_supplied(
+  rules: [Rule<Fact>],
+  blocks: [Block],
+  memory: Memory,
+  facts: Set<Fact>,
+  steps: [Step],
+  names: [Text],
+) {
+  require blocks.size <= 1 << 56 and facts.has(:always)
+  require every rule in rules { inference.is_obeyed(rule, facts) }
+  require every at, block in blocks { steps.has(:run(block.key.id)) == facts.has(:runs(at)) }
+  require every block in blocks {
+    every name in block.expected.writes { names.has(name) }
+  }
+
+  require every name in names {
+    meaning.is_unwanted(blocks, [], name)
+      or has_restoring_rule(rules, blocks, memory, :always, name, blocks.size)
+  }
+
+  claim every name: Text {
+    meaning.is_unwanted(blocks, steps, name) or supplies(facts, blocks, memory, name, blocks.size)
+  }
+}
+
 // The plan has the warnings for its steps so far, and those for the block at `at`, apart from the
 // reads that are left to look at.
 spec fn is_warning_of(plan: Plan, blocks: [Block], at: Size, left: SpecSet<Text>) -> Bool {

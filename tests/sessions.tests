@@ -1,7 +1,7 @@
 // Tries the package on many random sessions of a real notebook.
 
 import random
-import worksheets { MissingInput, Plan, StaleValue }
+import worksheets { MissingInput, Plan, StaleValue, Step }
 import ./notebook { Notebook, Options, Stamp, messy_notebook }
 import ./programs { names }
 
@@ -143,13 +143,21 @@ test "a plan that's made in the middle of a run is right once that run is interr
   })
 }
 
+// Whether this step removes a variable that one of these reruns would have removed.
+fn stands_in_for(notebook: Notebook, step: Step, dropped: [Step]) -> Bool {
+  :remove(name) = step else return false
+  writer = notebook.cells.last_where(cell => cell.may_write.has(name)) else return false
+  dropped.has(:run(writer.id)) and writer.wrote.get(name) is some(stamp) and stamp.version is none
+}
+
 test "planning again after a step never adds work, unless a block does something unexpected" {
   each_session(:predictable, (edit notebook, edit _rng) => {
     var steps = notebook.sheet.plan().steps
     while steps.first() is some(step) {
       notebook.take_step(step)
       next = notebook.sheet.plan().steps
-      expect next.all(later => steps[1..].has(later))
+      dropped = steps[1..].filter(later => not next.has(later))
+      expect next.all(later => steps[1..].has(later) or stands_in_for(notebook, later, dropped))
       steps = next
     }
 
