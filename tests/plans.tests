@@ -150,6 +150,25 @@ test "a declaration can't hide what a run really did" {
   expect sheet.declare("z", [], []) fails :unknown_block("z")
 }
 
+test "a declaration is still ignored while its block runs again, or after that run fails" {
+  var sheet = overwritten()
+  sheet.start_run("b")
+  if each(true, false) { sheet.fail_run() }
+  sheet.declare("b", [], [])
+  expect steps(sheet.plan_for("b")) == "run a, run b"
+}
+
+test "a run of old code doesn't bring back a read that the new code was declared not to have" {
+  var sheet = sheet_of("peek load")
+  run(edit sheet, "load", "> x1")
+  sheet.start_run("peek")
+  sheet.record_read("x", 1)
+  sheet.mark_edited("peek")
+  sheet.declare("peek", [], [])
+  if each(true, false) { sheet.finish_run() } else { sheet.fail_run() }
+  expect steps(sheet.plan()) == "run peek" and sheet.plan().missing == []
+}
+
 test "a plan for one block restores its inputs, and leaves the rest alone" {
   var sheet = overwritten()
   expect steps(sheet.plan_for("b")) == ""
