@@ -20,8 +20,9 @@ pub data Cell {
   number: Int,
   code: Code,
   output: Int? = none,
-  is_clean: Bool = false,   // It ran to its end, and hasn't been edited since.
-  failed_on: Text? = none,  // Its latest run needed this variable, which was undefined.
+  is_clean: Bool = false,           // It ran to its end, and hasn't been edited since.
+  has_finished_code: Bool = false,  // Some run of its present code reached the end.
+  failed_on: Text? = none,          // Its latest run needed this variable, which was undefined.
   saw: List<Input> = [],
   wrote: Map<Text, Stamp> = Map(),
   may_read: Set<Text> = Set(),
@@ -136,6 +137,7 @@ fn Notebook.meddle(edit self, edit rng: random.Rng) {
 fn Notebook.rewrite(edit self, at: Int, code: Code) {
   @cells[at].code = code
   @cells[at].is_clean = false
+  @cells[at].has_finished_code = false
   if edit @job is some(job) and job.number == @cells[at].number { job.is_edited = true }
   @sheet.mark_edited(@cells[at].id)
   @declare(at)
@@ -247,11 +249,13 @@ fn Notebook.end(edit self, job: Job, has_finished: Bool, failed_on: Text? = none
   }
 
   if cell.is_clean {
+    cell.has_finished_code = true
     cell.may_read.clear()
     cell.may_write.clear()
   }
 
-  cell.may_read.extend(job.saw.map(input => input.name))
+  is_superseded = job.is_edited and @options.declares
+  if not is_superseded { cell.may_read.extend(job.saw.map(input => input.name)) }
   cell.may_write.extend(job.wrote.keys())
 }
 

@@ -260,6 +260,34 @@ test "a plan warns of just the inputs that the rule gives, once each and from th
   })
 }
 
+test "if each edit is declared, a plan only warns of what a block's present code can read" {
+  each_session(:hectic, (edit notebook, edit rng) => {
+    if not notebook.options.declares { return }
+    for _ in 0..30 {
+      notebook.act(edit rng)
+      for input in notebook.sheet.plan().missing {
+        code = notebook.cells[notebook.position_of(input.block)].code
+        expect code.statements.any(each => each.name == input.name and each.action is :load | :need)
+      }
+    }
+  })
+}
+
+test "declaring code that has run to its end changes no answer, whatever has happened since" {
+  each_session(:hectic, (edit notebook, edit rng) => {
+    for _ in 0..10 {
+      notebook.act(edit rng)
+      var sheet = copy notebook.sheet
+      for cell in notebook.cells {
+        if cell.has_finished_code { sheet.declare(cell.id, [], []) }
+      }
+
+      expect sheet.stale_blocks() == notebook.sheet.stale_blocks()
+      expect sheet.plan() == notebook.sheet.plan()
+    }
+  })
+}
+
 // This goes by what the kernel holds when the block's turn comes, and not by who writes what.
 test "following a plan leaves a block without an input it needs just when the plan said so" {
   each_session(:predictable, (edit notebook, edit _rng) => {
