@@ -24,7 +24,8 @@ Rules 3 to 5, 7 and 8 are about what each block is expected to read and write. T
 - Moving a block isn't an edit, so it's current wherever its reads still have the same nearest writers.
 - A block that failed or is still running is stale, and a plan includes it. After a failure, it's expected to use the names that it was expected to before, and those that it just used.
 - A running block is a writer of each variable from the moment that it reports the write. Until it ends, such a value is said to come from a stale block, and not from an outdated run.
-- A declaration replaces what a block was expected to do, apart from what its run in progress has written. It's ignored if the block has already run to its end with its present code.
+- A declaration replaces what a block was expected to do, apart from what its run in progress has written. It's ignored if the block has already run to its end with its present code, even if a later run failed.
+- If a block is edited and declared while it runs, it isn't expected to read what that run read, however the run ends.
 - A value that no reported run wrote is never valid, and a plan removes or replaces it. So a host treats injected parameters as a block at the top, and built-in names as README.md says.
 - A read of a version that the variable wasn't known to hold is accepted, as a value from outside.
 - A run may read back its own write. If something else changed or removed that variable in between, the read is of a value from outside.

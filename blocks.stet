@@ -29,12 +29,16 @@ pub fn Run.add_read(edit self, name: Str, value: Value) {
 
 pub type Progress = never_run | running | failed | finished
 
+// The best evidence so far of what a block's present code reads and writes.
+pub type Evidence = guess | declaration | finished_run
+
 pub data Block {
   key: BlockKey,
   progress: Progress = :never_run,
   is_edited: Bool = false,  // This counts edits since the latest run started.
   last_run: Run = Run {},
   expected: Footprint = Footprint {},
+  evidence: Evidence = :guess,
   can_do_without: Set<Text> = Set(),  // Its latest run that reached the end found these undefined.
 }
 
@@ -46,8 +50,13 @@ pub fn Block.end_run(edit self, take run: Run, has_finished: Bool) {
   if has_finished { @can_do_without = run.found_undefined }
 
   // A run that stopped early, or ran old code, doesn't show all that the next one will do.
-  if @has_run_as_written() { @expected = Footprint {} }
-  @expected.reads.extend(run.reads.keys())
+  if @has_run_as_written() {
+    @expected = Footprint {}
+    @evidence = :finished_run
+  }
+
+  is_superseded = @is_edited and @evidence is :declaration
+  if not is_superseded { @expected.reads.extend(run.reads.keys()) }
   @expected.writes.extend(run.writes.keys())
   @last_run = run
 }

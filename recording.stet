@@ -41,6 +41,7 @@ pub spec fn is_blank(run: Run) -> Bool {
 pub spec fn is_new(block: Block, id: Text) -> Bool {
   block.key.id == id
     and block.progress is :never_run
+    and block.evidence is :guess
     and is_blank(block.last_run)
     and block.expected.reads.is_empty()
     and block.expected.writes.is_empty()
@@ -56,8 +57,9 @@ pub spec fn declares(
   writes: [Text],
   active: Run?,
 ) -> Bool {
-  if before.progress is :finished and not before.is_edited { return identical(after, before) }
-  identical(after, Block { ..before, expected: after.expected }) and every name: Text {
+  if before.evidence is :finished_run { return identical(after, before) }
+  declared = Block { ..before, expected: after.expected, evidence: :declaration }
+  identical(after, declared) and every name: Text {
     has_written = before.progress is :running and active is some(run) and run.writes.has(name)
     after.expected.reads.has(name) == reads.has(name)
       and after.expected.writes.has(name) == (writes.has(name) or has_written)
@@ -101,15 +103,19 @@ pub spec fn adds_output(before: Block, after: Block, name: Text) -> Bool {
 }
 
 // The run is now on record as the block's last. What was expected of the block before still is,
-// unless this run shows all that its present code does.
+// unless this run shows all that its present code does. Old code's reads don't count once the new
+// code has been declared.
 pub spec fn ends_run(before: Block, after: Block, run: Run, has_finished: Bool) -> Bool {
   is_partial = not has_finished or before.is_edited
+  is_superseded = before.is_edited and before.evidence is :declaration
   identical(after.last_run, run)
     and after.progress == (if has_finished { :finished } else { :failed })
     and after.is_edited == before.is_edited
+    and after.evidence == (if is_partial { before.evidence } else { :finished_run })
     and every name: Text {
+      is_read = run.reads.has(name) and not is_superseded
       after.expected.reads.has(name)
-          == (run.reads.has(name) or (is_partial and before.expected.reads.has(name)))
+          == (is_read or (is_partial and before.expected.reads.has(name)))
         and after.expected.writes.has(name)
           == (run.writes.has(name) or (is_partial and before.expected.writes.has(name)))
     }

@@ -65,6 +65,9 @@ pub type Worksheet {
   claim every block in @blocks {
     block.key.serial < @next_serial and meaning.is_faithful(block)
   }
+  claim every block in @blocks {
+    if block.has_run_as_written() { block.evidence is :finished_run }
+  }
   claim if @active is some(active) {
     active.key.serial < @next_serial and meaning.is_run_by(active.run, active.key)
   }
@@ -180,7 +183,9 @@ pub fn Worksheet.mark_edited(edit self, id: Str) fails Refusal {
   claim succeeds == (old self).has_block(id)
   claim @keeps_kernel(old self) and recording.changes_only(old @blocks, @blocks, id)
   claim every at, block in old @blocks {
-    if block.key.id == id { identical(@blocks[at], Block { ..block, is_edited: true }) }
+    if block.key.id == id {
+      identical(@blocks[at], Block { ..block, is_edited: true, evidence: :guess })
+    }
   }
 
   claim every at, block in @blocks {
@@ -189,11 +194,12 @@ pub fn Worksheet.mark_edited(edit self, id: Str) fails Refusal {
 
   at = @position_of(id)
   @blocks[at].is_edited = true
+  @blocks[at].evidence = :guess
 }
 
 // Says what a new or edited block will read and write, for a host that can tell from its code. A
-// plan can then restore its inputs before its first run. This has no effect on a block that has
-// already run as it's written, since that run is better evidence.
+// plan can then restore its inputs before its first run. This has no effect once the block's
+// present code has run to its end, since that run is better evidence.
 pub fn Worksheet.declare(edit self, id: Str, reads: [Text], writes: [Text]) fails Refusal {
   claim if fails { identical(self, old self) }
   claim succeeds == (old self).has_block(id)
@@ -205,7 +211,8 @@ pub fn Worksheet.declare(edit self, id: Str, reads: [Text], writes: [Text]) fail
   }
 
   at = @position_of(id)
-  if @blocks[at].has_run_as_written() { return }
+  if @blocks[at].evidence is :finished_run { return }
+  @blocks[at].evidence = :declaration
   @blocks[at].expected = Footprint { reads: Set.of(reads), writes: Set.of(writes) }
   if @active is some(active) and active.key == @blocks[at].key {
     @blocks[at].expected.writes.extend(active.run.writes.keys())
