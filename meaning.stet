@@ -165,6 +165,29 @@ pub spec fn is_undefined_after(blocks: [Block], memory: Memory, steps: [Step], n
   step is :remove(_)
 }
 
+// One of these steps runs a block that would read the variable, though nothing above it writes it.
+pub spec fn is_in_the_way(blocks: [Block], steps: [Step], name: Text) -> Bool {
+  any at, block in blocks {
+    steps.has(:run(block.key.id))
+      and block.expected.reads.has(name)
+      and nearest_writer(blocks, name, at) is none
+  }
+}
+
+pub spec fn removes_only_obstacles(blocks: [Block], steps: [Step]) -> Bool {
+  every name: Text {
+    if steps.has(:remove(name)) { is_in_the_way(blocks, steps, name) }
+  }
+}
+
+pub spec fn removes_only_obstacles_and_leftovers(blocks: [Block], steps: [Step]) -> Bool {
+  every name: Text {
+    if steps.has(:remove(name)) {
+      is_in_the_way(blocks, steps, name) or is_unwanted(blocks, steps, name)
+    }
+  }
+}
+
 // Whenever a step runs a block, the steps before it have left each of its inputs in place.
 pub spec fn restores_inputs(blocks: [Block], memory: Memory, steps: [Step]) -> Bool {
   last = steps.last() else return true

@@ -47,6 +47,7 @@ pub fn plan_all(blocks: [Block], memory: Memory) -> Plan {
   claim meaning.runs_stale_blocks(blocks, result.steps)
   claim every at in 0..blocks.size { meaning.ends_current(blocks, result.steps, at) }
   claim meaning.ends_with_right_memory(blocks, memory, result.steps)
+  claim meaning.removes_only_obstacles_and_leftovers(blocks, result.steps)
   claim if meaning.is_restored(blocks, memory) { result.steps.is_empty() }
   claim meaning.warns_exactly(blocks, result)
 
@@ -94,6 +95,7 @@ pub fn plan_all(blocks: [Block], memory: Memory) -> Plan {
     invariant every at in 0..blocks.size { meaning.is_settled(blocks, plan.steps, at) }
     invariant every id: Text { plan.steps.has(:run(id)) == reruns.has(:run(id)) }
     invariant if meaning.is_restored(blocks, memory) { plan.steps.is_empty() }
+    invariant meaning.removes_only_obstacles_and_leftovers(blocks, plan.steps)
     invariant every other: Text {
       if meaning.is_unwanted(blocks, reruns, other) {
         _rest.has(other) or meaning.is_undefined_after(blocks, memory, plan.steps, other)
@@ -144,6 +146,7 @@ pub fn plan_block(blocks: [Block], memory: Memory, target: Size) -> Plan {
   claim meaning.restores_inputs(blocks, memory, result.steps)
   claim meaning.is_current(blocks, target) or result.steps.has(:run(blocks[target].key.id))
   claim meaning.ends_current(blocks, result.steps, target)
+  claim meaning.removes_only_obstacles(blocks, result.steps)
   claim if meaning.is_current(blocks, target) { result.steps.is_empty() }
   claim meaning.warns_exactly(blocks, result)
 
@@ -288,6 +291,7 @@ fn plan_from(outline: Outline, memory: Memory, facts: Set<Fact>) -> Plan {
     }
   }
 
+  claim meaning.removes_only_obstacles(blocks, result.steps)
   claim if every fact in facts { fact is :always } { result.steps.is_empty() }
   claim meaning.warns_exactly(blocks, result)
 
@@ -301,6 +305,7 @@ fn plan_from(outline: Outline, memory: Memory, facts: Set<Fact>) -> Plan {
     invariant every name: Text { follows(plan.steps, removed, facts, blocks, name, at) }
     invariant settles_up_to(plan.steps, facts, blocks, at)
     invariant meaning.warns_exactly(blocks, plan)
+    invariant meaning.removes_only_obstacles(blocks, plan.steps)
 
     if not facts.has(:runs(at)) { continue }
     for name in block.expected.reads {
@@ -316,6 +321,7 @@ fn plan_from(outline: Outline, memory: Memory, facts: Set<Fact>) -> Plan {
 
       invariant settles_up_to(plan.steps, facts, blocks, at)
       invariant is_warning_of(plan, blocks, at, _rest)
+      invariant meaning.removes_only_obstacles(blocks, plan.steps + [Step.run(block.key.id)])
 
       if outline.writer_above(name, at) is not none { continue }
       if memory.get(name) is not :unset and removed.add(name) { plan.steps.push(:remove(name)) }
