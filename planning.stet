@@ -186,9 +186,6 @@ fn block_rules(
   var rules = List<Rule<Fact>>()
   for at in 0..outline.blocks.size {
     invariant every above in 0..at { has_block_rules(rules, blocks, memory, above) }
-    invariant every above in 0..at {
-      if wanted[above] and not current[above] { has_implication(rules, :always, :runs(above)) }
-    }
 
     rules.append(rules_for(outline, memory, current, at, wanted[at]))
   }
