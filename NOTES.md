@@ -2,6 +2,7 @@
 
 ## Open questions
 - **Should a plan warn of an input that a block above removes,** as with `del x`? The reader will run without it, which rule 7 would warn of. But a removal is reported and declared as a write, and rule 8 forbids a warning if any block above is expected to write the variable. For now rule 8 wins, so there's no warning.
+- **Should a plan warn before it removes a leftover,** such as a variable from the console, which no rerun can bring back? Rule 4 needs it gone, and warnings are only about inputs. For now the removal is just a step, which README.md tells a host to show.
 
 ## Rules that must always hold
 1. A block is shown as current only if I haven't edited it since it ran, and everything it read came from the nearest block above that writes it, which is current too.
@@ -13,7 +14,7 @@
 7. If a plan will run a block without an input that it's expected to read, I'm warned first, unless it has shown that it can do without.
 8. I'm never warned of an input that a block above is expected to write.
 
-Rules 3 to 5, 7 and 8 are about what each block is expected to read and write. That's what it last did or what was declared, and nothing for a new block with no declaration. So a block below a new or edited one can be current until a run shows a new write.
+Rules 3 to 5, 7 and 8 are about what each block is expected to read and write. That's what it last did or what was declared, and nothing for a new block with no declaration. So a block below a stale one can be current until a run shows a new write.
 
 ## Other rules
 - A rerun keeps its readers current only if it reports the same version.

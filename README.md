@@ -45,7 +45,9 @@ demo/host.stet is a whole small host to start from, and demo/main.stet puts it t
 | `record_outside_write(name, version)` | A console sets a variable, or you remove one for a plan. |
 | `record_restart()` | The kernel loses all its variables. |
 
-A version is any Int that changes when the value does, such as a count of writes or a hash. With hashes, a rerun that gives the same value leaves its readers current. The version is `none` for a variable that isn't defined, or is being removed. Report a change in place, such as appending to a list, as a read and a write of each name that holds the list.
+A version is any Int that changes when the value does, such as a count of writes or a hash. With hashes, a rerun that gives the same value leaves its readers current. The version is `none` for a variable that isn't defined, or is being removed. If a removal needs the variable to be there, as Python's `del` does, report a read of it first, so that a plan restores it.
+
+Report a change in place, such as appending to a list, as a read and a write of each name that holds the list. Count writes for such a value, since a hash can't tell the list from a new copy that the other names don't share.
 
 An unknown or duplicate id, a bad position, or a report that doesn't fit the run in progress fails with a `Refusal`.
 
@@ -59,10 +61,12 @@ An unknown or duplicate id, a bad position, or a report that doesn't fit the run
 | `plan_for(id)` | The steps that make just one block current. |
 | `ids()` | The blocks in order. |
 
-Each takes time roughly in proportion to the worksheet's reads and writes. With 10,000 blocks and 70,000 of those, a plan takes about 0.1 s.
+A block counts as a writer of what it's [expected](#following-a-plan) to write. A stale block may write something new when it next runs, so a current block below it can still differ from a fresh run's, and `plan_for` won't see that. `plan` will, once that block has run.
+
+Each takes time roughly in proportion to the worksheet's reads and writes. With 10,000 blocks and 70,000 of those, a plan takes about 0.1 s. Planning again after each step adds up, to about 1 s for a rerun of 1,000 blocks and 8 s for 3,000.
 
 ## Following a plan
-A step is `:run(id)` or `:remove(name)`. A variable is removed if it's left over, or if a block would read it though nothing above writes it. A removal can't be undone, so show the user the plan's [warnings](#warnings) first.
+A step is `:run(id)` or `:remove(name)`. A variable is removed if it's left over, or if a block would read it though nothing above writes it. A removal can't be undone, so first show the user the plan's removals and its [warnings](#warnings). A leftover, such as a variable from the console, is removed with no warning.
 
 A plan is a forecast. It expects each block to read and write what it did last time, or what you declared. So **take the first step, report it, and plan again,** until the plan is empty or a block fails on the right inputs, as `catch_up` does in demo/host.stet. If a block reads something unexpected and gets the wrong value, `stale_blocks` gives a `:bad_read` among its reasons, and the next plan restores that input. So go on in that case, even if the block failed. Let the user interrupt that loop, since it may never end if something else, such as a background thread, keeps changing a variable.
 
@@ -100,10 +104,10 @@ Each pair is listed once, with blocks from top to bottom. An edit that drops the
 The proofs stop at your reports. They're about versions and not values, and know nothing of a read, write or edit that you leave out. They also only cover calls that return. Some indexes, and one assumption behind the reasons for staleness, are checked at run time, where only a bug in the package could fail them.
 
 ## What's only tested
-- Following a plan gives the outputs and values of a fresh run. So does planning again after each step when blocks do the unexpected, and it gets just as far as a fresh run when a block fails on an undefined variable.
+- Following a plan gives the outputs and values of a fresh run. So does planning again after each step, as described above, when blocks do the unexpected, and it gets just as far as a fresh run when a block fails on an undefined variable.
 - No rerun in a plan could be left out, supposing that every rerun writes new versions.
 - A version from before a restart never matches one from after it.
-- The reasons given for staleness, and which `Refusal` a refused call fails with.
+- The reasons given for staleness, including the `:bad_read` that tells a host to go on after a failure, and which `Refusal` a refused call fails with.
 - A plan lists each warning once, with blocks from top to bottom.
 
 Most of that is tested on thousands of random sessions with a small real kernel, in tests/. Its code branches, reads back its own writes and fails on undefined variables. Its user also edits, moves, deletes, uses the console, restarts and asks questions in the middle of a run.

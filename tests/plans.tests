@@ -100,6 +100,14 @@ test "a variable that its last writer removed is a leftover if it comes back" {
   expect steps(sheet.plan()) == "run a, run b, run c"
 }
 
+test "a removal that's reported as a read too has its variable restored first" {
+  var sheet = sheet_of("a b")
+  run(edit sheet, "a", "> x1")
+  run(edit sheet, "b", "x1 > x-")
+  sheet.mark_edited("b")
+  expect steps(sheet.plan()) == "run a, run b"
+}
+
 test "a value from farther down is removed for its reader, and then written again" {
   var sheet = chain()
   sheet.move("c", 0)
