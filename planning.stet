@@ -155,6 +155,9 @@ pub fn plan_block(blocks: [Block], memory: Memory, target: Size) -> Plan {
   rules = block_rules(outline, memory, outline.find_current(), wanted)
   facts = consequences(Fact.always, rules)
   proof obeying_is_enough(rules, blocks, memory, facts)
+
+  // Without this, the proof takes a far longer search.
+  proof wanted_blocks_keep_up(rules, blocks, facts, wanted)
   plan = plan_from(outline, memory, facts)
   proof settled_is_enough(blocks, plan.steps, wanted, blocks.size)
   plan
