@@ -154,11 +154,11 @@ test "a new block has shown nothing, even if it has a deleted block's id" {
   expect warnings(sheet.plan()) == "a x"
 }
 
-test "a block above that removes a variable counts as writing it" {
+test "a block above that removes a variable doesn't supply it" {
   var sheet = sheet_of("a b")
   run(edit sheet, "a", "> x-")
   fail_without(edit sheet, "b", "x")
-  expect steps(sheet.plan()) == "run b" and warnings(sheet.plan()) == ""
+  expect steps(sheet.plan()) == "run b" and warnings(sheet.plan()) == "b x"
 }
 
 test "a built-in name is warned of until its reader finishes, and a block above can hide it" {
