@@ -249,9 +249,9 @@ pub spec fn warns_exactly(blocks: [Block], plan: Plan) -> Bool {
   }
 }
 
-// Whenever a step runs a block while one of its inputs is unset, it has a warning, or has shown
+// Whenever a step runs a block while one of its inputs is undefined, it has a warning, or has shown
 // that it can do without. This goes by what memory will hold, and not by who should supply it.
-pub spec fn warns_of_unset_inputs(
+pub spec fn warns_of_undefined_inputs(
   blocks: [Block],
   memory: Memory,
   steps: [Step],
@@ -259,16 +259,21 @@ pub spec fn warns_of_unset_inputs(
 ) -> Bool {
   last = steps.last() else return true
   before = steps[..steps.size - 1]
-  warns_of_unset_inputs(blocks, memory, before, missing) and every block in blocks {
+  warns_of_undefined_inputs(blocks, memory, before, missing) and every block in blocks {
     every name in block.expected.reads {
-      if last == :run(block.key.id) and is_unset_after(blocks, memory, before, name) {
-        block.can_do_without.has(name) or missing.has(MissingInput { block: block.key.id, name })
+      if last == :run(block.key.id) and is_gone_after(blocks, memory, before, name) {
+        block.can_do_without.has(name)
+          or any input in missing { input.block == block.key.id and input.name == name }
       }
     }
   }
 }
 
-pub spec fn is_unset_after(blocks: [Block], memory: Memory, steps: [Step], name: Text) -> Bool {
-  step = last_change(blocks, steps, name) else return value_of(memory, name) is :unset
-  step is :remove(_)
+// These steps leave the variable undefined, or the last to change it runs code that has removed it.
+pub spec fn is_gone_after(blocks: [Block], memory: Memory, steps: [Step], name: Text) -> Bool {
+  is_undefined_after(blocks, memory, steps, name) or any at, block in blocks {
+    last_change(blocks, steps, name) == Step.run(block.key.id)
+      and block.has_run_as_written()
+      and removed(blocks, at, name)
+  }
 }

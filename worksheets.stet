@@ -390,8 +390,8 @@ pub fn Worksheet.plan(self) -> Plan {
   claim meaning.removes_only_obstacles_and_leftovers(@blocks, result.steps)
   claim if meaning.is_restored(@blocks, @memory) { result.steps.is_empty() }
   claim meaning.warns_exactly(@blocks, result)
-  claim meaning.warns_of_unset_inputs(@blocks, @memory, result.steps, result.missing) by {
-    planning.unset_inputs_are_missing(@blocks, @memory, result.steps, result.missing)
+  claim meaning.warns_of_undefined_inputs(@blocks, @memory, result.steps, result.missing) by {
+    planning.undefined_inputs_are_missing(@blocks, @memory, result.steps, result.missing)
   }
 
   planning.plan_all(@blocks, @memory)
@@ -405,9 +405,9 @@ pub fn Worksheet.plan_for(self, id: Str) -> Plan fails Refusal {
   claim if succeeds { meaning.removes_only_obstacles(@blocks, result.steps) }
   claim if succeeds { meaning.warns_exactly(@blocks, result) }
   claim if succeeds {
-    meaning.warns_of_unset_inputs(@blocks, @memory, result.steps, result.missing)
+    meaning.warns_of_undefined_inputs(@blocks, @memory, result.steps, result.missing)
   } by {
-    planning.unset_inputs_are_missing(@blocks, @memory, result.steps, result.missing)
+    planning.undefined_inputs_are_missing(@blocks, @memory, result.steps, result.missing)
   }
 
   claim every at, block in @blocks {

@@ -250,7 +250,7 @@ spec fn is_warning_of(plan: Plan, blocks: [Block], at: Size, left: SpecSet<Text>
 }
 
 // An unset input that's in place has no writer above, since no run leaves a variable unset.
-pub proof fn unset_inputs_are_missing(
+pub proof fn undefined_inputs_are_missing(
   blocks: [Block],
   memory: Memory,
   steps: [Step],
@@ -262,9 +262,9 @@ pub proof fn unset_inputs_are_missing(
     if meaning.is_missing(blocks, steps, input) { missing.has(input) }
   }
 
-  claim meaning.warns_of_unset_inputs(blocks, memory, steps, missing)
+  claim meaning.warns_of_undefined_inputs(blocks, memory, steps, missing)
 
   if steps.size > 0 {
-    unset_inputs_are_missing(blocks, memory, steps[..steps.size - 1], missing)
+    undefined_inputs_are_missing(blocks, memory, steps[..steps.size - 1], missing)
   }
 }

@@ -1,7 +1,7 @@
 // Tries the package on many random sessions of a real notebook.
 
 import random
-import worksheets { MissingInput, Plan, StaleValue, Step }
+import worksheets { Plan, StaleValue, Step }
 import ./notebook { Notebook, Options, Stamp, messy_notebook }
 import ./programs { names }
 
@@ -288,6 +288,35 @@ test "declaring code that has run to its end changes no answer, whatever has hap
   })
 }
 
+fn warns_of(plan: Plan, id: Str, name: Str) -> Bool {
+  plan.missing.any(input => input.block == id and input.name == name)
+}
+
+// A host that plans again after each step always gets this last chance to warn its user.
+test "a plan warns of just the needed inputs that its first step would find undefined" {
+  each_session(each(Kind.strict, :strict_surprising, :hectic), (edit notebook, edit _rng) => {
+    for _ in 0..10 {
+      for plan in all_plans(notebook) {
+        some(:run(id)) = plan.steps.first() else continue
+        cell = notebook.cells[notebook.position_of(id)]
+        for name in names {
+          is_needed = cell.may_read.has(name) and not cell.did_without.has(name)
+          expect warns_of(plan, id, name) == (is_needed and not notebook.values.has(name))
+        }
+      }
+
+      notebook.take_step(notebook.sheet.plan().steps.first() else break)
+    }
+  })
+}
+
+// Whether the trial's variable was last changed by code that had only been declared when the plan
+// was made. A declaration doesn't say whether that's a removal.
+fn was_only_declared(notebook: Notebook, trial: Notebook, name: Str) -> Bool {
+  author = trial.stamps.get(name)?.author
+  notebook.cells.any(cell => cell.number == author and not cell.has_finished_code)
+}
+
 // This goes by what the kernel holds when the block's turn comes, and not by who writes what.
 test "following a plan leaves a block without an input it needs just when the plan said so" {
   each_session(:predictable, (edit notebook, edit _rng) => {
@@ -296,9 +325,9 @@ test "following a plan leaves a block without an input it needs just when the pl
       for step in plan.steps {
         if step is :run(id) and trial.cells.first_where(cell => cell.id == id) is some(cell) {
           for name in cell.code.inputs() {
-            // A cell's removal leaves a stamp, since it counts as that cell's write.
-            is_lacking = not trial.stamps.has(name) and not cell.did_without.has(name)
-            expect plan.missing.has(MissingInput { block: id, name }) == is_lacking
+            is_lacking = not trial.values.has(name) and not cell.did_without.has(name)
+            is_due = is_lacking and not was_only_declared(notebook, trial, name)
+            expect warns_of(plan, id, name) == is_due
           }
         }
 
@@ -319,11 +348,10 @@ test "a block that fails for want of an input was warned of, and still is afterw
         name = cell.failed_on else continue
         if cell.wrote.has(name) { break }  // It removed the variable itself.
 
-        // There's no warning if a cell above removed the variable, or if older code did without it.
-        is_due = not trial.stamps.has(name) and not cell.did_without.has(name)
-        input = MissingInput { block: id, name }
-        expect plan.missing.has(input) == is_due
-        expect trial.sheet.plan().missing.has(input) == is_due
+        // There's no warning if older code did without it.
+        is_due = not cell.did_without.has(name)
+        expect warns_of(plan, id, name) == (is_due and not was_only_declared(notebook, trial, name))
+        expect warns_of(trial.sheet.plan(), id, name) == is_due
         break
       }
     }
