@@ -1,8 +1,7 @@
 # Notes
 
 ## Open questions
-- **Should a plan warn of an input that a block above removes,** as with `del x`? The reader will run without it, which rule 7 would warn of. But a removal is reported and declared as a write, and rule 8 forbids a warning if any block above is expected to write the variable. For now rule 8 wins, so there's no warning.
-- **Should a plan warn before it removes a leftover,** such as a variable from the console, which no rerun can bring back? Rule 4 needs it gone, and warnings are only about inputs. For now the removal is just a step, which README.md tells a host to show.
+- **If a block is edited, declared and then edited again, all during one run, should that run's reads count?** They do unless the last edit is declared too, so a plan may restore or warn of an input that only the old code read. That run's removals never count. Dropping its reads too would be more consistent, but it would change some plans' steps, so they're kept for now.
 
 ## Rules that must always hold
 1. A block is shown as current only if I haven't edited it since it ran, and everything it read came from the nearest block above that writes it, which is current too.
@@ -11,22 +10,24 @@
 4. Once I've followed a plan, my outputs and variables are those of a fresh run from top to bottom.
 5. A plan reruns nothing that it could leave out, and a block that meets rule 1 isn't called stale.
 6. A report that's refused changes nothing.
-7. If a plan will run a block without an input that it's expected to read, I'm warned first, unless it has shown that it can do without.
-8. I'm never warned of an input that a block above is expected to write.
+7. If a plan will run a block without an input that it's expected to read, I'm warned first, even where a block above is expected to remove it, unless it has shown that it can do without.
+8. I'm never warned of an input whose nearest writer above is expected to leave it defined.
+9. A stale block's reasons name every input that it got wrong, and no other.
 
-Rules 3 to 5, 7 and 8 are about what each block is expected to read and write. That's what it last did or what was declared, and nothing for a new block with no declaration. So a block below a stale one can be current until a run shows a new write.
+Rules 3 to 5, 7 and 8 are about what each block is expected to read, write and remove. That's what it last did or what was declared, and nothing for a new block with no declaration. So a block below a stale one can be current until a run shows a new write, and the plan for one block doesn't run every stale block above it.
 
 ## Other rules
 - A rerun keeps its readers current only if it reports the same version.
 - If no block above is expected to write a block's input, a plan removes that variable and runs the block, as a fresh run from the top would. It warns of that as README.md says.
 - If a variable's last writer removed it, and it's defined again, it's a leftover. A plan removes it, and doesn't rerun that block for it.
+- A leftover, such as a variable from the console, is removed by a step, with no warning.
 - A run has found a variable undefined if any of its reads did, even if another found a value. Reading back its own removal doesn't count.
 - Undoing an edit doesn't make a block current. Only a run does.
 - Moving a block isn't an edit, so it's current wherever its reads still have the same nearest writers.
 - A block that failed or is still running is stale, and a plan includes it. After a failure, it's expected to use the names that it was expected to before, and those that it just used.
 - A running block is a writer of each variable from the moment that it reports the write. Until it ends, such a value is said to come from a stale block, and not from an outdated run.
 - A declaration replaces what a block was expected to do, apart from what its run in progress has written. It's ignored if the block has already run to its end with its present code, even if a later run failed.
-- If a block is edited and declared while it runs, it isn't expected to read what that run read, however the run ends.
+- If a block is edited and declared while it runs, it isn't expected to read what that run read, however the run ends, unless it's edited again first (see the open question). It's never expected to remove what that run removed.
 - A value that no reported run wrote is never valid, and a plan removes or replaces it. So a host treats injected parameters as a block at the top, and built-in names as README.md says.
 - A read of a version that the variable wasn't known to hold is accepted, as a value from outside.
 - A run may read back its own write. If something else changed or removed that variable in between, the read is of a value from outside.

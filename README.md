@@ -71,12 +71,14 @@ A step is `:run(id)` or `:remove(name)`. A variable is removed if it's left over
 A plan is a forecast. It expects each block to read and write what it did last time, or what you declared. So **take the first step, report it, and plan again,** until the plan is empty or a block fails on the right inputs, as `catch_up` does in demo/host.stet. If a block reads something unexpected and gets the wrong value, `stale_blocks` gives a `:bad_read` among its reasons, and the next plan restores that input. So go on in that case, even if the block failed. Let the user interrupt that loop, since it may never end if something else, such as a background thread, keeps changing a variable.
 
 ## Warnings
-A plan's `missing` warns of the blocks that will probably fail for want of an input, as in "score reads model, which no block above it writes". It lists a block and a variable exactly when all of these hold:
+A plan's `missing` warns of the blocks that will probably fail for want of an input, as in "score reads model, which no block above it writes" or "plot reads df, which train removes". It lists a block and a variable exactly when all of these hold:
 - The plan runs the block, and the block is expected to read the variable.
-- No block above it is expected to write the variable. A block that removes a variable counts as writing it, so the readers below it get no warning.
+- No block above it is expected to write the variable, or the nearest such block is expected to remove it.
 - The block hasn't shown that it can do without. It has shown that if the latest of its runs that reached the end found the variable undefined, even if the block has since been edited or has failed.
 
-Each pair is listed once, with blocks from top to bottom. An edit that drops the read doesn't clear its warning until you `declare` the new code or it runs to its end. A step that does something unexpected can bring a new warning, so look at `missing` each time that you plan again.
+Each warning has the reader's id in `block`, the variable in `name`, and the removing block's id, if there is one, in `removed_by`. Each pair is listed once, with blocks from top to bottom. An edit that drops the read doesn't clear its warning until you `declare` the new code or it runs to its end. A step that does something unexpected can bring a new warning, so look at `missing` each time that you plan again.
+
+A block is expected to remove a variable if the latest of its runs that reached the end left it removed, even if the block has since been edited or has failed. **A declaration can't tell a removal from a write.** So once one takes effect, the block is expected to remove nothing until a run reaches its end, and a run during which the block was edited and then declared doesn't count. Until then, its readers get no warning. If you plan again after each step, the warning comes once the block has run, and before its reader does.
 
 **The reports can't tell a built-in name from a missing variable.** If you report or declare a read of a name such as `print`, it's warned of until the block has reached its end with that name undefined. So drop the warnings for your language's built-in names before you show the rest. Report a read of one with the version `none` unless a variable hides it, so that the reader goes stale if a block above defines that name. You can instead leave built-in names out of your reports and declarations, but then the package won't see that happen. Either way, the user isn't warned when a block loses their own `print` and falls back on the built-in one.
 
@@ -94,7 +96,7 @@ Each pair is listed once, with blocks from top to bottom. An edit that drops the
 - Whenever a plan runs a block, each of its expected inputs is in place: it's valid in memory and no earlier step changes it, or the last step to change it ran the nearest earlier writer, or removed it if there's no such writer.
 - `plan` runs every stale block, and `plan_for` runs its block if that's stale. `plan` is empty if every block is current and memory is right, and `plan_for` is empty if its block is current.
 - A plan only removes a variable if a block that it runs would read it though nothing above writes it. `plan` also removes one that no block writes, or that its last writer removed.
-- A plan's `missing` has exactly the pairs that meet the three conditions above. If a plan runs a block while an expected input is undefined, it warns of that, unless the block has shown that it can do without or a block above removed the variable.
+- A plan's `missing` has exactly the pairs that meet the three conditions above. If a plan runs a block while an expected input is undefined, it warns of that, unless the block has shown that it can do without.
 
 **Following a plan works** (following.stet). Suppose that no run is in progress, and that you report each of a plan's steps and nothing else. Suppose too that each block reads what it's expected to, then writes what it's expected to, with any versions at all, and reaches its end.
 - Every one of those reports is accepted.

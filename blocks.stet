@@ -7,7 +7,12 @@ import ./memory { Value }
 pub data BlockKey { id: Text, serial: Int }
 
 // The names of the variables that a block is expected to read and write when it next runs.
-pub data Footprint { reads: Set<Text> = Set(), writes: Set<Text> = Set() }
+// `removes` has those of its writes that are expected to leave the variable undefined.
+pub data Footprint {
+  reads: Set<Text> = Set(),
+  writes: Set<Text> = Set(),
+  removes: Set<Text> = Set(),
+}
 
 // The values that a run took from other code, and those that it left behind. `found_undefined` has
 // each variable that any of those reads found undefined, even if another read found a value.
@@ -27,6 +32,15 @@ pub fn Run.add_read(edit self, name: Str, value: Value) {
   @reads[name] = if has_changed { :outside(value.version()) } else { value }
 }
 
+fn Run.removed_names(self) -> Set<Text> {
+  var names = Set<Text>()
+  for name, value in @writes {
+    if value.version() is none { names.add(name) }
+  }
+
+  names
+}
+
 pub type Progress = never_run | running | failed | finished
 
 // The best evidence so far of what a block's present code reads and writes.
@@ -35,7 +49,8 @@ pub type Evidence = guess | declaration | finished_run
 pub data Block {
   key: BlockKey,
   progress: Progress = :never_run,
-  is_edited: Bool = false,  // This counts edits since the latest run started.
+  is_edited: Bool = false,      // This counts edits since the latest run started.
+  is_redeclared: Bool = false,  // It was declared after one of those edits.
   last_run: Run = Run {},
   expected: Footprint = Footprint {},
   evidence: Evidence = :guess,
@@ -58,5 +73,6 @@ pub fn Block.end_run(edit self, take run: Run, has_finished: Bool) {
   is_superseded = @is_edited and @evidence is :declaration
   if not is_superseded { @expected.reads.extend(run.reads.keys()) }
   @expected.writes.extend(run.writes.keys())
+  if has_finished and not @is_redeclared { @expected.removes = run.removed_names() }
   @last_run = run
 }

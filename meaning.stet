@@ -85,14 +85,16 @@ pub spec fn is_run_by(run: Run, key: BlockKey) -> Bool {
   every _, value in run.writes { value is :written(write) and write.by == key }
 }
 
-// A block's writes carry its own key. Once it has run as it's written, it's expected to read and
-// write just what it really did.
+// A block's writes carry its own key. Once it has run as it's written, it's expected to read, write
+// and remove just what it really did.
 pub spec fn is_faithful(block: Block) -> Bool {
   is_run_by(block.last_run, block.key)
     and if block.progress is :finished and not block.is_edited {
       every name: Text {
         block.expected.reads.has(name) == block.last_run.reads.has(name)
           and block.expected.writes.has(name) == block.last_run.writes.has(name)
+          and block.expected.removes.has(name)
+            == (block.last_run.writes.get(name) is some(value) and value.version() is none)
       }
     } else {
       true
@@ -227,20 +229,23 @@ pub spec fn last_change(blocks: [Block], steps: [Step], name: Text) -> Step? {
 
 pub spec fn value_of(memory: Memory, name: Text) -> Value { memory.values.get(name) else :unset }
 
-// The block is expected to read the variable, no block above is expected to write it, and the block
-// hasn't shown that it can do without.
-pub spec fn lacks(blocks: [Block], at: Int, name: Text) -> Bool {
+// The block is expected to read the variable, and hasn't shown that it can do without. No block
+// above is expected to write it, or the nearest is expected to remove it and is named for that.
+pub spec fn lacks(blocks: [Block], at: Int, input: MissingInput) -> Bool {
   0 <= at < blocks.size
-    and blocks[at].expected.reads.has(name)
-    and not blocks[at].can_do_without.has(name)
-    and every above in 0..at { not writes(blocks, above, name) }
+    and blocks[at].key.id == input.block
+    and blocks[at].expected.reads.has(input.name)
+    and not blocks[at].can_do_without.has(input.name)
+    and if nearest_writer(blocks, input.name, at) is some(writer) {
+      blocks[writer].expected.removes.has(input.name) and input.removed_by == blocks[writer].key.id
+    } else {
+      input.removed_by is none
+    }
 }
 
 // One of these steps runs the block, which lacks the variable.
 pub spec fn is_missing(blocks: [Block], steps: [Step], input: MissingInput) -> Bool {
-  steps.has(:run(input.block)) and any at, block in blocks {
-    block.key.id == input.block and lacks(blocks, at, input.name)
-  }
+  steps.has(:run(input.block)) and any at in 0..blocks.size { lacks(blocks, at, input) }
 }
 
 pub spec fn warns_exactly(blocks: [Block], plan: Plan) -> Bool {

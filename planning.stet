@@ -24,12 +24,16 @@ Step is Shown {
   }
 }
 
-// A variable that the block is expected to read, and that no block above is expected to write. It
-// isn't missing if the block's latest run that reached the end found it undefined.
-pub data MissingInput { block: Text, name: Text }
+// A variable that the block is expected to read, and that no block above is expected to write, or
+// that the nearest such block is expected to remove. In that case `removed_by` is the latter's id.
+// It isn't missing if the reader's latest run that reached the end found it undefined.
+pub data MissingInput { block: Text, name: Text, removed_by: Text? = none }
 
 MissingInput is Shown {
-  fn text(self) -> Text { "{@block} reads {@name}, which no block above it writes" }
+  fn text(self) -> Text {
+    remover = @removed_by else return "{@block} reads {@name}, which no block above it writes"
+    "{@block} reads {@name}, which {remover} removes"
+  }
 }
 
 // A block that's named in `missing` will find that variable undefined, and will probably fail. No
@@ -323,15 +327,25 @@ fn plan_from(outline: Outline, memory: Memory, facts: Set<Fact>) -> Plan {
       invariant is_warning_of(plan, blocks, at, _rest)
       invariant meaning.removes_only_obstacles(blocks, plan.steps + [Step.run(block.key.id)])
 
-      if outline.writer_above(name, at) is not none { continue }
-      if memory.get(name) is not :unset and removed.add(name) { plan.steps.push(:remove(name)) }
-      if not block.can_do_without.has(name) {
-        plan.missing.push(MissingInput { block: block.key.id, name })
+      writer = outline.writer_above(name, at)
+      if writer is none and memory.get(name) is not :unset and removed.add(name) {
+        plan.steps.push(:remove(name))
       }
+
+      if missing_input(outline.blocks, at, name, writer) is some(input) { plan.missing.push(input) }
     }
 
     plan.steps.push(:run(block.key.id))
   }
 
   plan
+}
+
+// Returns any warning for an input of the block at `at`, given its nearest writer above.
+fn missing_input(blocks: [Block], at: Size, name: Str, writer: Size?) -> MissingInput? {
+  reader = blocks[at]
+  if reader.can_do_without.has(name) { return none }
+  above = writer else return MissingInput { block: reader.key.id, name }
+  if not blocks[above].expected.removes.has(name) { return none }
+  MissingInput { block: reader.key.id, name, removed_by: blocks[above].key.id }
 }

@@ -1,7 +1,7 @@
 // What each report has to do to the record, as definitions for claims to use. None of this is
 // compiled.
 
-import ./blocks { Block, BlockKey, Run }
+import ./blocks { Block, BlockKey, Footprint, Run }
 import ./meaning { value_of }
 import ./memory { Memory, Value, Version, Write }
 
@@ -41,15 +41,17 @@ pub spec fn is_blank(run: Run) -> Bool {
 pub spec fn is_new(block: Block, id: Text) -> Bool {
   block.key.id == id
     and block.progress is :never_run
+    and not block.is_redeclared
     and block.evidence is :guess
     and is_blank(block.last_run)
     and block.expected.reads.is_empty()
     and block.expected.writes.is_empty()
+    and block.expected.removes.is_empty()
     and block.can_do_without.is_empty()
 }
 
 // A declaration only changes what's expected of a block. It can't overrule a whole run of its
-// present code, or take back a write of its run in progress.
+// present code, or take back a write of its run in progress. It leaves no removal expected.
 pub spec fn declares(
   before: Block,
   after: Block,
@@ -58,8 +60,14 @@ pub spec fn declares(
   active: Run?,
 ) -> Bool {
   if before.evidence is :finished_run { return identical(after, before) }
-  declared = Block { ..before, expected: after.expected, evidence: :declaration }
-  identical(after, declared) and every name: Text {
+  declared = Block {
+    ..before,
+    is_redeclared: before.is_edited,
+    expected: after.expected,
+    evidence: :declaration,
+  }
+
+  identical(after, declared) and after.expected.removes.is_empty() and every name: Text {
     has_written = before.progress is :running and active is some(run) and run.writes.has(name)
     after.expected.reads.has(name) == reads.has(name)
       and after.expected.writes.has(name) == (writes.has(name) or has_written)
@@ -96,7 +104,7 @@ pub spec fn changes_only(before: [Block], after: [Block], id: Text) -> Bool {
 // The block is now expected to write this variable too, and is otherwise the same.
 pub spec fn adds_output(before: Block, after: Block, name: Text) -> Bool {
   identical(after, Block { ..before, expected: after.expected })
-    and identical(after.expected.reads, before.expected.reads)
+    and identical(after.expected, Footprint { ..before.expected, writes: after.expected.writes })
     and every other: Text {
       after.expected.writes.has(other) == (other == name or before.expected.writes.has(other))
     }
@@ -104,13 +112,15 @@ pub spec fn adds_output(before: Block, after: Block, name: Text) -> Bool {
 
 // The run is now on record as the block's last. What was expected of the block before still is,
 // unless this run shows all that its present code does. Old code's reads don't count once the new
-// code has been declared.
+// code has been declared. A run that reached its end says just what the block removes, unless the
+// block was edited and declared meanwhile.
 pub spec fn ends_run(before: Block, after: Block, run: Run, has_finished: Bool) -> Bool {
   is_partial = not has_finished or before.is_edited
   is_superseded = before.is_edited and before.evidence is :declaration
   identical(after.last_run, run)
     and after.progress == (if has_finished { :finished } else { :failed })
     and after.is_edited == before.is_edited
+    and after.is_redeclared == before.is_redeclared
     and after.evidence == (if is_partial { before.evidence } else { :finished_run })
     and every name: Text {
       is_read = run.reads.has(name) and not is_superseded
@@ -118,6 +128,12 @@ pub spec fn ends_run(before: Block, after: Block, run: Run, has_finished: Bool) 
           == (is_read or (is_partial and before.expected.reads.has(name)))
         and after.expected.writes.has(name)
           == (run.writes.has(name) or (is_partial and before.expected.writes.has(name)))
+        and after.expected.removes.has(name)
+          == if has_finished and not before.is_redeclared {
+            run.writes.get(name) is some(value) and version_of(value) is none
+          } else {
+            before.expected.removes.has(name)
+          }
     }
 }
 

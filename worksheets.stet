@@ -199,7 +199,8 @@ pub fn Worksheet.mark_edited(edit self, id: Str) fails Refusal {
 
 // Says what a new or edited block will read and write, for a host that can tell from its code. A
 // plan can then restore its inputs before its first run. This has no effect once the block's
-// present code has run to its end, since that run is better evidence.
+// present code has run to its end, since that run is better evidence. Otherwise the block is
+// expected to remove nothing until a run shows that it does, since `writes` can't say so.
 pub fn Worksheet.declare(edit self, id: Str, reads: [Text], writes: [Text]) fails Refusal {
   claim if fails { identical(self, old self) }
   claim succeeds == (old self).has_block(id)
@@ -213,6 +214,7 @@ pub fn Worksheet.declare(edit self, id: Str, reads: [Text], writes: [Text]) fail
   at = @position_of(id)
   if @blocks[at].evidence is :finished_run { return }
   @blocks[at].evidence = :declaration
+  @blocks[at].is_redeclared = @blocks[at].is_edited
   @blocks[at].expected = Footprint { reads: Set.of(reads), writes: Set.of(writes) }
   if @active is some(active) and active.key == @blocks[at].key {
     @blocks[at].expected.writes.extend(active.run.writes.keys())
@@ -227,7 +229,8 @@ pub fn Worksheet.start_run(edit self, id: Str) fails Refusal {
   claim identical(@memory, old @memory) and recording.changes_only(old @blocks, @blocks, id)
   claim every at, block in old @blocks {
     if succeeds and block.key.id == id {
-      identical(@blocks[at], Block { ..block, progress: :running, is_edited: false })
+      started = Block { ..block, progress: :running, is_edited: false, is_redeclared: false }
+      identical(@blocks[at], started)
         and @active is some(active)
         and active.key == block.key
         and recording.is_blank(active.run)
@@ -238,6 +241,7 @@ pub fn Worksheet.start_run(edit self, id: Str) fails Refusal {
   at = @position_of(id)
   @blocks[at].progress = :running
   @blocks[at].is_edited = false
+  @blocks[at].is_redeclared = false
   @active = ActiveRun { key: @blocks[at].key, started_at: at }
 }
 

@@ -242,14 +242,12 @@ proof fn the_wanted_are_supplied(
 // reads that are left to look at.
 spec fn is_warning_of(plan: Plan, blocks: [Block], at: Size, left: SpecSet<Text>) -> Bool {
   at < blocks.size and every input: MissingInput {
-    is_new = input.block == blocks[at].key.id
-      and not left.has(input.name)
-      and meaning.lacks(blocks, at, input.name)
+    is_new = not left.has(input.name) and meaning.lacks(blocks, at, input)
     plan.missing.has(input) == (is_new or meaning.is_missing(blocks, plan.steps, input))
   }
 }
 
-// An unset input that's in place has no writer above, since no run leaves a variable unset.
+// An undefined input that's in place has no writer above, or else its nearest writer removed it.
 pub proof fn undefined_inputs_are_missing(
   blocks: [Block],
   memory: Memory,

@@ -27,6 +27,7 @@ pub data Cell {
   wrote: Map<Text, Stamp> = Map(),
   may_read: Set<Text> = Set(),
   may_write: Set<Text> = Set(),
+  will_remove: List<Text> = [],
   did_without: List<Text> = [],  // These had no value for its latest run that reached the end.
 }
 
@@ -160,6 +161,7 @@ fn Notebook.declare(edit self, at: Int) {
   edit cell = @cells[at]
   cell.may_read = Set.of(cell.code.inputs())
   cell.may_write = Set.of(cell.code.outputs())
+  cell.will_remove = []
   if @job is some(job) and job.number == cell.number { cell.may_write.extend(job.wrote.keys()) }
   @sheet.declare(cell.id, cell.code.inputs(), cell.code.outputs())
 }
@@ -257,6 +259,9 @@ fn Notebook.end(edit self, job: Job, has_finished: Bool, failed_on: Text? = none
   is_superseded = job.is_edited and @options.declares
   if not is_superseded { cell.may_read.extend(job.saw.map(input => input.name)) }
   cell.may_write.extend(job.wrote.keys())
+  if has_finished and not is_superseded {
+    cell.will_remove = job.wrote.keys().filter(name => job.wrote[name].version is none)
+  }
 }
 
 fn Notebook.load(edit self, name: Str, edit job: Job) -> Int? {
@@ -308,8 +313,11 @@ pub fn Notebook.warnings(self, steps: [Step]) -> List<MissingInput> {
   for at, cell in @cells {
     if not steps.has(:run(cell.id)) { continue }
     for name in cell.may_read {
-      if @cells[..at].any(above => above.may_write.has(name)) { continue }
-      if not cell.did_without.has(name) { warnings.push(MissingInput { block: cell.id, name }) }
+      writer = @cells[..at].last_where(above => above.may_write.has(name))
+      if writer is some(nearest) and not nearest.will_remove.has(name) { continue }
+      if not cell.did_without.has(name) {
+        warnings.push(MissingInput { block: cell.id, name, removed_by: writer?.id })
+      }
     }
   }
 

@@ -1,6 +1,6 @@
 // When a plan warns of an input that a block above removes.
 
-import worksheets { Plan, Worksheet }
+import worksheets { MissingInput, Plan, Worksheet }
 import ./helpers { sheet_of, steps }
 
 const warning: Text = "plot reads df, which train removes"
@@ -104,4 +104,64 @@ test "a removal doesn't count if its block was edited and declared during that r
   sheet.declare("train", ["df"], ["model"])
   finish_train(edit sheet)
   expect steps(sheet.plan()) == "run load, run train, run plot" and warnings(sheet.plan()) == []
+}
+
+test "a host can get the removing block's id, and is warned of each pair once from the top down" {
+  var sheet = ready_to_plot()
+  sheet.insert("peek", 0)
+  sheet.declare("peek", ["df"], [])
+  sheet.start_run("plot")
+  sheet.record_read("df", none)
+  sheet.fail_run()
+  expect sheet.plan().missing == [
+    MissingInput { block: "peek", name: "df", removed_by: none },
+    MissingInput { block: "plot", name: "df", removed_by: "train" },
+  ]
+}
+
+test "an edit during a run only discounts its removal if a declaration follows" {
+  var sheet = ready_to_plot()
+  sheet.mark_edited("train")
+  run_load(edit sheet)
+  start_train(edit sheet)
+  sheet.declare("train", ["df"], ["df", "model"])
+  sheet.mark_edited("train")
+  finish_train(edit sheet)
+  expect warnings(sheet.plan()) == [warning]
+}
+
+test "a further edit doesn't bring back a discounted removal, but the next whole run does" {
+  var sheet = ready_to_plot()
+  run_load(edit sheet)
+  start_train(edit sheet)
+  sheet.mark_edited("train")
+  sheet.declare("train", ["df"], ["df", "model"])
+  sheet.mark_edited("train")
+  finish_train(edit sheet)
+  expect warnings(sheet.plan()) == []
+  run_load(edit sheet)
+  start_train(edit sheet)
+  finish_train(edit sheet)
+  expect warnings(sheet.plan()) == [warning]
+}
+
+test "a run that hasn't reached its end doesn't change what a block is expected to remove" {
+  var sheet = trained()
+  sheet.declare("plot", ["df", "model"], [])
+  sheet.start_run("train")
+  sheet.record_write("df", 2)
+  sheet.record_write("model", none)
+  expect warnings(sheet.plan()) == [warning]
+  if each(true, false) { sheet.fail_run() } else { sheet.record_restart() }
+  expect warnings(sheet.plan()) == [warning]
+}
+
+test "a block that removes a variable and then writes it again supplies it" {
+  var sheet = ready_to_plot()
+  sheet.start_run("train")
+  sheet.record_write("df", none)
+  sheet.record_write("df", 2)
+  sheet.record_write("model", 2)
+  sheet.finish_run()
+  expect steps(sheet.plan()) == "run plot" and warnings(sheet.plan()) == []
 }
