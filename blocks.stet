@@ -33,8 +33,17 @@ pub fn Run.add_read(edit self, name: Str, value: Value) {
 }
 
 fn Run.removed_names(self) -> Set<Text> {
+  claim every name: Text {
+    result.has(name) == (@writes.get(name) is some(value) and value.version() is none)
+  }
+
   var names = Set<Text>()
   for name, value in @writes {
+    invariant every other: Text {
+      names.has(other)
+        == (not _rest.has(other) and @writes.get(other) is some(left) and left.version() is none)
+    }
+
     if value.version() is none { names.add(name) }
   }
 

@@ -254,8 +254,9 @@ pub spec fn warns_exactly(blocks: [Block], plan: Plan) -> Bool {
   }
 }
 
-// Whenever a step runs a block while one of its inputs is undefined, it has a warning, or has shown
-// that it can do without. This goes by what memory will hold, and not by who should supply it.
+// Whenever a step runs a block, it has a warning for just those of its inputs that will be gone and
+// that it hasn't shown that it can do without. This goes by what memory will hold, and not by who
+// should supply it.
 pub spec fn warns_of_undefined_inputs(
   blocks: [Block],
   memory: Memory,
@@ -266,19 +267,21 @@ pub spec fn warns_of_undefined_inputs(
   before = steps[..steps.size - 1]
   warns_of_undefined_inputs(blocks, memory, before, missing) and every block in blocks {
     every name in block.expected.reads {
-      if last == :run(block.key.id) and is_gone_after(blocks, memory, before, name) {
-        block.can_do_without.has(name)
-          or any input in missing { input.block == block.key.id and input.name == name }
+      if last == :run(block.key.id) {
+        warns_of(missing, block.key.id, name)
+          == (is_gone_after(blocks, memory, before, name) and not block.can_do_without.has(name))
       }
     }
   }
 }
 
-// These steps leave the variable undefined, or the last to change it runs code that has removed it.
+pub spec fn warns_of(missing: [MissingInput], id: Text, name: Text) -> Bool {
+  any input in missing { input.block == id and input.name == name }
+}
+
+// These steps leave the variable undefined, if each block removes what it's expected to.
 pub spec fn is_gone_after(blocks: [Block], memory: Memory, steps: [Step], name: Text) -> Bool {
-  is_undefined_after(blocks, memory, steps, name) or any at, block in blocks {
-    last_change(blocks, steps, name) == Step.run(block.key.id)
-      and block.has_run_as_written()
-      and removed(blocks, at, name)
+  is_undefined_after(blocks, memory, steps, name) or any block in blocks {
+    last_change(blocks, steps, name) == Step.run(block.key.id) and block.expected.removes.has(name)
   }
 }

@@ -68,6 +68,9 @@ pub type Worksheet {
   claim every block in @blocks {
     if block.has_run_as_written() { block.evidence is :finished_run }
   }
+  claim every block in @blocks {
+    if block.is_redeclared { block.is_edited }
+  }
   claim if @active is some(active) {
     active.key.serial < @next_serial and meaning.is_run_by(active.run, active.key)
   }
@@ -395,7 +398,7 @@ pub fn Worksheet.plan(self) -> Plan {
   claim if meaning.is_restored(@blocks, @memory) { result.steps.is_empty() }
   claim meaning.warns_exactly(@blocks, result)
   claim meaning.warns_of_undefined_inputs(@blocks, @memory, result.steps, result.missing) by {
-    planning.undefined_inputs_are_missing(@blocks, @memory, result.steps, result.missing)
+    planning.undefined_inputs_are_missing(@blocks, @memory, result, result.steps)
   }
 
   planning.plan_all(@blocks, @memory)
@@ -411,7 +414,7 @@ pub fn Worksheet.plan_for(self, id: Str) -> Plan fails Refusal {
   claim if succeeds {
     meaning.warns_of_undefined_inputs(@blocks, @memory, result.steps, result.missing)
   } by {
-    planning.undefined_inputs_are_missing(@blocks, @memory, result.steps, result.missing)
+    planning.undefined_inputs_are_missing(@blocks, @memory, result, result.steps)
   }
 
   claim every at, block in @blocks {

@@ -247,22 +247,67 @@ spec fn is_warning_of(plan: Plan, blocks: [Block], at: Size, left: SpecSet<Text>
   }
 }
 
-// An undefined input that's in place has no writer above, or else its nearest writer removed it.
-pub proof fn undefined_inputs_are_missing(
+// No block above `at` writes the variable, or the nearest is expected to remove it.
+spec fn is_unsupplied(blocks: [Block], name: Text, at: Int) -> Bool {
+  writer = meaning.nearest_writer(blocks, name, at) else return true
+  blocks[writer].expected.removes.has(name)
+}
+
+proof fn unsupplied_inputs_are_gone(
   blocks: [Block],
   memory: Memory,
   steps: [Step],
-  missing: [MissingInput],
+  name: Text,
+  at: Int,
 ) {
-  require every block in blocks { meaning.is_faithful(block) }
-  require meaning.restores_inputs(blocks, memory, steps)
-  require every input: MissingInput {
-    if meaning.is_missing(blocks, steps, input) { missing.has(input) }
+  require meaning.has_unique_ids(blocks) and every block in blocks { meaning.is_faithful(block) }
+  claim if meaning.is_in_place(blocks, memory, steps, name, at) {
+    meaning.is_gone_after(blocks, memory, steps, name) == is_unsupplied(blocks, name, at)
+  }
+}
+
+proof fn unsupplied_inputs_are_missing(blocks: [Block], plan: Plan, name: Text, at: Int) {
+  require meaning.has_unique_ids(blocks) and meaning.warns_exactly(blocks, plan)
+  require 0 <= at < blocks.size and plan.steps.has(:run(blocks[at].key.id))
+  require blocks[at].expected.reads.has(name)
+  claim meaning.warns_of(plan.missing, blocks[at].key.id, name)
+    == (is_unsupplied(blocks, name, at) and not blocks[at].can_do_without.has(name))
+
+  removed_by: Text? = if meaning.nearest_writer(blocks, name, at) is some(writer) {
+    blocks[writer].key.id
+  } else {
+    none
   }
 
-  claim meaning.warns_of_undefined_inputs(blocks, memory, steps, missing)
+  input = MissingInput { block: blocks[at].key.id, name, removed_by }
+  prove if meaning.lacks(blocks, at, input) { plan.missing.has(input) }
+}
 
-  if steps.size > 0 {
-    undefined_inputs_are_missing(blocks, memory, steps[..steps.size - 1], missing)
+// This holds for any steps that are among the plan's, so that it can go by one step at a time.
+pub proof fn undefined_inputs_are_missing(
+  blocks: [Block],
+  memory: Memory,
+  plan: Plan,
+  steps: [Step],
+) {
+  require meaning.has_unique_ids(blocks) and every block in blocks { meaning.is_faithful(block) }
+  require meaning.warns_exactly(blocks, plan) and every step in steps { plan.steps.has(step) }
+  require meaning.restores_inputs(blocks, memory, steps)
+  claim meaning.warns_of_undefined_inputs(blocks, memory, steps, plan.missing)
+
+  last = steps.last() else return
+  before = steps[..steps.size - 1]
+  undefined_inputs_are_missing(blocks, memory, plan, before)
+  prove every at, block in blocks {
+    every name in block.expected.reads {
+      if last == :run(block.key.id) {
+        meaning.warns_of(plan.missing, block.key.id, name)
+          == (meaning.is_gone_after(blocks, memory, before, name)
+            and not block.can_do_without.has(name))
+      }
+    }
+  } by {
+    unsupplied_inputs_are_gone(blocks, memory, before, name, at)
+    unsupplied_inputs_are_missing(blocks, plan, name, at)
   }
 }
