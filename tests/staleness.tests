@@ -1,5 +1,5 @@
 import worksheets { StaleBlock, StaleValue, Worksheet }
-import ./helpers { chain, run, sheet_of }
+import ./helpers { chain, run, sheet_of, steps }
 
 fn blocks(sheet: Worksheet) -> List<Text> { sheet.stale_blocks().map(block => "{block}") }
 
@@ -108,4 +108,36 @@ test "a block gives all of its reasons" {
     "b: it was edited; x came from an outdated run of a",
     "c: y came from b, which is stale",
   ]
+}
+
+test "a block's reasons name each of its wrong inputs" {
+  var sheet = sheet_of("old bill sale")
+  for (id, name) in [("old", "rate"), ("sale", "price")] {
+    sheet.start_run(id)
+    sheet.record_write(name, 1)
+    sheet.finish_run()
+  }
+
+  sheet.start_run("bill")
+  sheet.record_read("rate", 1)
+  sheet.record_read("price", 1)
+  sheet.finish_run()
+  sheet.delete("old")
+  expect blocks(sheet)
+    == ["bill: rate came from the deleted block old; price came from sale, which is farther down"]
+}
+
+test "a block that has failed and been edited still names its wrong input" {
+  var sheet = sheet_of("load sum")
+  sheet.start_run("load")
+  sheet.record_write("df", 1)
+  sheet.finish_run()
+  sheet.record_restart()
+  sheet.start_run("sum")
+  sheet.record_read("df", none)
+  sheet.mark_edited("sum")
+  sheet.fail_run()
+  expect blocks(sheet)
+    == ["sum: its last run stopped early; it was edited; df should have come from load"]
+  expect steps(sheet.plan()) == "run load, run sum" and sheet.plan().missing == []
 }
