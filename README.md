@@ -92,6 +92,7 @@ A block is expected to remove a variable if the latest of its runs that reached 
 
 **The answers follow the record** (worksheets.stet and meaning.stet).
 - A block is called current exactly when it meets the definition above, and `stale_blocks` lists exactly the rest. `stale_variables` lists exactly the defined variables that a block at the very bottom would be wrong to read.
+- A stale block's reasons have one `:bad_read` for each input that its last run got wrong, and none for any other. They also say just when it hasn't run, is running, has failed or was edited since it ran.
 - A block that read a deleted block's value is never current, and such a value is always listed as stale while a variable holds it. That stays true if the id is used again.
 - Whenever a plan runs a block, each of its expected inputs is in place: it's valid in memory and no earlier step changes it, or the last step to change it ran the nearest earlier writer, or removed it if there's no such writer.
 - `plan` runs every stale block, and `plan_for` runs its block if that's stale. `plan` is empty if every block is current and memory is right, and `plan_for` is empty if its block is current.
@@ -109,7 +110,7 @@ The proofs stop at your reports. They're about versions and not values, and know
 - Following a plan gives the outputs and values of a fresh run. So does planning again after each step, as described above, when blocks do the unexpected, and it gets just as far as a fresh run when a block fails on an undefined variable.
 - No rerun in a plan could be left out, supposing that every rerun writes new versions.
 - A version from before a restart never matches one from after it.
-- The reasons given for staleness, including the `:bad_read` that tells a host to go on after a failure, and which `Refusal` a refused call fails with.
+- Which `Problem` is given for a wrong input or a stale variable, the order of a block's reasons, and which `Refusal` a refused call fails with.
 - A plan lists each warning once, with blocks from top to bottom.
 
 Most of that is tested on thousands of random sessions with a small real kernel, in tests/. Its code branches, reads back its own writes and fails on undefined variables. Its user also edits, moves, deletes, uses the console, restarts and asks questions in the middle of a run.

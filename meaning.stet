@@ -3,6 +3,7 @@
 import ./blocks { Block, BlockKey, Run }
 import ./memory { Memory, Value }
 import ./planning { MissingInput, Plan, Step }
+import ./staleness { Reason, StaleBlock }
 
 pub spec fn writes(blocks: [Block], at: Int, name: Text) -> Bool {
   0 <= at < blocks.size and blocks[at].expected.writes.has(name)
@@ -48,6 +49,39 @@ pub spec fn stale_ids(blocks: [Block], end: Int) -> [Text] {
   if is_current(blocks, end - 1) { above } else { above + [blocks[end - 1].key.id] }
 }
 
+// Each of these has all the reasons of the block with its id.
+pub spec fn explains(blocks: [Block], stale: [StaleBlock]) -> Bool {
+  every entry in stale {
+    any at, block in blocks {
+      block.key.id == entry.id and has_reasons(blocks, at, entry.reasons)
+    }
+  }
+}
+
+// The reasons say how far the block's latest run got and whether it's been edited since. They name
+// each input that its last run got wrong once, and no other.
+pub spec fn has_reasons(blocks: [Block], at: Int, reasons: [Reason]) -> Bool {
+  if not (0 <= at < blocks.size) { return false }
+  block = blocks[at]
+  reasons.has(:never_run) == (block.progress is :never_run)
+    and reasons.has(:running) == (block.progress is :running)
+    and reasons.has(:failed) == (block.progress is :failed)
+    and reasons.has(:edited) == (block.is_edited and block.progress is not :never_run)
+    and every name: Text {
+      times_named(reasons, name) == if got_wrong(blocks, at, name) { 1 } else { 0 }
+    }
+}
+
+pub spec fn times_named(reasons: [Reason], name: Text) -> Int {
+  reasons.count(reason => reason is :bad_read(input) and input.name == name)
+}
+
+pub spec fn got_wrong(blocks: [Block], at: Int, name: Text) -> Bool {
+  0 <= at < blocks.size
+    and blocks[at].last_run.reads.get(name) is some(value)
+    and not is_valid(blocks, name, value, at)
+}
+
 // The variable is defined, but a block below all the others would be wrong to read it.
 pub spec fn is_stale_variable(blocks: [Block], memory: Memory, name: Text) -> Bool {
   memory.values.get(name) is some(value)
@@ -85,10 +119,11 @@ pub spec fn is_run_by(run: Run, key: BlockKey) -> Bool {
   every _, value in run.writes { value is :written(write) and write.by == key }
 }
 
-// A block's writes carry its own key. Once it has run as it's written, it's expected to read, write
-// and remove just what it really did.
+// A block's writes carry its own key, and it has no reads until it has run. Once it has run as it's
+// written, it's expected to read, write and remove just what it really did.
 pub spec fn is_faithful(block: Block) -> Bool {
   is_run_by(block.last_run, block.key)
+    and (block.progress is not :never_run or block.last_run.reads.is_empty())
     and if block.progress is :finished and not block.is_edited {
       every name: Text {
         block.expected.reads.has(name) == block.last_run.reads.has(name)

@@ -57,7 +57,9 @@ StaleBlock is Shown {
 }
 
 pub fn stale_blocks(blocks: [Block]) -> List<StaleBlock> {
+  proved require every block in blocks { meaning.is_faithful(block) }
   claim result.map(block => block.id) == meaning.stale_ids(blocks, blocks.size)
+  claim meaning.explains(blocks, result)
 
   review = Review(blocks)
   var stale = List<StaleBlock>()
@@ -106,7 +108,10 @@ fn Review.new(blocks: [Block]) -> Review {
 }
 
 fn Review.reasons(self, block: Block, at: Size) -> List<Reason> {
-  proved require at <= @outline.blocks.size
+  spec blocks = @outline.blocks
+
+  proved require at < blocks.size and identical(block, blocks[at]) and meaning.is_faithful(block)
+  claim meaning.has_reasons(blocks, at, result)
 
   var reasons: List<Reason> = match block.progress {
     :never_run => return [:never_run]
@@ -117,6 +122,11 @@ fn Review.reasons(self, block: Block, at: Size) -> List<Reason> {
 
   if block.is_edited { reasons.push(:edited) }
   for name, value in block.last_run.reads {
+    invariant every other: Text {
+      meaning.times_named(reasons, other)
+        == if not _rest.has(other) and meaning.got_wrong(blocks, at, other) { 1 } else { 0 }
+    }
+
     if @problem(name, value, at) is some(problem) {
       reasons.push(:bad_read(StaleValue { name, problem }))
     }

@@ -364,6 +364,7 @@ pub fn Worksheet.is_current(self, id: Str) -> Bool fails Refusal {
 // Returns the blocks that aren't current, from top to bottom, each with all of its reasons.
 pub fn Worksheet.stale_blocks(self) -> List<StaleBlock> {
   claim result.map(block => block.id) == meaning.stale_ids(@blocks, @blocks.size)
+  claim meaning.explains(@blocks, result)
 
   staleness.stale_blocks(@blocks)
 }

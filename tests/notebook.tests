@@ -298,8 +298,14 @@ fn Notebook.store(edit self, name: Str, value: Int?, author: Int) -> Stamp {
 // earlier writer, itself current.
 pub fn Notebook.is_current(self, at: Int) -> Bool { @cells[at].is_clean and @had_valid_inputs(at) }
 
-pub fn Notebook.had_valid_inputs(self, at: Int) -> Bool {
-  @cells[at].saw.all(input => not input.missed_own_write and @is_valid(input.name, input.stamp, at))
+pub fn Notebook.had_valid_inputs(self, at: Int) -> Bool { @wrong_inputs(at).is_empty() }
+
+pub fn Notebook.wrong_inputs(self, at: Int) -> Set<Text> {
+  wrong = @cells[at].saw.filter(input => {
+    input.missed_own_write or not @is_valid(input.name, input.stamp, at)
+  })
+
+  Set.of(wrong.map(input => input.name))
 }
 
 pub fn Notebook.is_valid(self, name: Str, stamp: Stamp?, at: Int) -> Bool {

@@ -102,6 +102,22 @@ test "each reason that's given for a stale value is true" {
   })
 }
 
+test "a stale block's reasons name each input that it got wrong once, and no other" {
+  each_session(:hectic, (edit notebook, edit rng) => {
+    for _ in 0..20 {
+      notebook.act(edit rng)
+      for block in notebook.sheet.stale_blocks() {
+        named = block.reasons.filter_map(reason => {
+          if reason is :bad_read(stale) { copy stale.name } else { none }
+        })
+
+        wrong = notebook.wrong_inputs(notebook.position_of(block.id))
+        expect named.sorted() == wrong.keys().sorted()
+      }
+    }
+  })
+}
+
 // A stale block might write anything when it next runs, so this stops at the first of those.
 test "the outputs above the first stale block are those of a fresh run" {
   each_session(each(Kind.surprising, :strict_surprising, :hectic), (edit notebook, edit _rng) => {
