@@ -41,4 +41,13 @@ fn main() {
   // Every block that's left reads value 0, and the first of them has lost the table too.
   timed("a plan with warnings", () => sheet.plan().missing.size == block_count)
   timed("plan_for with warnings", () => sheet.plan_for(last).missing.size == block_count)
+
+  // Now a block at the top removes both.
+  sheet.insert("free", 0)
+  sheet.start_run("free")
+  for name in ["table", "value 0"] { sheet.record_write(name, none) }
+  sheet.finish_run()
+  timed("a plan with removed inputs", () => {
+    sheet.plan().missing.count(input => input.removed_by == "free") == block_count
+  })
 }
