@@ -89,6 +89,7 @@ A block is expected to remove a variable if the latest of its runs that reached 
 - If a block is current when its run finishes, each read that you reported had the version that it should: the run's own latest write, or else the nearest earlier writer's, or none if there's no writer. That holds whatever else you reported during the run.
 - After an edit, whatever calls follow, a block isn't current until a run that started after its latest edit has reached its end.
 - What a block has shown that it can do without changes only when its own run reaches the end, and is then what that run found undefined.
+- What a block is expected to remove changes only when a declaration takes effect or its own run reaches the end, as [described above](#warnings).
 
 **The answers follow the record** (worksheets.stet and meaning.stet).
 - A block is called current exactly when it meets the definition above, and `stale_blocks` lists exactly the rest. `stale_variables` lists exactly the defined variables that a block at the very bottom would be wrong to read.
@@ -97,7 +98,8 @@ A block is expected to remove a variable if the latest of its runs that reached 
 - Whenever a plan runs a block, each of its expected inputs is in place: it's valid in memory and no earlier step changes it, or the last step to change it ran the nearest earlier writer, or removed it if there's no such writer.
 - `plan` runs every stale block, and `plan_for` runs its block if that's stale. `plan` is empty if every block is current and memory is right, and `plan_for` is empty if its block is current.
 - A plan only removes a variable if a block that it runs would read it though nothing above writes it. `plan` also removes one that no block writes, or that its last writer removed.
-- A plan's `missing` has exactly the pairs that meet the three conditions above. If a plan runs a block while an expected input is undefined, it warns of that, unless the block has shown that it can do without.
+- A plan's `missing` has exactly the pairs that meet the three conditions above, each with the right `removed_by`.
+- When a plan runs a block, it warns of just those expected inputs that will be undefined by then, other than any that the block has shown that it can do without. That supposes that the earlier steps remove just what they're expected to.
 
 **Following a plan works** (following.stet). Suppose that no run is in progress, and that you report each of a plan's steps and nothing else. Suppose too that each block reads what it's expected to, then writes what it's expected to, with any versions at all, and reaches its end.
 - Every one of those reports is accepted.
@@ -111,6 +113,6 @@ The proofs stop at your reports. They're about versions and not values, and know
 - No rerun in a plan could be left out, supposing that every rerun writes new versions.
 - A version from before a restart never matches one from after it.
 - Which `Problem` is given for a wrong input or a stale variable, the order of a block's reasons, and which `Refusal` a refused call fails with.
-- A plan lists each warning once, with blocks from top to bottom.
+- A plan lists each warning once, with blocks from top to bottom, and words it as shown above.
 
 Most of that is tested on thousands of random sessions with a small real kernel, in tests/. Its code branches, reads back its own writes and fails on undefined variables. Its user also edits, moves, deletes, uses the console, restarts and asks questions in the middle of a run.
