@@ -39,11 +39,6 @@ fn Run.removed_names(self) -> Set<Text> {
 
   var names = Set<Text>()
   for name, value in @writes {
-    invariant every other: Text {
-      names.has(other)
-        == (not _rest.has(other) and @writes.get(other) is some(left) and left.version() is none)
-    }
-
     if value.version() is none { names.add(name) }
   }
 

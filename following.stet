@@ -46,7 +46,6 @@ fn follow(edit sheet: Worksheet, steps: [Step], versions: Versions) fails Refusa
     invariant has_followed(start.blocks, start.memory, steps[..done], sheet.blocks, sheet.memory)
 
     spec before = sheet
-    prove steps[..done + 1] == steps[..done] + [step]
     match step {
       :remove(name) => {
         sheet.record_outside_write(name, none)
