@@ -1,7 +1,7 @@
 # Notes
 
 ## Open questions
-- **If a block is edited, declared and then edited again, all during one run, should that run's reads count?** They do unless the last edit is declared too, so a plan may restore or warn of an input that only the old code read. That run's removals never count. Dropping its reads too would be more consistent, but it would change some plans' steps, so they're kept for now.
+None.
 
 ## Rules that must always hold
 1. A block is shown as current only if I haven't edited it since it ran, and everything it read came from the nearest block above that writes it, which is current too.
@@ -13,6 +13,11 @@
 7. If a plan will run a block without an input that it's expected to read, I'm warned first, even where a block above is expected to remove it, unless it has shown that it can do without.
 8. I'm never warned of an input whose nearest writer above is expected to leave it defined.
 9. A stale block's reasons name every input that it got wrong, and no other.
+10. A reopened worksheet answers, then and after any later reports, just as the saved one would have if it had been told what changed: that its run in progress failed, then what became of the kernel, and then what became of the blocks.
+11. A block whose stamp changed while my notebook was closed isn't current until it has run again.
+12. A damaged save is refused, and never half read. One that's empty, cut short or changed in any one character is always refused.
+13. No text, even a handmade one, crashes the package, when it's reopened or later.
+14. A text that one version saved opens in every later version.
 
 Rules 3 to 5, 7 and 8 are about what each block is expected to read, write and remove. That's what it last did or what was declared, and nothing for a new block with no declaration. So a block below a stale one can be current until a run shows a new write, and the plan for one block doesn't run every stale block above it.
 
@@ -27,10 +32,14 @@ Rules 3 to 5, 7 and 8 are about what each block is expected to read, write and r
 - A block that failed or is still running is stale, and a plan includes it. After a failure, it's expected to use the names that it was expected to before, and those that it just used.
 - A running block is a writer of each variable from the moment that it reports the write. Until it ends, such a value is said to come from a stale block, and not from an outdated run.
 - A declaration replaces what a block was expected to do, apart from what its run in progress has written. It's ignored if the block has already run to its end with its present code, even if a later run failed.
-- If a block is edited and declared while it runs, it isn't expected to read what that run read, however the run ends, unless it's edited again first (see the open question). It's never expected to remove what that run removed.
+- If a block is edited and then declared while it runs, that run's reads and removals don't count toward what it's expected to do, however the run ends, and even if it's edited again.
 - A value that no reported run wrote is never valid, and a plan removes or replaces it. So a host treats injected parameters as a block at the top, and built-in names as README.md says.
 - A read of a version that the variable wasn't known to hold is accepted, as a value from outside.
 - A run may read back its own write. If something else changed or removed that variable in between, the read is of a value from outside.
 - Finding a variable undefined is a read, which goes stale once a block above writes that variable.
 - A block may be deleted while it runs. The rest of its reports are accepted, and its writes are a deleted block's.
 - A restart leaves outputs current, and fails a run in progress. A version from before it never matches one from after it.
+- A block that's left out of one reopening is deleted for good. If its id is listed when that worksheet is saved and reopened, it's a new block.
+- If a reopening has several faults, an id that's listed twice is reported first, then a variable that's listed twice, and then the text.
+- A text is only said to be in an unknown format if its checksum is right. Any other is damaged, even if the damage is to its format's number, or it never was a save.
+- A handmade text with a right checksum is damaged if it breaks a rule that the package relies on, or counts more than 2^62 blocks or restarts. Otherwise it's believed.
