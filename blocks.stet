@@ -74,8 +74,7 @@ pub fn Block.end_run(edit self, take run: Run, has_finished: Bool) {
     @evidence = :finished_run
   }
 
-  is_superseded = @is_edited and @evidence is :declaration
-  if not is_superseded { @expected.reads.extend(run.reads.keys()) }
+  if not @is_redeclared { @expected.reads.extend(run.reads.keys()) }
   @expected.writes.extend(run.writes.keys())
   if has_finished and not @is_redeclared { @expected.removes = run.removed_names() }
   @last_run = run

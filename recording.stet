@@ -111,19 +111,18 @@ pub spec fn adds_output(before: Block, after: Block, name: Text) -> Bool {
 }
 
 // The run is now on record as the block's last. What was expected of the block before still is,
-// unless this run shows all that its present code does. Old code's reads don't count once the new
-// code has been declared. A run that reached its end says just what the block removes, unless the
-// block was edited and declared meanwhile.
+// unless this run shows all that its present code does. A run that reached its end says just what
+// the block removes. Neither its reads nor its removals count if the block was edited and declared
+// meanwhile.
 pub spec fn ends_run(before: Block, after: Block, run: Run, has_finished: Bool) -> Bool {
   is_partial = not has_finished or before.is_edited
-  is_superseded = before.is_edited and before.evidence is :declaration
   identical(after.last_run, run)
     and after.progress == (if has_finished { :finished } else { :failed })
     and after.is_edited == before.is_edited
     and after.is_redeclared == before.is_redeclared
     and after.evidence == (if is_partial { before.evidence } else { :finished_run })
     and every name: Text {
-      is_read = run.reads.has(name) and not is_superseded
+      is_read = run.reads.has(name) and not before.is_redeclared
       after.expected.reads.has(name)
           == (is_read or (is_partial and before.expected.reads.has(name)))
         and after.expected.writes.has(name)

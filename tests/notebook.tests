@@ -39,6 +39,7 @@ pub data Job {
   result: Int,
   next: Int = 0,
   is_edited: Bool = false,
+  is_superseded: Bool = false,  // Newer code has been declared for its cell.
   saw: List<Input> = [],
   wrote: Map<Text, Stamp> = Map(),
 }
@@ -47,6 +48,7 @@ pub data Options {
   hashes_values: Bool,
   has_branches: Bool,
   declares: Bool,
+  declares_some: Bool = false,  // Even without `declares`, about half of all code is declared.
   can_fail: Bool,
   overlaps: Bool,  // The user carries on while a cell runs.
 }
@@ -135,7 +137,7 @@ fn Notebook.meddle(edit self, edit rng: random.Rng) {
   @sheet.record_outside_write(name, @store(name, rng.below(1000), console).version)
 }
 
-fn Notebook.rewrite(edit self, at: Int, code: Code) {
+pub fn Notebook.rewrite(edit self, at: Int, code: Code) {
   @cells[at].code = code
   @cells[at].is_clean = false
   @cells[at].has_finished_code = false
@@ -144,7 +146,7 @@ fn Notebook.rewrite(edit self, at: Int, code: Code) {
   @declare(at)
 }
 
-fn Notebook.new_code(self, edit rng: random.Rng) -> Code {
+pub fn Notebook.new_code(self, edit rng: random.Rng) -> Code {
   random_code(edit rng, @options.has_branches, @options.can_fail)
 }
 
@@ -157,12 +159,16 @@ fn Notebook.insert(edit self, id: Str, at: Int, code: Code) {
 
 // Declares what the code always does, which leaves out its branches.
 fn Notebook.declare(edit self, at: Int) {
-  if not @options.declares { return }
   edit cell = @cells[at]
+  if not (@options.declares or (@options.declares_some and cell.code.salt % 2 == 0)) { return }
   cell.may_read = Set.of(cell.code.inputs())
   cell.may_write = Set.of(cell.code.outputs())
   cell.will_remove = []
-  if @job is some(job) and job.number == cell.number { cell.may_write.extend(job.wrote.keys()) }
+  if edit @job is some(job) and job.number == cell.number {
+    cell.may_write.extend(job.wrote.keys())
+    job.is_superseded = true
+  }
+
   @sheet.declare(cell.id, cell.code.inputs(), cell.code.outputs())
 }
 
@@ -256,10 +262,9 @@ fn Notebook.end(edit self, job: Job, has_finished: Bool, failed_on: Text? = none
     cell.may_write.clear()
   }
 
-  is_superseded = job.is_edited and @options.declares
-  if not is_superseded { cell.may_read.extend(job.saw.map(input => input.name)) }
+  if not job.is_superseded { cell.may_read.extend(job.saw.map(input => input.name)) }
   cell.may_write.extend(job.wrote.keys())
-  if has_finished and not is_superseded {
+  if has_finished and not job.is_superseded {
     cell.will_remove = job.wrote.keys().filter(name => job.wrote[name].version is none)
   }
 }

@@ -177,6 +177,29 @@ test "a run of old code doesn't bring back a read that the new code was declared
   expect steps(sheet.plan()) == "run peek" and sheet.plan().missing == []
 }
 
+test "a further edit doesn't bring back the reads of a run that was edited and declared" {
+  var sheet = chain()
+  sheet.start_run("c")
+  sheet.record_read("y", 1)
+  sheet.record_read("old", none)
+  sheet.mark_edited("c")
+  sheet.declare("c", ["y"], [])
+  sheet.mark_edited("c")
+  sheet.fail_run()
+  expect steps(sheet.plan()) == "run c" and sheet.plan().missing == []
+}
+
+test "a run's reads still count if its block was declared and only then edited" {
+  var sheet = sheet_of("peek load")
+  run(edit sheet, "load", "> x1")
+  sheet.start_run("peek")
+  sheet.record_read("x", 1)
+  sheet.declare("peek", [], [])
+  sheet.mark_edited("peek")
+  if each(true, false) { sheet.finish_run() } else { sheet.fail_run() }
+  expect steps(sheet.plan()) == "remove x, run peek, run load"
+}
+
 test "a plan for one block restores its inputs, and leaves the rest alone" {
   var sheet = overwritten()
   expect steps(sheet.plan_for("b")) == ""

@@ -289,6 +289,19 @@ test "if each edit is declared, a plan only warns of what a block's present code
   })
 }
 
+test "warnings follow the rule when only some of the edits during a run are declared" {
+  each_session(:hectic, (edit notebook, edit rng) => {
+    if notebook.cells.is_empty() { return }
+    notebook.options.declares_some = true
+    at = rng.below(notebook.cells.size)
+    notebook.start_and_advance(at, edit rng)
+    for _ in 0..3 { notebook.rewrite(at, notebook.new_code(edit rng)) }
+    if rng.below(2) == 0 { notebook.finish() } else { notebook.interrupt() }
+    plan = notebook.sheet.plan()
+    expect Set.of(plan.missing) == Set.of(notebook.warnings(plan.steps))
+  })
+}
+
 test "declaring code that has run to its end changes no answer, whatever has happened since" {
   each_session(:hectic, (edit notebook, edit rng) => {
     for _ in 0..10 {
