@@ -32,6 +32,8 @@ pub type Refusal =
   | bad_position(Int)
   | already_running(Text)
   | nothing_running
+  | damaged_save
+  | unknown_format
 
 Refusal is Shown {
   fn text(self) -> Text {
@@ -41,6 +43,8 @@ Refusal is Shown {
       :bad_position(position) => "position {position} is outside the worksheet"
       :already_running(id) => "the block {id} is still running"
       :nothing_running => "no block is running"
+      :damaged_save => "the saved worksheet is damaged"
+      :unknown_format => "the worksheet was saved in a format that this version doesn't know"
     }
   }
 }
