@@ -79,3 +79,16 @@ pub fn Block.end_run(edit self, take run: Run, has_finished: Bool) {
   if has_finished and not @is_redeclared { @expected.removes = run.removed_names() }
   @last_run = run
 }
+
+// Whether the block isn't running, and the parts of its record agree with each other.
+pub fn Block.is_sound_at_rest(self) -> Bool {
+  if @progress is :running or (@is_redeclared and not @is_edited) { return false }
+  if @progress is :never_run and not @last_run.reads.is_empty() { return false }
+  owns_writes = @last_run.writes.all((_, value) => value is :written(write) and write.by == @key)
+  if not @has_run_as_written() { return owns_writes }
+  owns_writes
+    and @evidence is :finished_run
+    and @expected.reads == Set.of(@last_run.reads.keys())
+    and @expected.writes == Set.of(@last_run.writes.keys())
+    and @expected.removes == @last_run.removed_names()
+}

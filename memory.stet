@@ -1,5 +1,6 @@
 // What each variable holds now, and where that value came from.
 
+import bytes { Bytes }
 import ./blocks { BlockKey }
 import ./recording
 
@@ -25,6 +26,8 @@ pub fn Value.version(self) -> Version? {
 }
 
 pub type Memory { pub readonly values: Map<Text, Value> = Map(), pub readonly session: Int = 0 }
+
+pub Memory is Bytes
 
 pub fn Memory.new() -> Memory { Memory {} }
 

@@ -11,6 +11,7 @@ import ./memory { Memory, Value }
 import ./outline { Outline }
 import ./planning
 import ./recording
+import ./snapshots { SavedBlock, Snapshot }
 import ./staleness
 
 // The host's number for a value, such as a count of writes or a hash of its contents. Until the
@@ -25,6 +26,9 @@ pub type Plan = planning.Plan
 pub type Step = planning.Step
 pub type MissingInput = planning.MissingInput
 
+// A block's stamp is any text that changes when its code does, such as a hash.
+pub data BlockStamp { id: Text, stamp: Text }
+
 // Why a call was refused. A refused call changes nothing.
 pub type Refusal =
   | unknown_block(Text)
@@ -32,6 +36,7 @@ pub type Refusal =
   | bad_position(Int)
   | already_running(Text)
   | nothing_running
+  | wrong_ids
   | damaged_save
   | unknown_format
 
@@ -43,6 +48,7 @@ Refusal is Shown {
       :bad_position(position) => "position {position} is outside the worksheet"
       :already_running(id) => "the block {id} is still running"
       :nothing_running => "no block is running"
+      :wrong_ids => "those aren't the worksheet's ids from top to bottom"
       :damaged_save => "the saved worksheet is damaged"
       :unknown_format => "the worksheet was saved in a format that this version doesn't know"
     }
@@ -439,6 +445,26 @@ pub fn Worksheet.plan_for(self, id: Str) -> Plan fails Refusal {
   }
 
   planning.plan_block(@blocks, @memory, @position_of(id))
+}
+
+// Returns the worksheet as one line of printable ASCII, to keep in the notebook's file. `stamps`
+// has to list every block from top to bottom. This changes nothing, and is allowed during a run.
+pub fn Worksheet.save(self, stamps: [BlockStamp]) -> Text fails Refusal {
+  if stamps.map(listed => listed.id) != @ids() { fail :wrong_ids }
+
+  // No run outlasts a reopening, so one that's in progress is saved as having failed.
+  var closed = copy self
+  closed.end_any_run(has_finished: false)
+  closed.snapshot(stamps).to_text()
+}
+
+fn Worksheet.snapshot(self, stamps: [BlockStamp]) -> Snapshot {
+  var blocks = Map<Text, SavedBlock>()
+  for at, block in @blocks {
+    blocks[block.key.id] = SavedBlock { block, stamp: stamps[at].stamp }
+  }
+
+  Snapshot { blocks, next_serial: @next_serial, memory: @memory }
 }
 
 fn Worksheet.end_any_run(edit self, has_finished: Bool) {

@@ -1,10 +1,18 @@
-import worksheets { Plan, Worksheet }
+import worksheets { BlockStamp, Plan, Worksheet }
 
 // Makes a worksheet from ids that are separated by spaces.
 pub fn sheet_of(ids: Str) -> Worksheet {
   var sheet = Worksheet()
   for id in ids.words() { sheet.append(id) }
   sheet
+}
+
+// In "a=1 b=2", the block a has the stamp "1", and b has "2".
+pub fn stamps_of(words: Str) -> List<BlockStamp> {
+  words.words().map(word => {
+    (id, stamp) = word.cut('=')
+    BlockStamp { id, stamp: stamp else "" }
+  })
 }
 
 // Reports a whole run. In "x1 y2 > z3", it reads version 1 of x and version 2 of y, and then writes
