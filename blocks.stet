@@ -64,6 +64,11 @@ pub data Block {
 // Whether the block has run to its end with the code that it has now.
 pub fn Block.has_run_as_written(self) -> Bool { @progress is :finished and not @is_edited }
 
+pub fn Block.mark_edited(edit self) {
+  @is_edited = true
+  @evidence = :guess
+}
+
 pub fn Block.end_run(edit self, take run: Run, has_finished: Bool) {
   @progress = if has_finished { :finished } else { :failed }
   if has_finished { @can_do_without = run.found_undefined }

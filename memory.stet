@@ -40,6 +40,16 @@ pub fn Memory.observe(edit self, name: Str, version: Version?) -> Value {
   @get(name)
 }
 
+// Observes every variable. Those that aren't listed are undefined.
+pub fn Memory.observe_all(edit self, defined: [(Text, Version)]) {
+  names = Set.of(defined.map(((name, _)) => name))
+  for name in @values.keys() {
+    if not names.has(name) { _ = @observe(name, none) }
+  }
+
+  for (name, version) in defined { _ = @observe(name, version) }
+}
+
 pub fn Memory.write(edit self, name: Str, version: Version?, by: BlockKey) -> Value {
   value = Value.written(Write { by, session: @session, version })
   @values[name] = value

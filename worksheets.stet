@@ -29,6 +29,10 @@ pub type MissingInput = planning.MissingInput
 // A block's stamp is any text that changes when its code does, such as a hash.
 pub data BlockStamp { id: Text, stamp: Text }
 
+// The kernel that a worksheet is reopened with. If it's the `same` one as at the save, and hasn't
+// restarted since, that lists the name and version of each variable that's now defined.
+pub type Kernel = new | same(List<(Text, Version)>)
+
 // Why a call was refused. A refused call changes nothing.
 pub type Refusal =
   | unknown_block(Text)
@@ -37,6 +41,7 @@ pub type Refusal =
   | already_running(Text)
   | nothing_running
   | wrong_ids
+  | duplicate_variable(Text)
   | damaged_save
   | unknown_format
 
@@ -49,6 +54,7 @@ Refusal is Shown {
       :already_running(id) => "the block {id} is still running"
       :nothing_running => "no block is running"
       :wrong_ids => "those aren't the worksheet's ids from top to bottom"
+      :duplicate_variable(name) => "the variable {name} is listed twice"
       :damaged_save => "the saved worksheet is damaged"
       :unknown_format => "the worksheet was saved in a format that this version doesn't know"
     }
@@ -206,8 +212,7 @@ pub fn Worksheet.mark_edited(edit self, id: Str) fails Refusal {
   }
 
   at = @position_of(id)
-  @blocks[at].is_edited = true
-  @blocks[at].evidence = :guess
+  @blocks[at].mark_edited()
 }
 
 // Says what a new or edited block will read and write, for a host that can tell from its code. A
@@ -456,6 +461,53 @@ pub fn Worksheet.save(self, stamps: [BlockStamp]) -> Text fails Refusal {
   var closed = copy self
   closed.end_any_run(has_finished: false)
   closed.snapshot(stamps).to_text()
+}
+
+// Returns a saved worksheet, as if it had been told what has changed. A run that was in progress
+// has failed, and a new kernel counts as a restart. `stamps` lists the blocks that the file now has
+// from top to bottom, so a saved block that it leaves out is deleted, an id that wasn't saved is a
+// new block, and a block whose stamp differs is edited.
+pub fn Worksheet.reopen(text: Str, stamps: [BlockStamp], kernel: Kernel) -> Worksheet
+    fails Refusal {
+  if first_repeat(stamps.map(listed => listed.id)) is some(id) { fail :duplicate_block(id) }
+  if kernel is :same(defined) and first_repeat(defined.map(((name, _)) => name)) is some(name) {
+    fail :duplicate_variable(name)
+  }
+
+  Worksheet.restore(snapshots.from_text(text), stamps, kernel)
+}
+
+// This builds the list of blocks in one pass, since a call of `move` or `delete` for each block
+// would take quadratic time.
+fn Worksheet.restore(snapshot: Snapshot, stamps: [BlockStamp], kernel: Kernel) -> Worksheet {
+  var memory = snapshot.memory
+  match kernel {
+    :new => memory.restart()
+    :same(defined) => memory.observe_all(defined)
+  }
+
+  var blocks = List<Block>(), next_serial = snapshot.next_serial
+  for listed in stamps {
+    if snapshot.blocks.get(listed.id) is some(saved) {
+      var block = saved.block
+      if listed.stamp != saved.stamp { block.mark_edited() }
+      blocks.push(block)
+    } else {
+      blocks.push(Block { key: BlockKey { id: listed.id, serial: next_serial } })
+      next_serial += 1
+    }
+  }
+
+  Worksheet { blocks, next_serial, memory }
+}
+
+fn first_repeat(items: [Text]) -> Text? {
+  var seen = Set<Text>()
+  for item in items {
+    if not seen.add(item) { return item }
+  }
+
+  none
 }
 
 fn Worksheet.snapshot(self, stamps: [BlockStamp]) -> Snapshot {
