@@ -25,3 +25,15 @@ test "a version that is used again after a restart is another value" {
   expect memory.get("x") == :unset
   expect memory.write("x", 1, load) != before
 }
+
+test "observing every variable only changes those whose versions differ" {
+  var memory = Memory()
+  for name in ["lost", "changed", "also lost"] { _ = memory.write(name, 1, load) }
+  kept = memory.write("kept", 1, load)
+  removed = memory.write("removed", none, load)
+  _ = memory.write("revived", none, load)
+  memory.observe_all([("kept", 1), ("changed", 2), ("revived", 3)])
+  expect memory.get("kept") == kept and memory.get("removed") == removed
+  expect memory.get("changed") == :outside(2) and memory.get("revived") == :outside(3)
+  expect memory.get("lost") == :unset and memory.get("also lost") == :unset
+}

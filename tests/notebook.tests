@@ -2,7 +2,7 @@
 // own records too, so that tests can judge the package's answers without using its code.
 
 import random
-import worksheets { MissingInput, Step, Worksheet }
+import worksheets { BlockStamp, Kernel, MissingInput, Step, Worksheet }
 import ./programs { Code, mix, names, random_code }
 
 // Says where a value came from. The author is a cell's number, or `console`.
@@ -19,6 +19,7 @@ pub data Cell {
   id: Text,
   number: Int,
   code: Code,
+  edit_count: Int = 0,
   output: Int? = none,
   is_clean: Bool = false,           // It ran to its end, and hasn't been edited since.
   has_finished_code: Bool = false,  // Some run of its present code reached the end.
@@ -98,16 +99,8 @@ pub fn Notebook.act(edit self, edit rng: random.Rng) {
 
   match rng.below(14) {
     0 | 1 => @rewrite(at, @new_code(edit rng))
-    2 | 3 => {
-      to = rng.below(@cells.size)
-      cell = @cells.remove(at)
-      @cells.insert(to, cell)
-      @sheet.move(id, to)
-    }
-    4 => {
-      _ = @cells.remove(at)
-      @sheet.delete(id)
-    }
+    2 | 3 => @move(at, rng.below(@cells.size))
+    4 => @delete(at)
     5 => {
       if @job is none { @start_and_advance(at, edit rng) }
       @interrupt()
@@ -122,6 +115,67 @@ pub fn Notebook.act(edit self, edit rng: random.Rng) {
       @run(at)
     }
   }
+}
+
+fn Notebook.move(edit self, at: Int, to: Int) {
+  cell = @cells.remove(at)
+  @sheet.move(cell.id, to)
+  @cells.insert(to, cell)
+}
+
+fn Notebook.delete(edit self, at: Int) { @sheet.delete(@cells.remove(at).id) }
+
+// Saves the worksheet, changes the kernel and the cells, and returns that save reopened. The
+// notebook keeps its own worksheet, which is told of each change by the usual reports.
+pub fn Notebook.close_and_reopen(edit self, edit rng: random.Rng) -> Worksheet {
+  text = @sheet.save(@block_stamps())
+  @interrupt()
+  kernel = @change_kernel(edit rng)
+  @change_file(edit rng)
+  Worksheet.reopen(text, @block_stamps(), kernel)
+}
+
+fn Notebook.block_stamps(self) -> List<BlockStamp> {
+  @cells.map(cell => BlockStamp { id: cell.id, stamp: "{cell.edit_count}" })
+}
+
+fn Notebook.change_kernel(edit self, edit rng: random.Rng) -> Kernel {
+  if rng.below(3) == 0 {
+    @restart()
+    return :new
+  }
+
+  // Only one is removed, since the order of two removals would decide the order of some answers.
+  lost = names[rng.below(names.size)]
+  if @values.has(lost) and rng.below(2) == 0 { @take_step(:remove(lost)) }
+  var defined = List<(Text, Int)>()
+  for name in names {
+    if name != lost and rng.below(5) == 0 {
+      other_value = mix(1, @values.get(name))
+      @sheet.record_outside_write(name, @store(name, other_value, console).version)
+    }
+
+    if @stamps.get(name)?.version is some(version) { defined.push((name, version)) }
+  }
+
+  :same(defined)
+}
+
+// A text editor declares nothing, and can't give a deleted cell's id to a new one.
+fn Notebook.change_file(edit self, edit rng: random.Rng) {
+  declares = replace(edit @options.declares, false)
+  for number in 0..7 {
+    id = "{number}"
+    match (@cells.find_where(cell => cell.id == id), rng.below(8)) {
+      (none, 0 | 1) => @insert(id, rng.below(@cells.size + 1), @new_code(edit rng))
+      (some(at), 0) => @delete(at)
+      (some(at), 1) => @move(at, rng.below(@cells.size))
+      (some(at), 2) => @rewrite(at, @new_code(edit rng))
+      else => {}
+    }
+  }
+
+  @options.declares = declares
 }
 
 // Leaves the cell partway through its run, unless it fails first.
@@ -139,6 +193,7 @@ fn Notebook.meddle(edit self, edit rng: random.Rng) {
 
 pub fn Notebook.rewrite(edit self, at: Int, code: Code) {
   @cells[at].code = code
+  @cells[at].edit_count += 1
   @cells[at].is_clean = false
   @cells[at].has_finished_code = false
   if edit @job is some(job) and job.number == @cells[at].number { job.is_edited = true }
