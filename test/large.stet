@@ -1,7 +1,7 @@
 // Times a worksheet that's far larger than any real one. Every block updates one variable, so an
 // edit at the bottom calls for a rerun of each block above it.
 
-import worksheets { Worksheet }
+import worksheets { BlockStamp, Worksheet }
 
 const block_count = 10_000
 
@@ -11,6 +11,29 @@ fn timed<E>(question: Str, is_right: fn() -> Bool fails E) {
   start = Clock.monotonic()
   if not is_right() { fail WrongAnswer { question } }
   Console.print("{question}: {(Clock.monotonic() - start).ms()} ms")
+}
+
+fn time_saving(sheet: Worksheet) {
+  stamps = sheet.ids().map(id => BlockStamp { id, stamp: "old" })
+  timed("save", () => not sheet.save(stamps).is_empty())
+  text = sheet.save(stamps)
+  Console.print("the saved text: {text.size.with_commas()} bytes")
+
+  var defined = List.filled_by(block_count, at => ("value {at}", 1))
+  defined.push(("table", block_count - 1))
+  timed("reopen, and an empty plan", () => {
+    Worksheet.reopen(text, stamps, :same(defined)).plan().steps.is_empty()
+  })
+
+  reversed = sheet.ids().reversed()
+  changed = reversed.map(id => BlockStamp { id, stamp: "new" })
+  timed("reopen reversed and edited", () => Worksheet.reopen(text, changed, :new).ids() == reversed)
+
+  others = reversed.map(id => BlockStamp { id: "other {id}", stamp: "old" })
+  renamed = defined.map(((name, version)) => ("other {name}", version))
+  timed("reopen with other blocks and variables", () => {
+    Worksheet.reopen(text, others, :same(renamed)).stale_variables().size == renamed.size
+  })
 }
 
 fn main() {
@@ -31,6 +54,7 @@ fn main() {
   last = "block {block_count - 1}"
   timed("is_current", () => sheet.is_current(last))
   timed("an empty plan", () => sheet.plan().steps.is_empty())
+  time_saving(sheet)
   sheet.mark_edited(last)
   timed("plan", () => sheet.plan().steps.size == block_count)
   timed("plan_for", () => sheet.plan_for(last).steps.size == block_count)
