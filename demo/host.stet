@@ -1,11 +1,14 @@
 // A tiny notebook, to show what a host has to report. Each block is one sum, such as
 // "total = price + 5".
 
-import worksheets { MissingInput, Worksheet }
+import worksheets { BlockStamp, MissingInput, Worksheet }
 
 data Variable { value: Int, version: Int }
 
 pub data Undefined { name: Text }
+
+// What a real host would keep on disk. `code` has the blocks from top to bottom, by their ids.
+pub data NotebookFile { code: Map<Text, Text>, worksheet: Text }
 
 pub type Notebook {
   pub readonly sheet: Worksheet = Worksheet(),
@@ -15,6 +18,22 @@ pub type Notebook {
 }
 
 pub fn Notebook.new() -> Notebook { Notebook {} }
+
+pub fn Notebook.close(take self) -> NotebookFile {
+  code = Map.of(@sheet.ids(), id => (copy id, copy @code[id]))
+  worksheet = @sheet.save(stamps(code))
+  NotebookFile { code, worksheet }
+}
+
+// The variables were lost when it was closed, so this is a new kernel.
+pub fn Notebook.open(file: NotebookFile) -> Notebook {
+  Notebook { sheet: Worksheet.reopen(file.worksheet, stamps(file.code), :new), code: file.code }
+}
+
+// Code that's this short can be its own stamp. A real host would hash it.
+fn stamps(code: Map<Text, Text>) -> List<BlockStamp> {
+  code.map((id, stamp) => BlockStamp { id, stamp })
+}
 
 pub fn Notebook.append(edit self, id: Str, code: Str) {
   @sheet.append(id)

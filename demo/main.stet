@@ -43,4 +43,14 @@ fn main() {
   notebook.rewrite("bill", "total = price + 7")
   notebook.catch_up()
   print_status(notebook.sheet)
+
+  Console.print("\nClose the notebook, change bill in a text editor, and reopen it.")
+  var file = notebook.close()
+  file.code["bill"] = "total = price + 3 + 4"
+  notebook = Notebook.open(file)
+  print_status(notebook.sheet)
+
+  Console.print("\nFollow the plan.")
+  notebook.catch_up()
+  print_status(notebook.sheet)
 }

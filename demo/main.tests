@@ -10,5 +10,11 @@ test "the demo exposes each mistake, and ends with everything current" {
   expect printed.contains("plan: run list, run bill, run sale")
   expect printed.contains("warning: bill reads postage, which no block above it writes")
   expect printed.contains("plan: run list, remove postage, run bill, run sale")
+  expect printed.contains(
+    "gives 107\n  [sale] price = 80 gives 80\n  everything is current\n\nClose"
+  )
+  expect printed.contains(
+    "reopen it.\n  stale block bill: it was edited\n  plan: run list, run bill, run sale\n"
+  )
   expect printed.ends_with("gives 107\n  [sale] price = 80 gives 80\n  everything is current\n")
 }
