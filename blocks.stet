@@ -1,5 +1,6 @@
 // What the package remembers about each block and its latest run.
 
+import ./meaning
 import ./memory { Value }
 
 // Identifies a block for good. The host may give a deleted block's id to a new one, but a serial
@@ -87,6 +88,8 @@ pub fn Block.end_run(edit self, take run: Run, has_finished: Bool) {
 
 // Whether the block isn't running, and the parts of its record agree with each other.
 pub fn Block.is_sound_at_rest(self) -> Bool {
+  claim result == meaning.is_at_rest(self)
+
   if @progress is :running or (@is_redeclared and not @is_edited) { return false }
   if @progress is :never_run and not @last_run.reads.is_empty() { return false }
   owns_writes = @last_run.writes.all((_, value) => value is :written(write) and write.by == @key)

@@ -136,6 +136,14 @@ pub spec fn is_faithful(block: Block) -> Bool {
     }
 }
 
+// All that a worksheet claims of a block that isn't running.
+pub spec fn is_at_rest(block: Block) -> Bool {
+  is_faithful(block)
+    and block.progress is not :running
+    and (if block.has_run_as_written() { block.evidence is :finished_run })
+    and if block.is_redeclared { block.is_edited }
+}
+
 pub spec fn flags_current(flags: [Bool], blocks: [Block]) -> Bool {
   flags.size == blocks.size and every at, flag in flags { flag == is_current(blocks, at) }
 }

@@ -3,6 +3,7 @@
 import bytes { Bytes }
 import ./blocks { Block }
 import ./envelope
+import ./meaning
 import ./memory { Memory }
 import ./worksheets { Refusal }
 
@@ -19,6 +20,8 @@ const max_count = 1 << 62
 pub fn Snapshot.to_text(self) -> Text { envelope.wrap(bytes.encode(self)) }
 
 pub fn from_text(text: Str) -> Snapshot fails Refusal {
+  claim if succeeds { is_consistent(result) }
+
   snapshot = bytes.try_decode<Snapshot>(envelope.unwrap(text)) else fail :damaged_save
   if not snapshot.is_sound() { fail :damaged_save }
   snapshot
@@ -26,8 +29,19 @@ pub fn from_text(text: Str) -> Snapshot fails Refusal {
 
 // Anyone can work out a checksum, so this tests all that a worksheet takes for granted.
 fn Snapshot.is_sound(self) -> Bool {
+  claim result
+    == (@next_serial <= max_count and @memory.session <= max_count and is_consistent(self))
+
   @next_serial <= max_count and @memory.session <= max_count and @blocks.all((id, saved) => {
     key = saved.block.key
     key.id == id and key.serial < @next_serial and saved.block.is_sound_at_rest()
   })
+}
+
+pub spec fn is_consistent(snapshot: Snapshot) -> Bool {
+  every id, saved in snapshot.blocks {
+    saved.block.key.id == id
+      and saved.block.key.serial < snapshot.next_serial
+      and meaning.is_at_rest(saved.block)
+  }
 }

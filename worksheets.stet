@@ -480,6 +480,8 @@ pub fn Worksheet.reopen(text: Str, stamps: [BlockStamp], kernel: Kernel) -> Work
 // This builds the list of blocks in one pass, since a call of `move` or `delete` for each block
 // would take quadratic time.
 fn Worksheet.restore(snapshot: Snapshot, stamps: [BlockStamp], kernel: Kernel) -> Worksheet {
+  proved require snapshots.is_consistent(snapshot) and stamps.all_distinct(listed => listed.id)
+
   var memory = snapshot.memory
   match kernel {
     :new => memory.restart()
@@ -487,7 +489,12 @@ fn Worksheet.restore(snapshot: Snapshot, stamps: [BlockStamp], kernel: Kernel) -
   }
 
   var blocks = List<Block>(), next_serial = snapshot.next_serial
-  for listed in stamps {
+  for done, listed in stamps {
+    invariant blocks.size == done and next_serial >= snapshot.next_serial
+    invariant every at, block in blocks {
+      block.key.id == stamps[at].id and block.key.serial < next_serial and meaning.is_at_rest(block)
+    }
+
     if snapshot.blocks.get(listed.id) is some(saved) {
       var block = saved.block
       if listed.stamp != saved.stamp { block.mark_edited() }
@@ -502,8 +509,13 @@ fn Worksheet.restore(snapshot: Snapshot, stamps: [BlockStamp], kernel: Kernel) -
 }
 
 fn first_repeat(items: [Text]) -> Text? {
+  claim (result is none) == items.all_distinct(item => item)
+
   var seen = Set<Text>()
-  for item in items {
+  for done, item in items {
+    invariant every other: Text { seen.has(other) == items[..done].has(other) }
+    invariant items[..done].all_distinct(other => other)
+
     if not seen.add(item) { return item }
   }
 
