@@ -45,6 +45,20 @@ fn edit_lasts_until_rerun(edit sheet: Worksheet, id: Str, calls: [Call]) fails R
   }
 
   sheet.mark_edited(id)
+  stays_edited_until_rerun(edit sheet, id, calls)
+}
+
+fn stays_edited_until_rerun(edit sheet: Worksheet, id: Str, calls: [Call]) fails Refusal {
+  proved require every block in sheet.blocks {
+    if block.key.id == id { block.is_edited }
+  }
+
+  claim every at, block in sheet.blocks {
+    if succeeds and block.key.id == id and meaning.is_current(sheet.blocks, at) {
+      rerun_after(calls, id) is :finished
+    }
+  }
+
   for done, call in calls {
     invariant every block in sheet.blocks {
       if block.key.id == id and not block.is_edited {

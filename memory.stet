@@ -2,6 +2,7 @@
 
 import bytes { Bytes }
 import ./blocks { BlockKey }
+import ./meaning { value_of }
 import ./recording
 
 // The host's number for a value, such as a count of writes or a hash of its contents.
@@ -42,12 +43,41 @@ pub fn Memory.observe(edit self, name: Str, version: Version?) -> Value {
 
 // Observes every variable. Those that aren't listed are undefined.
 pub fn Memory.observe_all(edit self, defined: [(Text, Version)]) {
+  proved require defined.all_distinct(variable => variable.0)
+  claim recording.observes_all(old self, self, defined)
+
   names = Set.of(defined.map(((name, _)) => name))
-  for name in @values.keys() {
+  known = @values.keys()
+  for done, name in known {
+    invariant every other: Text {
+      value_of(self, other)
+        == if known[..done].has(other) and not names.has(other) {
+          recording.value_seen(old self, other, none)
+        } else {
+          value_of(old self, other)
+        }
+    }
+
     if not names.has(name) { _ = @observe(name, none) }
   }
 
-  for (name, version) in defined { _ = @observe(name, version) }
+  for done, (name, version) in defined {
+    invariant every other: Text {
+      recording.is_listed(defined, other)
+        or value_of(self, other) == recording.value_seen(old self, other, none)
+    }
+
+    invariant every at, listed in defined {
+      value_of(self, listed.0)
+        == if at < done {
+          recording.value_seen(old self, listed.0, listed.1)
+        } else {
+          value_of(old self, listed.0)
+        }
+    }
+
+    _ = @observe(name, version)
+  }
 }
 
 pub fn Memory.write(edit self, name: Str, version: Version?, by: BlockKey) -> Value {

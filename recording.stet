@@ -34,6 +34,22 @@ pub spec fn sets(before: Memory, after: Memory, name: Text, value: Value) -> Boo
   }
 }
 
+// Each variable keeps its origin if it has the version that it had, and was otherwise set or
+// removed from outside. Those that aren't listed are undefined.
+pub spec fn observes_all(before: Memory, after: Memory, defined: [(Text, Version)]) -> Bool {
+  after.session == before.session
+    and (every (name, version) in defined {
+      value_of(after, name) == value_seen(before, name, version)
+    })
+    and every name: Text {
+      is_listed(defined, name) or value_of(after, name) == value_seen(before, name, none)
+    }
+}
+
+pub spec fn is_listed(defined: [(Text, Version)], name: Text) -> Bool {
+  any variable in defined { variable.0 == name }
+}
+
 pub spec fn is_blank(run: Run) -> Bool {
   run.reads.is_empty() and run.writes.is_empty() and run.found_undefined.is_empty()
 }

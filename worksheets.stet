@@ -3,9 +3,10 @@
 
 pub module
 
-part following, histories, proofs/following
+part following, histories, reopening, proofs/following, proofs/reopening
 
 import ./blocks { Block, BlockKey, Footprint, Run }
+import ./envelope
 import ./meaning
 import ./memory { Memory, Value }
 import ./outline { Outline }
@@ -455,12 +456,13 @@ pub fn Worksheet.plan_for(self, id: Str) -> Plan fails Refusal {
 // Returns the worksheet as one line of printable ASCII, to keep in the notebook's file. `stamps`
 // has to list every block from top to bottom. This changes nothing, and is allowed during a run.
 pub fn Worksheet.save(self, stamps: [BlockStamp]) -> Text fails Refusal {
+  claim succeeds == @has_ids_of(stamps)
+  claim if succeeds { envelope.is_printable(result) and envelope.is_intact(result) }
+
   if stamps.map(listed => listed.id) != @ids() { fail :wrong_ids }
 
   // No run outlasts a reopening, so one that's in progress is saved as having failed.
-  var closed = copy self
-  closed.end_any_run(has_finished: false)
-  closed.snapshot(stamps).to_text()
+  @at_rest().snapshot(stamps).to_text()
 }
 
 // Returns a saved worksheet, as if it had been told what has changed. A run that was in progress
@@ -469,6 +471,13 @@ pub fn Worksheet.save(self, stamps: [BlockStamp]) -> Text fails Refusal {
 // new block, and a block whose stamp differs is edited.
 pub fn Worksheet.reopen(text: Str, stamps: [BlockStamp], kernel: Kernel) -> Worksheet
     fails Refusal {
+  claim if not lists_nothing_twice(stamps, kernel) { fails }
+  claim if lists_nothing_twice(stamps, kernel) and not envelope.is_sealed(text) {
+    fails :damaged_save
+  }
+
+  claim if succeeds { result.has_ids_of(stamps) and result.active is none }
+
   if first_repeat(stamps.map(listed => listed.id)) is some(id) { fail :duplicate_block(id) }
   if kernel is :same(defined) and first_repeat(defined.map(((name, _)) => name)) is some(name) {
     fail :duplicate_variable(name)
@@ -480,7 +489,11 @@ pub fn Worksheet.reopen(text: Str, stamps: [BlockStamp], kernel: Kernel) -> Work
 // This builds the list of blocks in one pass, since a call of `move` or `delete` for each block
 // would take quadratic time.
 fn Worksheet.restore(snapshot: Snapshot, stamps: [BlockStamp], kernel: Kernel) -> Worksheet {
-  proved require snapshots.is_consistent(snapshot) and stamps.all_distinct(listed => listed.id)
+  proved require snapshots.is_consistent(snapshot) and lists_nothing_twice(stamps, kernel)
+  claim result.has_ids_of(stamps) and result.active is none
+  claim result.next_serial >= snapshot.next_serial
+  claim follows_kernel(snapshot.memory, result.memory, kernel)
+  claim every at, block in result.blocks { is_restored_from(snapshot, stamps[at], block) }
 
   var memory = snapshot.memory
   match kernel {
@@ -494,6 +507,8 @@ fn Worksheet.restore(snapshot: Snapshot, stamps: [BlockStamp], kernel: Kernel) -
     invariant every at, block in blocks {
       block.key.id == stamps[at].id and block.key.serial < next_serial and meaning.is_at_rest(block)
     }
+
+    invariant every at, block in blocks { is_restored_from(snapshot, stamps[at], block) }
 
     if snapshot.blocks.get(listed.id) is some(saved) {
       var block = saved.block
@@ -522,9 +537,23 @@ fn first_repeat(items: [Text]) -> Text? {
   none
 }
 
+fn Worksheet.at_rest(self) -> Worksheet {
+  claim result.has_ended_run(self, has_finished: false)
+  claim identical(result.memory, @memory) and result.next_serial == @next_serial
+
+  var sheet = self
+  sheet.end_any_run(has_finished: false)
+  sheet
+}
+
 fn Worksheet.snapshot(self, stamps: [BlockStamp]) -> Snapshot {
+  proved require @active is none and @has_ids_of(stamps)
+  claim @is_held_in(result, stamps) and snapshots.is_consistent(result)
+
   var blocks = Map<Text, SavedBlock>()
   for at, block in @blocks {
+    invariant lists_blocks(blocks, @blocks[..at], stamps)
+
     blocks[block.key.id] = SavedBlock { block, stamp: stamps[at].stamp }
   }
 

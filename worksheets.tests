@@ -1,7 +1,6 @@
 // Texts that this version didn't write: one that an earlier version did, and handmade ones.
 
 import bytes { Bytes }
-import ./envelope
 import ./tests/helpers { run, sheet_of, stamps_of, steps }
 
 // Every later version has to open this, so never write it again. It's what `varied` gave.
