@@ -13,6 +13,10 @@ pub fn consequences<Fact: Owned + Key + Copy>(start: Fact, rules: [Rule<Fact>]) 
 
   var watchers = Map<Fact, List<Size>>()
   for at, rule in rules {
+    invariant every _, watching in watchers {
+      every position in watching { position < at }
+    }
+
     invariant every earlier in 0..at {
       watches(watchers, rules[earlier].given, earlier)
         and watches(watchers, rules[earlier].also, earlier)

@@ -57,6 +57,7 @@ pub fn Outline.writer_above(self, name: Str, at: Size) -> Size? {
 
 // Flags the target, and each block that it's expected to read from, directly or through others.
 pub fn Outline.with_ancestors(self, target: Size) -> List<Bool> {
+  proved require target < @blocks.size
   claim result.size == @blocks.size and result[target]
   claim every at in 0..@blocks.size {
     if result[at] { meaning.flags_writers(result, @blocks, at) }
@@ -99,12 +100,16 @@ pub fn Outline.with_ancestors(self, target: Size) -> List<Bool> {
 // Whether the value is the one that this writer last gave the variable. With no writer, the
 // variable should be unset.
 pub fn Outline.is_latest_from(self, writer: Size?, name: Str, value: Value) -> Bool {
+  proved require if writer is some(position) { position < @blocks.size }
+
   at = writer else return value is :unset
   @blocks[at].last_run.writes.get(name) == value
 }
 
 // Whether this writer's last run left the variable undefined by removing it.
 pub fn Outline.has_removed(self, writer: Size, name: Str) -> Bool {
+  proved require writer < @blocks.size
+
   @blocks[writer].last_run.writes.get(name) is some(value) and value.version() is none
 }
 

@@ -343,6 +343,8 @@ fn plan_from(outline: Outline, memory: Memory, facts: Set<Fact>) -> Plan {
 
 // Returns any warning for an input of the block at `at`, given its nearest writer above.
 fn missing_input(blocks: [Block], at: Size, name: Str, writer: Size?) -> MissingInput? {
+  proved require at < blocks.size and if writer is some(position) { position < at }
+
   reader = blocks[at]
   if reader.can_do_without.has(name) { return none }
   above = writer else return MissingInput { block: reader.key.id, name }

@@ -161,4 +161,8 @@ fn Review.problem(self, name: Str, value: Value, at: Size) -> Problem? {
   if is_being_written { :stale_writer(author.id) } else { :outdated(author.id) }
 }
 
-fn Review.id_at(self, at: Size) -> Text { @outline.blocks[at].key.id }
+fn Review.id_at(self, at: Size) -> Text {
+  proved require at < @outline.blocks.size
+
+  @outline.blocks[at].key.id
+}

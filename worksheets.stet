@@ -3,6 +3,9 @@
 
 pub module
 
+// A saved text may be handmade, so each index is proved for any worksheet that it could give.
+must only panic explicitly
+
 part following, histories, reopening, proofs/following, proofs/reopening
 
 import ./blocks { Block, BlockKey, Footprint, Run }
