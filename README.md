@@ -32,7 +32,7 @@ run list
 run bill
 run sale
 ```
-demo/host.stet is a whole small host to start from, and demo/main.stet puts it through some mistakes.
+demo/host.stet is a whole small host to start from, and demo/main.stet puts it through some mistakes, and then closes and reopens it.
 
 ## What you report
 | Call | When |
@@ -82,6 +82,59 @@ A block is expected to remove a variable if the latest of its runs that reached 
 
 **The reports can't tell a built-in name from a missing variable.** If you report or declare a read of a name such as `print`, it's warned of until the block has reached its end with that name undefined. So drop the warnings for your language's built-in names before you show the rest. Report a read of one with the version `none` unless a variable hides it, so that the reader goes stale if a block above defines that name. You can instead leave built-in names out of your reports and declarations, but then the package won't see that happen. Either way, the user isn't warned when a block loses their own `print` and falls back on the built-in one.
 
+## Saving and reopening
+`save` gives a worksheet as one line of printable ASCII, for you to keep in the notebook's file, and `Worksheet.reopen` reads that back. The package touches no files. Both calls take the blocks from top to bottom, each with a *stamp*: any text that changes when its code does, such as a hash.
+
+```stet
+import local/worksheets { BlockStamp, Worksheet }
+
+fn main() {
+  var sheet = Worksheet()
+  for id in ["load", "chart"] { sheet.append(id) }
+
+  sheet.start_run("load")
+  sheet.record_write("df", 1)
+  sheet.finish_run()
+
+  sheet.start_run("chart")
+  sheet.record_read("df", 1)
+  sheet.finish_run()
+
+  var stamps = [BlockStamp { id: "load", stamp: "5e1f" }, BlockStamp { id: "chart", stamp: "90ab" }]
+  text = sheet.save(stamps)
+
+  // By next morning, the kernel has gone, and a text editor has changed chart.
+  stamps[1].stamp = "c47d"
+  reopened = Worksheet.reopen(text, stamps, :new)
+  for block in reopened.stale_blocks() { Console.print("{block}") }
+  for step in reopened.plan().steps { Console.print("{step}") }
+}
+```
+```text
+chart: it was edited
+run load
+run chart
+```
+Saving changes nothing, and is allowed during a run. Report any edits first, since each stamp is taken to be that of the code that the worksheet knows of. The text holds what the worksheet now remembers, so it doesn't grow with each run.
+
+Reopening gives the saved worksheet with these changes, in this order. It then takes reports as any other does, and can be saved again.
+1. A run that was in progress has failed.
+2. A `:new` kernel counts as a restart. If it's the same one as at the save, as after a browser reload, list every variable that's now defined with its version, as in `:same([("df", 1)])`. One that has the version it had, or is still undefined, keeps its origin. Any other was set or removed from outside.
+3. A saved block that isn't listed is deleted, and an id that wasn't saved is a new block. The blocks take the list's order, which isn't an edit. A block whose stamp differs is edited, and a matching stamp doesn't undo an earlier edit.
+
+| `Refusal` | When |
+|-|-|
+| `:wrong_ids` | `save` isn't given just the worksheet's ids, in its order. |
+| `:duplicate_block(id)`, `:duplicate_variable(name)` | `reopen` is given one twice. |
+| `:damaged_save` | The text is empty, cut short or changed. |
+| `:unknown_format` | The text is whole, but this version doesn't know its format. Later versions will open today's texts. |
+
+There are two limits:
+- **The package can't check that a kernel is the same one.** Another kernel may use the same versions for other values, which would then count as valid. So say `:new` if it has restarted since that text was saved, or if you aren't sure, and then report any variables that it has as outside writes.
+- **It can't see a change that keeps its stamp.** Such a block isn't counted as edited.
+
+Both calls take time roughly in proportion to the worksheet's size, however the file has changed. With 10,000 blocks and 70,000 reads and writes, the text is 6 MB. Saving it takes about 0.06 s, and reopening it with the order reversed and every stamp changed takes about 0.04 s.
+
 ## What's proved
 **The record follows your reports** (worksheets.stet, recording.stet and histories.stet).
 - Each call is refused just when it should be, and a refused call changes nothing. An accepted one makes its own change to the order, the runs, the expectations or memory, and no other.
@@ -106,7 +159,14 @@ A block is expected to remove a variable if the latest of its runs that reached 
 - After `plan`, every block is current and memory is right: each variable holds any value that its last writer gave it, and the rest are undefined. The next plan is empty.
 - After `plan_for`, its block is current.
 
-The proofs stop at your reports. They're about versions and not values, and know nothing of a read, write or edit that you leave out. They also only cover calls that return. Some indexes, and one assumption behind the reasons for staleness, are checked at run time, where only a bug in the package could fail them.
+**A save reopens as it should** (reopening.stet, worksheets.stet, snapshots.stet and envelope.stet). This is for worksheets that have had at most 2^62 blocks and restarts.
+- Saving is refused just when the ids are wrong, and gives printable ASCII. Reopening that text is refused just when an id or a variable is listed twice.
+- The reopened worksheet has the saved one's record of each block and variable, with just the [three changes above](#saving-and-reopening). That leaves out the order in which it keeps the variables' names.
+- A block whose stamp changed isn't current until it has run again, whatever reports follow. A deleted block stays deleted.
+- A saved text is refused if it's been emptied, cut short or had any one character replaced.
+- Any text that opens at all, even a handmade one, gives a worksheet that the three groups of claims above cover.
+
+The proofs stop at your reports. They're about versions and not values, and know nothing of a read, write or edit that you leave out. They also only cover calls that return. Every index is proved to be in range. One assumption behind the reasons for staleness is checked at run time, where only a bug in the package could fail it, and so is overflow in the counts of blocks and restarts.
 
 ## What's only tested
 - Following a plan gives the outputs and values of a fresh run. So does planning again after each step, as described above, when blocks do the unexpected, and it gets just as far as a fresh run when a block fails on an undefined variable.
@@ -114,5 +174,8 @@ The proofs stop at your reports. They're about versions and not values, and know
 - A version from before a restart never matches one from after it.
 - Which `Problem` is given for a wrong input or a stale variable, the order of a block's reasons, and which `Refusal` a refused call fails with.
 - A plan lists each warning once, with blocks from top to bottom, and words it as shown above.
+- A reopened worksheet gives the very same answers, in the same order, as one that was told of each change, then and after later reports and reopenings.
+- Saving twice gives the same text, which doesn't grow with reruns. A text in today's format, kept in tests/format_1.txt, still opens.
+- A handmade text can't fail those run-time checks, then or later.
 
 Most of that is tested on thousands of random sessions with a small real kernel, in tests/. Its code branches, reads back its own writes and fails on undefined variables. Its user also edits, moves, deletes, uses the console, restarts and asks questions in the middle of a run.
