@@ -97,6 +97,7 @@ pub proof fn damage_shows(text: [u8], other: [u8]) {
   require is_intact(text) and is_damaged_copy(other, text)
   claim not is_sealed(other)
 
+  // A text that was cut short has no period to end with.
   prove if is_sealed(other) { other[other.size - 1] == '.' }
   prove every at, byte in other {
     if other.size == text.size and other == text.with_item_at(at, byte) { not is_sealed(other) }

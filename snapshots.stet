@@ -40,7 +40,6 @@ pub fn from_text(text: Str) -> Snapshot fails Refusal {
       snapshot == saved and is_consistent(snapshot)
     }
   } by {
-    copy_is_equal(snapshot, saved)
     equal_is_consistent(snapshot, saved)
   }
 

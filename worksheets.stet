@@ -511,6 +511,7 @@ fn Worksheet.restore(snapshot: Snapshot, stamps: [BlockStamp], kernel: Kernel) -
       block.key.id == stamps[at].id and block.key.serial < next_serial and meaning.is_at_rest(block)
     }
 
+    // Each block so far is the saved one with its id, or else a new one.
     invariant every at, block in blocks { is_restored_from(snapshot, stamps[at], block) }
 
     if snapshot.blocks.get(listed.id) is some(saved) {
@@ -532,7 +533,6 @@ fn first_repeat(items: [Text]) -> Text? {
   var seen = Set<Text>()
   for done, item in items {
     invariant every other: Text { seen.has(other) == items[..done].has(other) }
-    invariant items[..done].all_distinct(other => other)
 
     if not seen.add(item) { return item }
   }

@@ -7,15 +7,9 @@ proof fn change_shows(text: [u8], at: Int, byte: u8) {
   claim not is_sealed(text.with_item_at(at, byte))
 
   end = text.size - seal_size
-  other = text.with_item_at(at, byte)
   if at < end {
-    prove other[..end] == text[..end].with_item_at(at, byte)
-    prove other[end..] == text[end..]
     crc.crc32_shows_change(0, text[..end], at, byte)
-    seals_differ(text[..end], other[..end])
-  } else {
-    prove other[..end] == text[..end]
-    prove other[end..][at - end] != text[end..][at - end]
+    seals_differ(text[..end], text.with_item_at(at, byte)[..end])
   }
 }
 
@@ -24,5 +18,4 @@ proof fn seals_differ(body: [u8], other: [u8]) {
   claim seal_of(body) != seal_of(other)
 
   codec.hex_round_trip(crc.crc32_of(0, body).be_bytes())
-  codec.hex_round_trip(crc.crc32_of(0, other).be_bytes())
 }

@@ -2,11 +2,6 @@
 
 part of snapshots
 
-proof fn copy_is_equal(snapshot: Snapshot, saved: Snapshot) {
-  require bytes.is_copy(snapshot, saved)
-  claim snapshot == saved
-}
-
 proof fn equal_is_consistent(snapshot: Snapshot, saved: Snapshot) {
   require snapshot == saved and is_consistent(saved)
   claim is_consistent(snapshot)
