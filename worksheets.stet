@@ -543,6 +543,7 @@ fn first_repeat(items: [Text]) -> Text? {
 fn Worksheet.at_rest(self) -> Worksheet {
   claim result.has_ended_run(self, has_finished: false)
   claim identical(result.memory, @memory) and result.next_serial == @next_serial
+  claim every at, block in @blocks { result.blocks[at].can_do_without == block.can_do_without }
 
   var sheet = self
   sheet.end_any_run(has_finished: false)
