@@ -1,13 +1,13 @@
 # Notes
 
 ## Open questions
-None.
+- Should a plan for selected blocks rerun a stale block whose value they read? The ticket says that a block isn't added just because it's stale, so it doesn't while that value is still in memory. The selected block then runs on it, with no warning, and is shown as stale afterward.
 
 ## Rules that must always hold
 1. A block is shown as current only if I haven't edited it since it ran, and everything it read came from the nearest block above that writes it, which is current too.
 2. A value from a block that I deleted never counts as valid, even if a new block gets the same id.
 3. A plan never runs a block on an overwritten input: it restores the input first.
-4. Once I've followed a plan, my outputs and variables are those of a fresh run from top to bottom.
+4. Once I've followed the whole worksheet's plan, my outputs and variables are those of a fresh run from top to bottom.
 5. A plan reruns nothing that it could leave out, and a block that meets rule 1 isn't called stale.
 6. A report that's refused changes nothing.
 7. If a plan will run a block without an input that it's expected to read, I'm warned first, even where a block above is expected to remove it, unless it has shown that it can do without.
@@ -18,14 +18,20 @@ None.
 12. A damaged save is refused, and never half read. One that's empty, cut short or changed in any one character is always refused.
 13. No text, even a handmade one, crashes the package, when it's reopened or later.
 14. A text that one version saved opens in every later version.
+15. Every block that I select is in its plan exactly once, in the worksheet's order, whether it's current or stale.
+16. Asking for a plan changes no other answer.
 
 Rules 3 to 5, 7 and 8 are about what each block is expected to read, write and remove. That's what it last did or what was declared, and nothing for a new block with no declaration. So a block below a stale one can be current until a run shows a new write, and the plan for one block doesn't run every stale block above it.
+
+A plan for selected blocks isn't a catch-up, so rule 4 isn't about it. Rules 3, 5, 7 and 8 are.
 
 ## Other rules
 - A rerun keeps its readers current only if it reports the same version.
 - If no block above is expected to write a block's input, a plan removes that variable and runs the block, as a fresh run from the top would. It warns of that as README.md says.
 - If a variable's last writer removed it, and it's defined again, it's a leftover. A plan removes it, and doesn't rerun that block for it.
-- A leftover, such as a variable from the console, is removed by a step, with no warning.
+- A leftover, such as a variable from the console, is removed by a step, with no warning. A plan for one block or for selected blocks only removes one that a block in it would read.
+- A plan for selected blocks adds another block only to restore an input: one that's been overwritten or lost, that the plan itself would overwrite, or that its nearest writer has yet to write.
+- For that plan, a value from the nearest writer needs no restoring even if that block was edited, has failed or is running. The exception is a variable that it left undefined though it's expected to define it, or the reverse, since the warnings go by what's expected.
 - A run has found a variable undefined if any of its reads did, even if another found a value. Reading back its own removal doesn't count.
 - Undoing an edit doesn't make a block current. Only a run does.
 - Moving a block isn't an edit, so it's current wherever its reads still have the same nearest writers.
