@@ -79,7 +79,7 @@ pub fn plan_all(blocks: [Block], memory: Memory) -> Plan {
       continue
     }
 
-    rules.push(restoring_rule(outline, memory, current, :always, name, blocks.size))
+    rules.push(restoring_rule(outline, memory, :always, name, blocks.size))
   }
 
   facts = consequences(Fact.always, rules)
@@ -226,7 +226,7 @@ fn rules_for(
       if is_wanted and not _rest.has(done) { has_reader_rule(rules, blocks, done, at) }
     }
 
-    rules.push(restoring_rule(outline, memory, current, :runs(at), name, at))
+    rules.push(restoring_rule(outline, memory, :runs(at), name, at))
 
     // A rerun may write a new version, even when it's only there to restore the old one.
     if is_wanted and outline.writer_above(name, at) is some(writer) {
@@ -252,21 +252,15 @@ fn rules_for(
   rules
 }
 
-// If a variable is needed at this position, its writer has to run, unless the right value is in
-// memory now and the plan won't overwrite it on the way down.
-fn restoring_rule(
-  outline: Outline,
-  memory: Memory,
-  current: [Bool],
-  need: Fact,
-  name: Str,
-  at: Size,
-) -> Rule<Fact> {
-  proved require meaning.flags_current(current, outline.blocks) and at <= outline.blocks.size
+// If a variable is needed at this position, its writer has to run, unless that writer's value is in
+// memory now and the plan won't overwrite it on the way down. Whether a stale writer runs anyway is
+// up to the other rules.
+fn restoring_rule(outline: Outline, memory: Memory, need: Fact, name: Str, at: Size) -> Rule<Fact> {
+  proved require at <= outline.blocks.size
 
   writer = outline.writer_above(name, at)
   restores: Fact = if writer is some(above) { :runs(above) } else { :changes(name, none) }
-  if outline.is_valid(name, memory.get(name), at, current) {
+  if outline.is_intact(writer, name, memory.get(name)) {
     Rule { given: need, also: :changes(name, writer), then: restores }
   } else {
     implies(need, restores)
