@@ -167,7 +167,23 @@ pub fn plan_block(blocks: [Block], memory: Memory, target: Size) -> Plan {
   plan
 }
 
-// Returns the rules for making the wanted blocks current. Their writers have to be wanted too.
+// Runs the blocks with these ids, and any others that it takes to restore their inputs.
+pub fn plan_selected(blocks: [Block], memory: Memory, selected: Set<Text>) -> Plan {
+  proved require meaning.has_unique_ids(blocks)
+
+  // No block has to end up current, so none runs for being stale or for reading from one that runs.
+  outline = Outline(blocks)
+  wanted = List.filled(blocks.size, false)
+  var rules = block_rules(outline, memory, outline.find_current(), wanted)
+  for at, block in blocks {
+    if selected.has(block.key.id) { rules.push(implies(:always, :runs(at))) }
+  }
+
+  plan_from(outline, memory, consequences(Fact.always, rules))
+}
+
+// Returns the rules for giving any block that runs its inputs, and for making the wanted blocks
+// current. Their writers have to be wanted too.
 fn block_rules(
   outline: Outline,
   memory: Memory,

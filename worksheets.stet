@@ -456,6 +456,16 @@ pub fn Worksheet.plan_for(self, id: Str) -> Plan fails Refusal {
   planning.plan_block(@blocks, @memory, @position_of(id))
 }
 
+// Plans a run of each of these blocks from top to bottom, whether or not it's current. Another
+// block is only added to restore an input, so even the selected ones may be stale afterward. To
+// follow the plan, take one step, report it, drop any block that it ran from the list, and ask
+// again.
+pub fn Worksheet.plan_selected(self, ids: [Text]) -> Plan fails Refusal {
+  known = Set.of(@ids())
+  if ids.first_where(id => not known.has(id)) is some(id) { fail :unknown_block(id) }
+  planning.plan_selected(@blocks, @memory, Set.of(ids))
+}
+
 // Returns the worksheet as one line of printable ASCII, to keep in the notebook's file. `stamps`
 // has to list every block from top to bottom. This changes nothing, and is allowed during a run.
 pub fn Worksheet.save(self, stamps: [BlockStamp]) -> Text fails Refusal {

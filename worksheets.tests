@@ -44,6 +44,7 @@ fn ask_everything(sheet: Worksheet) {
   expect sheet.stale_blocks().all(block => not block.reasons.is_empty())
   _ = sheet.stale_variables()
   _ = sheet.plan()
+  _ = sheet.plan_selected(sheet.ids())
   for id in sheet.ids() {
     expect sheet.is_current(id) == sheet.plan_for(id).steps.is_empty()
   }
