@@ -258,9 +258,18 @@ test "planning again for one block makes it current, despite surprises" {
   })
 }
 
-// The plan for the whole notebook, and the plan for each cell.
+// Some of the cells' ids, in any order and perhaps with repeats.
+fn random_selection(notebook: Notebook, edit rng: random.Rng) -> List<Text> {
+  cells = notebook.cells
+  List.filled_by(min(cells.size, 1 + rng.below(4)), _ => copy cells[rng.below(cells.size)].id)
+}
+
+// The plan for the whole notebook, the plan for each cell, and the plan for a selection.
 fn all_plans(notebook: Notebook) -> List<Plan> {
-  [notebook.sheet.plan()] + notebook.cells.map(cell => notebook.sheet.plan_for(cell.id))
+  var rng = random.new(u64(notebook.write_count))
+  sheet = notebook.sheet
+  selected = sheet.plan_selected(random_selection(notebook, edit rng))
+  [sheet.plan()] + notebook.cells.map(cell => sheet.plan_for(cell.id)) + [selected]
 }
 
 test "a plan warns of just the inputs that the rule gives, once each and from the top down" {
@@ -441,6 +450,112 @@ test "any choice of reruns that would work includes all of the plan's" {
   })
 }
 
+fn run_ids(steps: [Step]) -> List<Text> {
+  steps.filter_map(step => if step is :run(id) { copy id } else { none })
+}
+
+test "a plan for a selection runs each selected block, and its blocks once each and in order" {
+  each_session(:hectic, (edit notebook, edit rng) => {
+    for _ in 0..10 {
+      notebook.act(edit rng)
+      selected = random_selection(notebook, edit rng)
+      ids = run_ids(notebook.sheet.plan_selected(selected).steps)
+      expect ids == notebook.sheet.ids().filter(id => selected.has(id) or ids.has(id))
+    }
+  })
+}
+
+// Whether the kernel has each of the cell's inputs from the nearest writer above, stale or not, and
+// has it undefined just if that writer is expected to remove it.
+fn has_its_inputs(notebook: Notebook, at: Int) -> Bool {
+  notebook.cells[at].may_read.all(name => {
+    stamp = notebook.stamps.get(name)
+    writer =
+      notebook.cells[..at].last_where(cell => cell.may_write.has(name)) else return stamp is none
+
+    stamp?.author == writer.number and notebook.values.has(name) != writer.will_remove.has(name)
+  })
+}
+
+// Takes the steps, and says whether each cell had its inputs when its turn came.
+fn goes_well(notebook: Notebook, steps: [Step]) -> Bool {
+  var trial = copy notebook
+  for step in steps {
+    if step is :run(id) and not has_its_inputs(trial, trial.position_of(id)) { return false }
+    trial.take_step(step)
+  }
+
+  true
+}
+
+test "a plan for a selection gives each block its inputs, and adds no step that it could skip" {
+  each_session(:predictable, (edit notebook, edit rng) => {
+    for _ in 0..5 {
+      notebook.act(edit rng)
+      selected = random_selection(notebook, edit rng)
+      steps = notebook.sheet.plan_selected(selected).steps
+      expect goes_well(notebook, steps)
+
+      added = steps.filter(step => not (step is :run(id) and selected.has(id)))
+      for chosen in 1..1 << added.size {
+        kept =
+          steps.filter(step => not (added.find(step) is some(at) and ((chosen >> at) & 1) == 1))
+        expect not goes_well(notebook, kept)
+      }
+    }
+  })
+}
+
+test "running selected blocks of a worksheet that's all current gives them their fresh outputs" {
+  each_session(:predictable, (edit notebook, edit rng) => {
+    for step in notebook.sheet.plan().steps { notebook.take_step(step) }
+    for step in notebook.sheet.plan_selected(random_selection(notebook, edit rng)).steps {
+      notebook.take_step(step)
+    }
+
+    fresh = notebook.fresh_run()
+    expect notebook.cells.map(cell => cell.output) == fresh.cells.map(cell => cell.output)
+  })
+}
+
+// Follows the plans for a selection as README.md says, and returns the steps that it took.
+fn run_selected(edit notebook: Notebook, take left: List<Text>) -> List<Step> {
+  var taken = List<Step>()
+  for _ in 0..100 {
+    step = notebook.sheet.plan_selected(left).steps.first() else return taken
+    if step is :run(id) { expect has_its_inputs(notebook, notebook.position_of(id)) }
+    notebook.take_step(step)
+    taken.push(step)
+    :run(id) = step else continue
+    if notebook.cells[notebook.position_of(id)].failed_on is not none { return taken }
+    left.retain(other => other != id)
+  }
+
+  panic("the plans never end")
+}
+
+test "planning again for the rest of a selection takes just the first plan's steps" {
+  each_session(:predictable, (edit notebook, edit rng) => {
+    selected = random_selection(notebook, edit rng)
+    steps = notebook.sheet.plan_selected(selected).steps
+    expect run_selected(edit notebook, selected) == steps
+  })
+}
+
+test "planning again for the rest of a selection runs it all or meets a failure, despite surprises" {
+  each_session(each(Kind.surprising, :strict_surprising, :hectic), (edit notebook, edit rng) => {
+    for _ in 0..5 {
+      notebook.act(edit rng)
+      notebook.finish()
+      selected = random_selection(notebook, edit rng)
+      ids = run_ids(run_selected(edit notebook, selected))
+      last = ids.last() else continue
+      has_failed = notebook.cells[notebook.position_of(last)].failed_on is not none
+      expect has_failed or selected.all(id => ids.has(id))
+    }
+  })
+}
+
 fn expect_same_answers(sheet: Worksheet, other: Worksheet) {
   expect sheet.ids() == other.ids()
   expect sheet.stale_blocks() == other.stale_blocks()
@@ -448,6 +563,7 @@ fn expect_same_answers(sheet: Worksheet, other: Worksheet) {
   expect sheet.plan() == other.plan()
   for id in sheet.ids() {
     expect sheet.is_current(id) == other.is_current(id) and sheet.plan_for(id) == other.plan_for(id)
+    expect sheet.plan_selected([id]) == other.plan_selected([id])
   }
 }
 
