@@ -59,6 +59,7 @@ An unknown or duplicate id, a bad position, or a report that doesn't fit the run
 | `stale_variables()` | The values in memory that a run from the top wouldn't have left, such as those from deleted blocks. |
 | `plan()` | The steps that make every block current and put memory right. |
 | `plan_for(id)` | The steps that make just one block current. |
+| `plan_selected(ids)` | The steps that [run these blocks](#running-selected-blocks), even if they're current. |
 | `ids()` | The blocks in order. |
 
 A block counts as a writer of what it's [expected](#following-a-plan) to write. A stale block may write something new when it next runs, so a current block below it can still differ from a fresh run's, and `plan_for` won't see that. `plan` will, once that block has run.
@@ -69,6 +70,19 @@ Each takes time roughly in proportion to the worksheet's reads and writes. With 
 A step is `:run(id)` or `:remove(name)`. A variable is removed if it's left over, or if a block would read it though nothing above writes it. A removal can't be undone, so first show the user the plan's removals and its [warnings](#warnings). A leftover, such as a variable from the console, is removed with no warning.
 
 A plan is a forecast. It expects each block to read and write what it did last time, or what you declared. So **take the first step, report it, and plan again,** until the plan is empty or a block fails on the right inputs, as `catch_up` does in demo/host.stet. If a block reads something unexpected and gets the wrong value, `stale_blocks` gives a `:bad_read` among its reasons, and the next plan restores that input. So go on in that case, even if the block failed. Let the user interrupt that loop, since it may never end if something else, such as a background thread, keeps changing a variable.
+
+## Running selected blocks
+`plan_selected(ids)` is for "run selected blocks", or for running a block again though it's current, as when the file that it loads has changed. Its plan runs each of those blocks once, from top to bottom, and has the usual warnings. An id that's listed twice counts once, an empty list gives an empty plan, and the first id that isn't in the worksheet is refused with `:unknown_block`. Asking changes nothing, and is allowed during a run.
+
+It isn't a catch-up. Another block is only added to restore an input that's been overwritten or lost, or that hasn't been written yet. A variable is only removed if a block in the plan would read it though nothing above writes it. So a selected block may run on a stale block's value, and be stale afterward. So may the blocks that read what it writes.
+
+The same list would never give an empty plan, so **keep a list of the selected blocks that are still to run,** as `run_selected` does in demo/host.stet:
+1. Ask for that list's plan. If it's empty, you're done, which is just when the list is empty too.
+2. Show any new warnings and removals, take the first step, and report it.
+3. If that step ran a block and it failed, stop. Don't go on because of a `:bad_read`, as you would for the other plans, since this plan may never mend it.
+4. If it ran a block that's in the list, drop that id. Drop the id of any block that has been deleted too, and go back to 1.
+
+Let the user interrupt this loop as well. If a block does something unexpected, a later plan may run a selected block a second time to restore an input. A block that reads something unexpected may get an overwritten value. `stale_blocks` then shows that, and selecting it again restores that input.
 
 ## Warnings
 A plan's `missing` warns of the blocks that will probably fail for want of an input, as in "score reads model, which no block above it writes" or "plot reads df, which train removes". It lists a block and a variable exactly when all of these hold:

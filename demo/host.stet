@@ -1,7 +1,7 @@
 // A tiny notebook, to show what a host has to report. Each block is one sum, such as
 // "total = price + 5".
 
-import worksheets { BlockStamp, MissingInput, Worksheet }
+import worksheets { BlockStamp, MissingInput, Plan, Worksheet }
 
 data Variable { value: Int, version: Int }
 
@@ -88,20 +88,43 @@ pub fn Notebook.catch_up(edit self) {
   var shown = Set<MissingInput>()
   loop {
     plan = @sheet.plan()
-    for input in plan.missing {
-      if shown.add(input) { Console.print("  warning: {input}") }
-    }
-
+    warn(plan, edit shown)
     step = plan.steps.first() else return
     match step {
       :run(id) => if not @run(id) and not @had_wrong_input(id) { return }
-      :remove(name) => {
-        @variables.swap_remove(name)
-        @sheet.record_outside_write(name, none)
-        Console.print("  {name} is removed")
-      }
+      :remove(name) => @remove(name)
     }
   }
+}
+
+// Runs these blocks even if they're current. It plans again after each step, for those that are
+// still to run, and stops at any failure.
+pub fn Notebook.run_selected(edit self, take left: List<Text>) {
+  var shown = Set<MissingInput>()
+  loop {
+    plan = @sheet.plan_selected(left)
+    warn(plan, edit shown)
+    step = plan.steps.first() else return
+    match step {
+      :run(id) => {
+        if not @run(id) { return }
+        left.retain(other => other != id)
+      }
+      :remove(name) => @remove(name)
+    }
+  }
+}
+
+fn warn(plan: Plan, edit shown: Set<MissingInput>) {
+  for input in plan.missing {
+    if shown.add(input) { Console.print("  warning: {input}") }
+  }
+}
+
+fn Notebook.remove(edit self, name: Str) {
+  @variables.swap_remove(name)
+  @sheet.record_outside_write(name, none)
+  Console.print("  {name} is removed")
 }
 
 // If so, the plan didn't know that the block needs it, and the next plan will restore it.

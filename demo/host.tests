@@ -41,6 +41,42 @@ test "catching up goes on if a block fails on an input that the plan didn't know
   expect notebook.variables["total"].value == 105
 }
 
+// Returns a notebook that has run from top to bottom, so sale has overwritten the price.
+fn billed() -> Notebook {
+  var notebook = Notebook()
+  notebook.append("list", "price = 100")
+  notebook.append("post", "postage = 5")
+  notebook.append("bill", "total = price + postage")
+  notebook.append("sale", "price = 80")
+  with Console = FakeStdout.new() { notebook.catch_up() }
+  notebook
+}
+
+test "selected blocks run once each, on restored inputs, and then the host stops" {
+  var notebook = billed(), stdout = FakeStdout.new()
+  notebook.rewrite("post", "postage = 7")
+  with Console = edit stdout { notebook.run_selected(["sale", "bill", "sale"]) }
+  expect stdout.out.utf8_lossy().lines() == [
+    "  [list] price = 100 gives 100",
+    "  [bill] total = price + postage gives 105",
+    "  [sale] price = 80 gives 80",
+  ]
+
+  expect notebook.sheet.stale_blocks().map(block => block.id) == ["post", "bill"]
+}
+
+test "running selected blocks stops at a failure" {
+  var notebook = billed(), stdout = FakeStdout.new()
+  notebook.delete("post")
+  with Console = edit stdout { notebook.run_selected(["bill", "sale"]) }
+  expect stdout.out.utf8_lossy().lines() == [
+    "  warning: bill reads postage, which no block above it writes",
+    "  [list] price = 100 gives 100",
+    "  postage is removed",
+    "  [bill] total = price + postage fails, as postage is undefined",
+  ]
+}
+
 fn random_sum(edit rng: random.Rng) -> Text {
   names = ["x", "y", "z"]
   var code = "{names[rng.below(names.size)]} = {rng.below(100)}"
