@@ -54,6 +54,9 @@ fn main() {
   last = "block {block_count - 1}"
   timed("is_current", () => sheet.is_current(last))
   timed("an empty plan", () => sheet.plan().steps.is_empty())
+  all = sheet.ids().reversed()
+  timed("plan_selected of all", () => sheet.plan_selected(all).steps.size == block_count)
+  timed("plan_selected of the last", () => sheet.plan_selected([last]).steps.size == block_count)
   time_saving(sheet)
   sheet.mark_edited(last)
   timed("plan", () => sheet.plan().steps.size == block_count)
