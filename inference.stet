@@ -7,6 +7,7 @@ pub data Rule<Fact: Owned> { given: Fact, also: Fact, then: Fact }
 pub fn consequences<Fact: Owned + Key + Copy>(start: Fact, rules: [Rule<Fact>]) -> Set<Fact> {
   claim result.has(start)
   claim every rule in rules { is_obeyed(rule, result) }
+  claim every fact in result { fact == start or is_implied(fact, rules, result) }
   claim if is_idle(start, rules) {
     every fact in result { fact == start }
   }
@@ -51,6 +52,14 @@ pub fn consequences<Fact: Owned + Key + Copy>(start: Fact, rules: [Rule<Fact>]) 
 
 pub spec fn is_obeyed<Fact: Owned + Key>(rule: Rule<Fact>, known: Set<Fact>) -> Bool {
   known.has(rule.then) or not known.has(rule.given) or not known.has(rule.also)
+}
+
+pub spec fn is_implied<Fact: Owned + Key>(
+  fact: Fact,
+  rules: [Rule<Fact>],
+  known: Set<Fact>,
+) -> Bool {
+  any rule in rules { rule.then == fact and known.has(rule.given) }
 }
 
 // No rule applies to `start` alone.

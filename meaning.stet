@@ -163,6 +163,17 @@ pub spec fn runs_known_blocks(blocks: [Block], steps: [Step]) -> Bool {
   }
 }
 
+// No step runs a block once that block, or one below it, has been run.
+pub spec fn runs_in_order(blocks: [Block], steps: [Step]) -> Bool {
+  last = steps.last() else return true
+  before = steps[..steps.size - 1]
+  runs_in_order(blocks, before) and every at, block in blocks {
+    if last == :run(block.key.id) {
+      every below in at..blocks.size { not before.has(:run(blocks[below].key.id)) }
+    }
+  }
+}
+
 pub spec fn runs_stale_blocks(blocks: [Block], steps: [Step]) -> Bool {
   every at, block in blocks { is_current(blocks, at) or steps.has(:run(block.key.id)) }
 }
@@ -258,6 +269,46 @@ pub spec fn is_in_place(
 
   writer = nearest_writer(blocks, name, at) else return step is :remove(_)
   step == :run(blocks[writer].key.id)
+}
+
+// The same as `restores_inputs`, except that an input may come from a stale writer.
+pub spec fn supplies_inputs(blocks: [Block], memory: Memory, steps: [Step]) -> Bool {
+  last = steps.last() else return true
+  before = steps[..steps.size - 1]
+  supplies_inputs(blocks, memory, before) and every at, block in blocks {
+    if last == :run(block.key.id) {
+      every name in block.expected.reads { is_at_hand(blocks, memory, before, name, at) }
+    }
+  }
+}
+
+// The same as `is_in_place`, except that a value which no step changes needn't be valid.
+pub spec fn is_at_hand(
+  blocks: [Block],
+  memory: Memory,
+  steps: [Step],
+  name: Text,
+  at: Int,
+) -> Bool {
+  if last_change(blocks, steps, name) is none {
+    is_intact(blocks, name, value_of(memory, name), at)
+  } else {
+    is_in_place(blocks, memory, steps, name, at)
+  }
+}
+
+// The value is from the nearest writer above `at`, current or not. If that block has run as it's
+// written, it's from that run. Otherwise it's a removal just if one is expected.
+pub spec fn is_intact(blocks: [Block], name: Text, value: Value, at: Int) -> Bool {
+  writer = nearest_writer(blocks, name, at) else return value is :unset
+  block = blocks[writer]
+  if block.progress is :finished and not block.is_edited {
+    block.last_run.writes.get(name) == value
+  } else {
+    value is :written(write)
+      and write.by == block.key
+      and (write.version is none) == block.expected.removes.has(name)
+  }
 }
 
 pub spec fn last_change(blocks: [Block], steps: [Step], name: Text) -> Step? {

@@ -47,6 +47,7 @@ type Fact = always | runs(Size) | changes(Text, Size?)
 pub fn plan_all(blocks: [Block], memory: Memory) -> Plan {
   proved require meaning.has_unique_ids(blocks)
   claim meaning.runs_known_blocks(blocks, result.steps)
+  claim meaning.supplies_inputs(blocks, memory, result.steps)
   claim meaning.restores_inputs(blocks, memory, result.steps)
   claim meaning.runs_stale_blocks(blocks, result.steps)
   claim every at in 0..blocks.size { meaning.ends_current(blocks, result.steps, at) }
@@ -88,6 +89,14 @@ pub fn plan_all(blocks: [Block], memory: Memory) -> Plan {
   // Without this, the proof takes a far longer search.
   proof wanted_blocks_keep_up(rules, blocks, facts, wanted)
   var plan = plan_from(outline, memory, facts)
+  proof supplied_inputs_are_restored(blocks, memory, plan.steps)
+  prove every name: Text {
+    if meaning.is_at_hand(blocks, memory, plan.steps, name, blocks.size) {
+      meaning.is_in_place(blocks, memory, plan.steps, name, blocks.size)
+    }
+  } by {
+    at_hand_is_in_place(blocks, memory, plan.steps, name, blocks.size)
+  }
 
   // Leftovers that weren't in any block's way go last.
   spec reruns = plan.steps
@@ -147,6 +156,7 @@ pub fn plan_block(blocks: [Block], memory: Memory, target: Size) -> Plan {
   proved require meaning.has_unique_ids(blocks) and target < blocks.size
   proved require every block in blocks { meaning.is_faithful(block) }
   claim meaning.runs_known_blocks(blocks, result.steps)
+  claim meaning.supplies_inputs(blocks, memory, result.steps)
   claim meaning.restores_inputs(blocks, memory, result.steps)
   claim meaning.is_current(blocks, target) or result.steps.has(:run(blocks[target].key.id))
   claim meaning.ends_current(blocks, result.steps, target)
@@ -162,7 +172,10 @@ pub fn plan_block(blocks: [Block], memory: Memory, target: Size) -> Plan {
 
   // Without this, the proof takes a far longer search.
   proof wanted_blocks_keep_up(rules, blocks, facts, wanted)
+  proof runs_are_called_for(rules, blocks, facts, wanted)
+  proof only_wanted_blocks_run(blocks, facts, wanted, 0)
   plan = plan_from(outline, memory, facts)
+  proof supplied_inputs_are_restored(blocks, memory, plan.steps)
   proof settled_is_enough(blocks, plan.steps, wanted, blocks.size)
   plan
 }
@@ -194,6 +207,10 @@ fn block_rules(
 
   proved require meaning.flags_current(current, blocks) and wanted.size == blocks.size
   claim every at in 0..blocks.size { has_block_rules(result, blocks, memory, at) }
+  claim every rule in result {
+    if rule.then is :runs(at) { wanted.get(at) == true or restores_input(rule, blocks) }
+  }
+
   claim every at in 0..blocks.size {
     if wanted[at] and not current[at] { has_implication(result, :always, :runs(at)) }
   }
@@ -227,6 +244,10 @@ fn rules_for(
 
   proved require meaning.flags_current(current, blocks) and at < blocks.size
   claim has_block_rules(result, blocks, memory, at)
+  claim every rule in result {
+    if rule.then is :runs(other) { (is_wanted and other == at) or restores_input(rule, blocks) }
+  }
+
   claim if is_wanted and not current[at] { has_implication(result, :always, :runs(at)) }
   claim if is_wanted { has_reader_rules(result, blocks, at) }
   claim if current[at] or not is_wanted { inference.is_idle(Fact.always, result) }
@@ -291,7 +312,8 @@ fn plan_from(outline: Outline, memory: Memory, facts: Set<Fact>) -> Plan {
 
   proved require meaning.has_unique_ids(blocks) and is_enough(facts, blocks, memory)
   claim meaning.runs_known_blocks(blocks, result.steps)
-  claim meaning.restores_inputs(blocks, memory, result.steps)
+  claim meaning.runs_in_order(blocks, result.steps)
+  claim meaning.supplies_inputs(blocks, memory, result.steps)
   claim every at, block in blocks { result.steps.has(:run(block.key.id)) == facts.has(:runs(at)) }
 
   claim every at in 0..blocks.size {
@@ -301,7 +323,7 @@ fn plan_from(outline: Outline, memory: Memory, facts: Set<Fact>) -> Plan {
   claim every name: Text {
     if meaning.nearest_writer(blocks, name, blocks.size) is not none
         and supplies(facts, blocks, memory, name, blocks.size) {
-      meaning.is_in_place(blocks, memory, result.steps, name, blocks.size)
+      meaning.is_at_hand(blocks, memory, result.steps, name, blocks.size)
     }
   }
 
@@ -311,7 +333,7 @@ fn plan_from(outline: Outline, memory: Memory, facts: Set<Fact>) -> Plan {
 
   var plan = Plan {}, removed = Set<Text>()
   for at, block in outline.blocks {
-    invariant meaning.restores_inputs(blocks, memory, plan.steps)
+    invariant meaning.supplies_inputs(blocks, memory, plan.steps)
     invariant every other in 0..blocks.size {
       plan.steps.has(:run(blocks[other].key.id)) == (other < at and facts.has(:runs(other)))
     }
@@ -323,14 +345,14 @@ fn plan_from(outline: Outline, memory: Memory, facts: Set<Fact>) -> Plan {
 
     if not facts.has(:runs(at)) { continue }
     for name in block.expected.reads {
-      invariant meaning.restores_inputs(blocks, memory, plan.steps)
+      invariant meaning.supplies_inputs(blocks, memory, plan.steps)
       invariant every other in 0..blocks.size {
         plan.steps.has(:run(blocks[other].key.id)) == (other < at and facts.has(:runs(other)))
       }
 
       invariant every other: Text { follows(plan.steps, removed, facts, blocks, other, at) }
       invariant every done in block.expected.reads {
-        _rest.has(done) or meaning.is_in_place(blocks, memory, plan.steps, done, at)
+        _rest.has(done) or meaning.is_at_hand(blocks, memory, plan.steps, done, at)
       }
 
       invariant settles_up_to(plan.steps, facts, blocks, at)

@@ -24,7 +24,7 @@ spec fn restores(blocks: [Block], name: Text, at: Size) -> Fact {
 }
 
 spec fn is_in_memory(blocks: [Block], memory: Memory, name: Text, at: Size) -> Bool {
-  meaning.is_valid(blocks, name, meaning.value_of(memory, name), at)
+  meaning.is_intact(blocks, name, meaning.value_of(memory, name), at)
 }
 
 spec fn has_restoring_rule(
@@ -169,6 +169,108 @@ proof fn settled_is_enough(blocks: [Block], steps: [Step], wanted: [Bool], end: 
   if end > 0 { settled_is_enough(blocks, steps, wanted, end - 1) }
 }
 
+spec fn reads_from(blocks: [Block], reader: Int, writer: Int) -> Bool {
+  0 <= reader < blocks.size and any name in blocks[reader].expected.reads {
+    meaning.nearest_writer(blocks, name, reader) == writer
+  }
+}
+
+spec fn restores_input(rule: Rule<Fact>, blocks: [Block]) -> Bool {
+  rule.given is :runs(reader) and rule.then is :runs(writer) and reads_from(blocks, reader, writer)
+}
+
+// Each block that runs is flagged, or supplies another that runs.
+spec fn runs_only_for(facts: Set<Fact>, blocks: [Block], flags: [Bool]) -> Bool {
+  blocks.size <= 1 << 56 and flags.size == blocks.size and every at in 0..blocks.size {
+    if facts.has(:runs(at)) and not flags[at] {
+      any reader in at + 1..blocks.size {
+        facts.has(:runs(reader)) and reads_from(blocks, reader, at)
+      }
+    }
+  }
+}
+
+proof fn runs_are_called_for(
+  rules: [Rule<Fact>],
+  blocks: [Block],
+  facts: Set<Fact>,
+  flags: [Bool],
+) {
+  require blocks.size <= 1 << 56 and flags.size == blocks.size
+  require every fact in facts { fact is :always or inference.is_implied(fact, rules, facts) }
+  require every rule in rules {
+    if rule.then is :runs(at) { flags.get(at) == true or restores_input(rule, blocks) }
+  }
+
+  claim runs_only_for(facts, blocks, flags)
+}
+
+proof fn only_wanted_blocks_run(blocks: [Block], facts: Set<Fact>, wanted: [Bool], start: Int) {
+  decreases blocks.size - start
+  require runs_only_for(facts, blocks, wanted) and 0 <= start <= blocks.size
+  require every at in 0..blocks.size {
+    if wanted[at] { meaning.flags_writers(wanted, blocks, at) }
+  }
+
+  claim every at in start..blocks.size {
+    if facts.has(:runs(at)) { wanted[at] }
+  }
+
+  if start < blocks.size { only_wanted_blocks_run(blocks, facts, wanted, start + 1) }
+}
+
+// The nearest writer above `at`, if there is one, is current or is run by one of these steps.
+spec fn has_fresh_writer(blocks: [Block], steps: [Step], name: Text, at: Int) -> Bool {
+  writer = meaning.nearest_writer(blocks, name, at) else return true
+  meaning.is_current(blocks, writer) or steps.has(:run(blocks[writer].key.id))
+}
+
+proof fn a_writers_run_is_a_change(blocks: [Block], steps: [Step], name: Text, at: Int) {
+  require meaning.writes(blocks, at, name)
+  claim if steps.has(:run(blocks[at].key.id)) {
+    meaning.last_change(blocks, steps, name) is not none
+  }
+
+  if steps.size > 0 {
+    a_writers_run_is_a_change(blocks, steps[..steps.size - 1], name, at)
+  }
+}
+
+proof fn at_hand_is_in_place(blocks: [Block], memory: Memory, steps: [Step], name: Text, at: Int) {
+  require has_fresh_writer(blocks, steps, name, at)
+  claim if meaning.is_at_hand(blocks, memory, steps, name, at) {
+    meaning.is_in_place(blocks, memory, steps, name, at)
+  }
+
+  if meaning.nearest_writer(blocks, name, at) is some(writer) {
+    a_writers_run_is_a_change(blocks, steps, name, writer)
+  }
+}
+
+// A plan that runs each stale writer before its readers never uses a stale writer's old value.
+proof fn supplied_inputs_are_restored(blocks: [Block], memory: Memory, steps: [Step]) {
+  require meaning.has_unique_ids(blocks) and meaning.runs_in_order(blocks, steps)
+  require meaning.supplies_inputs(blocks, memory, steps)
+  require every at, block in blocks {
+    every name in block.expected.reads {
+      if steps.has(:run(block.key.id)) { has_fresh_writer(blocks, steps, name, at) }
+    }
+  }
+
+  claim meaning.restores_inputs(blocks, memory, steps)
+
+  last = steps.last() else return
+  before = steps[..steps.size - 1]
+  supplied_inputs_are_restored(blocks, memory, before)
+  prove every at, block in blocks {
+    every name in block.expected.reads {
+      if last == :run(block.key.id) { meaning.is_in_place(blocks, memory, before, name, at) }
+    }
+  } by {
+    at_hand_is_in_place(blocks, memory, before, name, at)
+  }
+}
+
 // The variable is defined and no step removes it, or a step runs a writer of it that's above `end`.
 spec fn may_be_defined(
   blocks: [Block],
@@ -261,7 +363,7 @@ proof fn unsupplied_inputs_are_gone(
   at: Int,
 ) {
   require meaning.has_unique_ids(blocks) and every block in blocks { meaning.is_faithful(block) }
-  claim if meaning.is_in_place(blocks, memory, steps, name, at) {
+  claim if meaning.is_at_hand(blocks, memory, steps, name, at) {
     meaning.is_gone_after(blocks, memory, steps, name) == is_unsupplied(blocks, name, at)
   }
 }
@@ -292,7 +394,7 @@ pub proof fn undefined_inputs_are_missing(
 ) {
   require meaning.has_unique_ids(blocks) and every block in blocks { meaning.is_faithful(block) }
   require meaning.warns_exactly(blocks, plan) and every step in steps { plan.steps.has(step) }
-  require meaning.restores_inputs(blocks, memory, steps)
+  require meaning.supplies_inputs(blocks, memory, steps)
   claim meaning.warns_of_undefined_inputs(blocks, memory, steps, plan.missing)
 
   last = steps.last() else return
