@@ -174,6 +174,18 @@ pub spec fn runs_in_order(blocks: [Block], steps: [Step]) -> Bool {
   }
 }
 
+pub spec fn reads_from(blocks: [Block], reader: Int, writer: Int) -> Bool {
+  0 <= reader < blocks.size
+    and any name in blocks[reader].expected.reads { nearest_writer(blocks, name, reader) == writer }
+}
+
+// One of these steps runs a block that's expected to read from the one at `at`.
+pub spec fn runs_a_reader(blocks: [Block], steps: [Step], at: Int) -> Bool {
+  any reader, block in blocks {
+    steps.has(:run(block.key.id)) and reads_from(blocks, reader, at)
+  }
+}
+
 pub spec fn runs_stale_blocks(blocks: [Block], steps: [Step]) -> Bool {
   every at, block in blocks { is_current(blocks, at) or steps.has(:run(block.key.id)) }
 }
@@ -309,6 +321,12 @@ pub spec fn is_intact(blocks: [Block], name: Text, value: Value, at: Int) -> Boo
       and write.by == block.key
       and (write.version is none) == block.expected.removes.has(name)
   }
+}
+
+// The variable is unset, or a block that's now above `at` gave it this value.
+pub spec fn is_from_above(blocks: [Block], value: Value, at: Int) -> Bool {
+  :written(write) = value else return value is :unset
+  any above, block in blocks { above < at and block.key == write.by }
 }
 
 pub spec fn last_change(blocks: [Block], steps: [Step], name: Text) -> Step? {

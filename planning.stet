@@ -183,16 +183,47 @@ pub fn plan_block(blocks: [Block], memory: Memory, target: Size) -> Plan {
 // Runs the blocks with these ids, and any others that it takes to restore their inputs.
 pub fn plan_selected(blocks: [Block], memory: Memory, selected: Set<Text>) -> Plan {
   proved require meaning.has_unique_ids(blocks)
+  claim meaning.runs_known_blocks(blocks, result.steps)
+  claim meaning.runs_in_order(blocks, result.steps)
+  claim every block in blocks {
+    if selected.has(block.key.id) { result.steps.has(:run(block.key.id)) }
+  }
+
+  claim every at, block in blocks {
+    if result.steps.has(:run(block.key.id)) {
+      selected.has(block.key.id) or meaning.runs_a_reader(blocks, result.steps, at)
+    }
+  }
+
+  claim meaning.supplies_inputs(blocks, memory, result.steps)
+  claim meaning.removes_only_obstacles(blocks, result.steps)
+  claim if selected.is_empty() { result.steps.is_empty() }
+  claim meaning.warns_exactly(blocks, result)
 
   // No block has to end up current, so none runs for being stale or for reading from one that runs.
   outline = Outline(blocks)
   wanted = List.filled(blocks.size, false)
   var rules = block_rules(outline, memory, outline.find_current(), wanted)
+  spec flags = blocks.map(block => selected.has(block.key.id))
   for at, block in blocks {
+    invariant every other in 0..blocks.size { has_block_rules(rules, blocks, memory, other) }
+    invariant every above in 0..at {
+      if selected.has(blocks[above].key.id) { has_implication(rules, :always, :runs(above)) }
+    }
+
+    invariant every rule in rules {
+      if rule.then is :runs(other) { flags.get(other) == true or restores_input(rule, blocks) }
+    }
+
+    invariant if selected.is_empty() { inference.is_idle(Fact.always, rules) }
+
     if selected.has(block.key.id) { rules.push(implies(:always, :runs(at))) }
   }
 
-  plan_from(outline, memory, consequences(Fact.always, rules))
+  facts = consequences(Fact.always, rules)
+  proof obeying_is_enough(rules, blocks, memory, facts)
+  proof runs_are_called_for(rules, blocks, facts, flags)
+  plan_from(outline, memory, facts)
 }
 
 // Returns the rules for giving any block that runs its inputs, and for making the wanted blocks

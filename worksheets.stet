@@ -461,6 +461,50 @@ pub fn Worksheet.plan_for(self, id: Str) -> Plan fails Refusal {
 // follow the plan, take one step, report it, drop any block that it ran from the list, and ask
 // again.
 pub fn Worksheet.plan_selected(self, ids: [Text]) -> Plan fails Refusal {
+  claim succeeds == every id in ids { @has_block(id) }
+  claim every at, id in ids {
+    if not @has_block(id) and every earlier in ids[..at] { @has_block(earlier) } {
+      fails :unknown_block(named) and named == id
+    }
+  }
+
+  claim if succeeds { meaning.runs_known_blocks(@blocks, result.steps) }
+  claim if succeeds { meaning.runs_in_order(@blocks, result.steps) }
+  claim every id in ids {
+    if succeeds { result.steps.has(:run(id)) }
+  }
+
+  claim every at, block in @blocks {
+    if succeeds and result.steps.has(:run(block.key.id)) {
+      ids.has(block.key.id) or meaning.runs_a_reader(@blocks, result.steps, at)
+    }
+  }
+
+  claim if ids.is_empty() {
+    succeeds and result.steps.is_empty() and result.missing.is_empty()
+  }
+
+  claim if succeeds { meaning.supplies_inputs(@blocks, @memory, result.steps) }
+  claim if succeeds { meaning.removes_only_obstacles(@blocks, result.steps) }
+  claim if succeeds { meaning.warns_exactly(@blocks, result) }
+  claim if succeeds {
+    meaning.warns_of_undefined_inputs(@blocks, @memory, result.steps, result.missing)
+  } by {
+    planning.undefined_inputs_are_missing(@blocks, @memory, result, result.steps)
+  }
+
+  // The step that a host takes next never hands a block a value from the console, from a deleted
+  // block, from farther down or from its own last run.
+  claim every at, block in @blocks {
+    every name in block.expected.reads {
+      if succeeds and result.steps.first() == Step.run(block.key.id) {
+        meaning.is_from_above(@blocks, meaning.value_of(@memory, name), at)
+      }
+    }
+  } by {
+    planning.first_step_is_supplied(@blocks, @memory, result.steps)
+  }
+
   known = Set.of(@ids())
   if ids.first_where(id => not known.has(id)) is some(id) { fail :unknown_block(id) }
   planning.plan_selected(@blocks, @memory, Set.of(ids))

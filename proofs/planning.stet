@@ -169,14 +169,10 @@ proof fn settled_is_enough(blocks: [Block], steps: [Step], wanted: [Bool], end: 
   if end > 0 { settled_is_enough(blocks, steps, wanted, end - 1) }
 }
 
-spec fn reads_from(blocks: [Block], reader: Int, writer: Int) -> Bool {
-  0 <= reader < blocks.size and any name in blocks[reader].expected.reads {
-    meaning.nearest_writer(blocks, name, reader) == writer
-  }
-}
-
 spec fn restores_input(rule: Rule<Fact>, blocks: [Block]) -> Bool {
-  rule.given is :runs(reader) and rule.then is :runs(writer) and reads_from(blocks, reader, writer)
+  rule.given is :runs(reader)
+    and rule.then is :runs(writer)
+    and meaning.reads_from(blocks, reader, writer)
 }
 
 // Each block that runs is flagged, or supplies another that runs.
@@ -184,7 +180,7 @@ spec fn runs_only_for(facts: Set<Fact>, blocks: [Block], flags: [Bool]) -> Bool 
   blocks.size <= 1 << 56 and flags.size == blocks.size and every at in 0..blocks.size {
     if facts.has(:runs(at)) and not flags[at] {
       any reader in at + 1..blocks.size {
-        facts.has(:runs(reader)) and reads_from(blocks, reader, at)
+        facts.has(:runs(reader)) and meaning.reads_from(blocks, reader, at)
       }
     }
   }
@@ -268,6 +264,21 @@ proof fn supplied_inputs_are_restored(blocks: [Block], memory: Memory, steps: [S
     }
   } by {
     at_hand_is_in_place(blocks, memory, before, name, at)
+  }
+}
+
+pub proof fn first_step_is_supplied(blocks: [Block], memory: Memory, steps: [Step]) {
+  require meaning.supplies_inputs(blocks, memory, steps)
+  claim every at, block in blocks {
+    every name in block.expected.reads {
+      if steps.first() == Step.run(block.key.id) {
+        meaning.is_intact(blocks, name, meaning.value_of(memory, name), at)
+      }
+    }
+  }
+
+  if steps.size > 1 {
+    first_step_is_supplied(blocks, memory, steps[..steps.size - 1])
   }
 }
 
