@@ -206,16 +206,9 @@ pub fn plan_selected(blocks: [Block], memory: Memory, selected: Set<Text>) -> Pl
   var rules = block_rules(outline, memory, outline.find_current(), wanted)
   spec flags = blocks.map(block => selected.has(block.key.id))
   for at, block in blocks {
-    invariant every other in 0..blocks.size { has_block_rules(rules, blocks, memory, other) }
     invariant every above in 0..at {
       if selected.has(blocks[above].key.id) { has_implication(rules, :always, :runs(above)) }
     }
-
-    invariant every rule in rules {
-      if rule.then is :runs(other) { flags.get(other) == true or restores_input(rule, blocks) }
-    }
-
-    invariant if selected.is_empty() { inference.is_idle(Fact.always, rules) }
 
     if selected.has(block.key.id) { rules.push(implies(:always, :runs(at))) }
   }

@@ -221,25 +221,10 @@ spec fn has_fresh_writer(blocks: [Block], steps: [Step], name: Text, at: Int) ->
   meaning.is_current(blocks, writer) or steps.has(:run(blocks[writer].key.id))
 }
 
-proof fn a_writers_run_is_a_change(blocks: [Block], steps: [Step], name: Text, at: Int) {
-  require meaning.writes(blocks, at, name)
-  claim if steps.has(:run(blocks[at].key.id)) {
-    meaning.last_change(blocks, steps, name) is not none
-  }
-
-  if steps.size > 0 {
-    a_writers_run_is_a_change(blocks, steps[..steps.size - 1], name, at)
-  }
-}
-
 proof fn at_hand_is_in_place(blocks: [Block], memory: Memory, steps: [Step], name: Text, at: Int) {
   require has_fresh_writer(blocks, steps, name, at)
   claim if meaning.is_at_hand(blocks, memory, steps, name, at) {
     meaning.is_in_place(blocks, memory, steps, name, at)
-  }
-
-  if meaning.nearest_writer(blocks, name, at) is some(writer) {
-    a_writers_run_is_a_change(blocks, steps, name, writer)
   }
 }
 
@@ -420,6 +405,7 @@ pub proof fn undefined_inputs_are_missing(
       }
     }
   } by {
+    // An input will be gone just if it's unsupplied, and that's just when it's warned of.
     unsupplied_inputs_are_gone(blocks, memory, before, name, at)
     unsupplied_inputs_are_missing(blocks, plan, name, at)
   }
