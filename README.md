@@ -64,12 +64,12 @@ An unknown or duplicate id, a bad position, or a report that doesn't fit the run
 
 A block counts as a writer of what it's [expected](#following-a-plan) to write. A stale block may write something new when it next runs, so a current block below it can still differ from a fresh run's, and `plan_for` won't see that. `plan` will, once that block has run.
 
-Each takes time roughly in proportion to the worksheet's reads and writes. With 10,000 blocks and 70,000 of those, a plan takes about 0.1 s. Planning again after each step adds up, to about 1 s for a rerun of 1,000 blocks and 8 s for 3,000.
+Each takes time roughly in proportion to the worksheet's reads and writes. With 10,000 blocks and 70,000 of those, a plan takes about 0.1 s, even with every block selected. Planning again after each step adds up, to about 1 s for a rerun of 1,000 blocks and 8 s for 3,000.
 
 ## Following a plan
 A step is `:run(id)` or `:remove(name)`. A variable is removed if it's left over, or if a block would read it though nothing above writes it. A removal can't be undone, so first show the user the plan's removals and its [warnings](#warnings). A leftover, such as a variable from the console, is removed with no warning.
 
-A plan is a forecast. It expects each block to read and write what it did last time, or what you declared. So **take the first step, report it, and plan again,** until the plan is empty or a block fails on the right inputs, as `catch_up` does in demo/host.stet. If a block reads something unexpected and gets the wrong value, `stale_blocks` gives a `:bad_read` among its reasons, and the next plan restores that input. So go on in that case, even if the block failed. Let the user interrupt that loop, since it may never end if something else, such as a background thread, keeps changing a variable.
+A plan is a forecast. It expects each block to read and write what it did last time, or what you declared. So with `plan` or `plan_for`, **take the first step, report it, and plan again,** until the plan is empty or a block fails on the right inputs, as `catch_up` does in demo/host.stet. If a block reads something unexpected and gets the wrong value, `stale_blocks` gives a `:bad_read` among its reasons, and the next plan restores that input. So go on in that case, even if the block failed. Let the user interrupt that loop, since it may never end if something else, such as a background thread, keeps changing a variable.
 
 ## Running selected blocks
 `plan_selected(ids)` is for "run selected blocks", or for running a block again though it's current, as when the file that it loads has changed. Its plan runs each of those blocks once, from top to bottom, and has the usual warnings. An id that's listed twice counts once, an empty list gives an empty plan, and the first id that isn't in the worksheet is refused with `:unknown_block`. Asking changes nothing, and is allowed during a run.
@@ -162,13 +162,15 @@ Both calls take time roughly in proportion to the worksheet's size, however the 
 - A block is called current exactly when it meets the definition above, and `stale_blocks` lists exactly the rest. `stale_variables` lists exactly the defined variables that a block at the very bottom would be wrong to read.
 - A stale block's reasons have one `:bad_read` for each input that its last run got wrong, and none for any other. They also say just when it hasn't run, is running, has failed or was edited since it ran.
 - A block that read a deleted block's value is never current, and such a value is always listed as stale while a variable holds it. That stays true if the id is used again.
-- Whenever a plan runs a block, each of its expected inputs is in place: it's valid in memory and no earlier step changes it, or the last step to change it ran the nearest earlier writer, or removed it if there's no such writer.
+- Whenever `plan` or `plan_for` runs a block, each of its expected inputs is in place: it's valid in memory and no earlier step changes it, or the last step to change it ran the nearest earlier writer, or removed it if there's no such writer.
 - `plan` runs every stale block, and `plan_for` runs its block if that's stale. `plan` is empty if every block is current and memory is right, and `plan_for` is empty if its block is current.
+- `plan_selected` is refused just when an id is unknown, and names the first such id. Otherwise it runs every selected block, and runs no block twice or out of order. Any other block in it is the nearest earlier writer of an input of one that it runs. An empty list gives an empty plan.
+- Its inputs are in place in the same way, except that a value in memory only has to be from the nearest earlier writer, which may be stale. Its first step never runs a block whose expected input holds a value from outside, from a deleted block, from farther down or from that block itself.
 - A plan only removes a variable if a block that it runs would read it though nothing above writes it. `plan` also removes one that no block writes, or that its last writer removed.
 - A plan's `missing` has exactly the pairs that meet the three conditions above, each with the right `removed_by`.
 - When a plan runs a block, it warns of just those expected inputs that will be undefined by then, other than any that the block has shown that it can do without. That supposes that the earlier steps remove just what they're expected to.
 
-**Following a plan works** (following.stet). Suppose that no run is in progress, and that you report each of a plan's steps and nothing else. Suppose too that each block reads what it's expected to, then writes what it's expected to, with any versions at all, and reaches its end.
+**Following `plan` or `plan_for` works** (following.stet). Suppose that no run is in progress, and that you report each of a plan's steps and nothing else. Suppose too that each block reads what it's expected to, then writes what it's expected to, with any versions at all, and reaches its end.
 - Every one of those reports is accepted.
 - After `plan`, every block is current and memory is right: each variable holds any value that its last writer gave it, and the rest are undefined. The next plan is empty.
 - After `plan_for`, its block is current.
@@ -183,10 +185,12 @@ Both calls take time roughly in proportion to the worksheet's size, however the 
 The proofs stop at your reports. They're about versions and not values, and know nothing of a read, write or edit that you leave out. They also only cover calls that return. Every index is proved to be in range. One assumption behind the reasons for staleness is checked at run time, where only a bug in the package could fail it, and so is overflow in the counts of blocks and restarts.
 
 ## What's only tested
-- Following a plan gives the outputs and values of a fresh run. So does planning again after each step, as described above, when blocks do the unexpected, and it gets just as far as a fresh run when a block fails on an undefined variable.
-- No rerun in a plan could be left out, supposing that every rerun writes new versions.
+- Following `plan` gives the outputs and values of a fresh run. So does planning again after each step, as described above, when blocks do the unexpected, and it gets just as far as a fresh run when a block fails on an undefined variable.
+- No rerun in `plan` or `plan_for` could be left out, supposing that every rerun writes new versions.
+- `plan_selected` adds no step that the inputs don't call for, so it adds no block just for being stale.
+- Following it one step at a time, as described above, takes just the first plan's steps if each block does what's expected. Otherwise it still runs every selected block or stops at a failure, and gives each block its expected inputs.
 - A version from before a restart never matches one from after it.
-- Which `Problem` is given for a wrong input or a stale variable, the order of a block's reasons, and which `Refusal` a refused call fails with.
+- Which `Problem` is given for a wrong input or a stale variable, the order of a block's reasons, and which `Refusal` a refused call fails with, other than where that's said above.
 - A plan lists each warning once, with blocks from top to bottom, and words it as shown above.
 - A reopened worksheet gives the very same answers, in the same order, as one that was told of each change, then and after later reports and reopenings.
 - Saving twice gives the same text, which doesn't grow with reruns. A text in today's format, kept in tests/format_1.txt, still opens.
