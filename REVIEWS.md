@@ -42,3 +42,51 @@ These gaps are as your earlier tickets settled them, and can still hurt:
 - A console variable is removed with no warning. That's so even if an edited block now needs it, when its old code did without. The plan is then "remove r, run a", and there's still no warning after `a` has failed.
 - A block below an edited one is current, and its plan is empty, though the edit may overwrite its input.
 - The package believes a host that says `:same` of another kernel, or gives changed code its old stamp.
+
+## 2027-01-07, a second review, at 6e2580c
+I found two more bugs. The first is rare, but shows a wrong output as current. The second is mild.
+
+### What I tried
+I looked where the review above didn't, from a separate project with real Python as its kernel.
+- About 775,000 random sessions, with lists that several names share, nested lists and copies, functions that read globals, loops that may not run, `except … as` and values that are only computed if undefined. Each was caught up by README.md's loop and compared with plain Python's fresh run. Every loop ended, half of them at the block where the fresh run fails too. One session ended with wrong values, in the way of bug 1.
+- Cases by hand on README.md's advice to hosts, on other ways to number versions, and on a save that's older than its kernel.
+- How many blocks catching up really runs, and the time to ask about each block in turn.
+- The package's tests as JavaScript and as Wasm, for a host in a browser. All 163 pass in each.
+
+### Bugs
+**1. After a change in place, a wrong output is called current, if a lower block has reused or removed the list's other name.**
+
+Input: these four blocks have run from top to bottom.
+
+| Block | Code | Reports |
+|-|-|-|
+| `load` | `data = [3, 1, 2]` | writes version 1 of `data` |
+| `pick` | `rows = data` | reads that, and writes version 2 of `rows` |
+| `chart` | `print(rows)` | reads that |
+| `other` | `rows = [9]` | writes version 3 of `rows` |
+
+Insert `sort`, which is `data.sort()`, just above `chart`, and follow the plan, "run sort". README.md says to report "a read and a write of each name that holds the list". By now that's only `data`, so `sort` reads version 1 of it and writes version 4.
+
+Right answer: catching up ends with `chart` showing `[1, 2, 3]`, as a fresh run does. That's rule 4 in NOTES.md. The host did just what README.md asks, and neither file gives this limit.
+
+What it did: `chart` still shows `[3, 1, 2]` and is current. No block or variable is stale, the plan is empty, and there was never a warning.
+
+It's the same if `other` is `del rows`, or if `sort` is declared to read and write `data`. If `other` leaves `rows` alone, `chart` is rerun. No claim is broken, since the answers agree with the reports.
+
+**2. Once a plan has removed a leftover, later plans rerun blocks to remove it again, though it's still undefined.**
+
+Input: `load` writes version 1 of `df`. `train` reads it, writes `model` and removes `df`. `report` finds `df` undefined, reads `model` and finishes. With `report` selected, the plan is "run report". Now run `load` again, which writes version 1 again, as with hashes. The whole plan is "remove df". Take that step, and the plan is empty. Select `report` again.
+
+Right answer: "run report", as before. Every block is current, and memory is just as it was. README.md says that a block is "only added to restore an input", and rule 5 forbids a needless rerun.
+
+What it did: the plan is "run load, run train, run report", which trains again only to leave `df` undefined. If `report` is run by hand instead, it goes stale with "df should have come from train", and the whole plan has those same three runs.
+
+It also happens if a console sets `df` and the plan removes it. This is the reverse of the first review's bug 1: here the block that removes the variable is above the reader.
+
+### For the owner to decide
+I tried each of these.
+1. **README.md asks less of a version than the package needs.** It allows "any Int that changes when the value does, such as a count of writes". Only the comment on `Version` says that a number mustn't come back for another value. Take a host that keeps a count on each variable, which goes when that's removed, and the blocks `r = 5`, `print(r)` and `del r`. Run them, edit the first to `r = 7`, and catch up. Both values are version 1, so the output stays 5 and is current.
+2. **Catching up can run far more than the plan shows, or than a fresh run would.** `load` writes `df`, and 30 pairs of blocks follow: `limit = n`, and `df = df + 1`. Run them, and replace each `+ 1` with `+ limit`, declaring nothing. The plan has 31 steps, and a fresh run has 61. README.md's loop ends right, but makes 930 runs, 30 of them of `load`. With declarations it makes 61.
+3. **A block that only loads a missing value stops counting as its writer.** `cache` sets `df` only if it's undefined, and `use` reads it. Run both twice. The plan for `use`, or with it selected, is "remove df, run use", which throws the data away and fails. It does warn. The whole plan works, but warns of both blocks.
+4. **Asking `is_current` of each of 10,000 blocks takes 50 s,** as a host might to draw their marks. One `stale_blocks` takes 6 ms. README.md gives the time for one call, but doesn't steer a host to the other.
+5. **A save can carry a deleted block's id and its variables' names,** in plain base64, into a file that's shared.
