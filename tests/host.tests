@@ -1,0 +1,139 @@
+// A host for a few lines of Python, which reports no more than README.md asks for. It has no idea
+// of its own about what's stale, so it can only be judged by what it prints.
+
+import worksheets { Step, Worksheet }
+
+pub type Line =
+  | set(Text, Int)     // x = [5]
+  | clone(Text, Text)  // x = y.copy()
+  | show(Text)         // print(x)
+  | probe(Text)        // print("x" in globals())
+  | remove(Text)       // del x
+  | discard(Text)      // if "x" in globals(): del x
+
+// A version is a count of all the kernel's writes, or of that variable's.
+pub type Counting = per_kernel | per_variable
+
+data Variable { items: List<Int>, version: Int }
+data Undefined {}
+
+pub type Host {
+  counting: Counting,
+  pub sheet: Worksheet = Worksheet(),
+  pub readonly outputs: Map<Text, Text> = Map(),
+  code: Map<Text, List<Line>> = Map(),
+  variables: Map<Text, Variable> = Map(),
+  write_counts: Map<Text, Int> = Map(),
+}
+
+pub fn Host.new(counting: Counting = :per_kernel) -> Host { Host { counting } }
+
+pub fn Host.insert(edit self, id: Str, at: Int, take code: List<Line>) {
+  @sheet.insert(id, at)
+  @code[id] = code
+}
+
+// Adds a block at the bottom, and runs it.
+pub fn Host.enter(edit self, id: Str, take code: List<Line>) {
+  @insert(id, @sheet.ids().size, code)
+  @take_step(:run(id))
+}
+
+pub fn Host.rewrite(edit self, id: Str, take code: List<Line>) {
+  @sheet.mark_edited(id)
+  @code[id] = code
+}
+
+pub fn Host.restart(edit self) {
+  @sheet.record_restart()
+  @variables.clear()
+  @write_counts.clear()
+}
+
+// Returns false if the step ran a block, and that failed.
+pub fn Host.take_step(edit self, step: Step) -> ignorable Bool {
+  match step {
+    :run(id) => @run(id)
+    :remove(name) => {
+      @forget(name)
+      @sheet.record_outside_write(name, none)
+      true
+    }
+  }
+}
+
+// Follows README.md's loop, and returns the id of any block that failed on the right inputs.
+pub fn Host.catch_up(edit self) -> Text? {
+  for _ in 0..200 {
+    step = try @sheet.plan().steps.first()
+    if not @take_step(step) and step is :run(id) and not @had_wrong_input(id) { return copy id }
+  }
+
+  panic("the plans never end")
+}
+
+fn Host.had_wrong_input(self, id: Str) -> Bool {
+  @sheet.stale_blocks().any(block => {
+    block.id == id and block.reasons.any(reason => reason is :bad_read(_))
+  })
+}
+
+fn Host.run(edit self, id: Str) -> Bool {
+  @sheet.start_run(id)
+  @outputs[id] = ""
+  for line in copy @code[id] {
+    @execute(id, line) catch Undefined(_) {
+      @sheet.fail_run()
+      return false
+    }
+  }
+
+  @sheet.finish_run()
+  true
+}
+
+fn Host.execute(edit self, id: Str, line: Line) {
+  match line {
+    :set(name, item) => @assign(name, [item])
+    :clone(name, source) => @assign(name, @need(source))
+    :show(name) => {
+      items = @need(name)
+      @outputs[id].add("{items}")
+    }
+    :probe(name) => {
+      is_defined = @load(name) is not none
+      @outputs[id].add("{is_defined}")
+    }
+    :remove(name) => {
+      _ = @need(name)
+      @remove(name)
+    }
+    :discard(name) => if @load(name) is not none { @remove(name) }
+  }
+}
+
+fn Host.load(edit self, name: Str) -> List<Int>? {
+  variable = @variables.get(name)
+  @sheet.record_read(name, variable?.version)
+  variable?.items
+}
+
+fn Host.need(edit self, name: Str) -> List<Int> { @load(name) else fail Undefined {} }
+
+fn Host.assign(edit self, name: Str, take items: List<Int>) {
+  counter = if @counting is :per_variable { name } else { "" }
+  @write_counts.increment(counter)
+  version = @write_counts[counter]
+  @variables[name] = Variable { items, version }
+  @sheet.record_write(name, version)
+}
+
+fn Host.remove(edit self, name: Str) {
+  @forget(name)
+  @sheet.record_write(name, none)
+}
+
+fn Host.forget(edit self, name: Str) {
+  @variables.swap_remove(name)
+  @write_counts.swap_remove(name)
+}
