@@ -1,6 +1,7 @@
 // Whether it's enough for a host to report what README.md tells it to.
 
-import ./host { Counting, Host }
+import random
+import ./host { Counting, Host, Line }
 
 test "an edit reaches the reader of a variable that's removed afterward" {
   var host = Host(each(Counting.all))
@@ -10,4 +11,75 @@ test "an edit reaches the reader of a variable that's removed afterward" {
   host.rewrite("set", [:set("r", 7)])
   expect host.catch_up() is none
   expect host.outputs["show"] == "[7]"
+}
+
+fn random_name(edit rng: random.Rng) -> Text { "v{rng.below(3)}" }
+
+fn random_code(edit rng: random.Rng) -> List<Line> {
+  List.filled_by(1 + rng.below(2), _ => random_line(edit rng))
+}
+
+fn random_line(edit rng: random.Rng) -> Line {
+  name = random_name(edit rng)
+  match rng.below(8) {
+    0 | 1 => :set(name, rng.below(100))
+    2 => :clone(name, random_name(edit rng))
+    3 => :probe(name)
+    4 => :remove(name)
+    5 => :discard(name)
+    else => :show(name)
+  }
+}
+
+// Returns a host whose blocks have all run from top to bottom, without a failure.
+fn working_host(edit rng: random.Rng, counting: Counting) -> Host {
+  var host = Host(counting)
+  for number in 0..10 {
+    var trial = copy host
+    trial.enter("{number}", random_code(edit rng))
+    if trial.sheet.is_current("{number}") { host = trial }
+  }
+
+  host
+}
+
+// Does one thing that a user might.
+fn act(edit host: Host, edit rng: random.Rng) {
+  id = "{rng.below(12)}"
+  ids = host.sheet.ids()
+  if not ids.has(id) {
+    return host.insert(id, rng.below(ids.size + 1), random_code(edit rng))
+  }
+
+  match rng.below(12) {
+    0 | 1 => host.rewrite(id, random_code(edit rng))
+    2 | 3 => host.sheet.move(id, rng.below(ids.size))
+    4 => host.sheet.delete(id)
+    5 => host.take_step(:remove(random_name(edit rng)))
+    6 => host.restart()
+    else => host.take_step(:run(id))
+  }
+}
+
+fn expect_to_catch_up(edit host: Host) {
+  var fresh = copy host
+  fresh.restart()
+  failure = host.catch_up()
+  for id in host.sheet.ids() {
+    has_finished = fresh.take_step(:run(id))
+    expect host.outputs.get(id) == fresh.outputs.get(id)
+    expect has_finished == (failure != id)
+    if not has_finished { break }
+  }
+}
+
+test "catching up gives a fresh run's outputs, and fails just where it does" {
+  counting = each(Counting.all)
+  for seed in 0..3000 {
+    var rng = random.new(u64(seed)), host = working_host(edit rng, counting)
+    for _ in 0..4 {
+      for _ in 0..1 + rng.below(3) { act(edit host, edit rng) }
+      expect_to_catch_up(edit host)
+    }
+  }
 }
