@@ -45,7 +45,9 @@ demo/host.stet is a whole small host to start from, and demo/main.stet puts it t
 | `record_outside_write(name, version)` | A console sets a variable, or you remove one for a plan. |
 | `record_restart()` | The kernel loses all its variables. |
 
-A version is any Int that changes when the value does, such as a count of writes or a hash. With hashes, a rerun that gives the same value leaves its readers current. The version is `none` for a variable that isn't defined, or is being removed. If a removal needs the variable to be there, as Python's `del` does, report a read of it first, so that a plan restores it.
+A version is an Int that stands for a value. **Until a restart, a version must never come back for another value of that variable, even after a removal.** The package can't check this, and would call an old output current. So it's best to keep one count of writes for the whole kernel. A hash of the value will also do, and then a rerun that gives the same value leaves its readers current.
+
+The version is `none` for a variable that isn't defined, or is being removed. If a removal needs the variable to be there, as Python's `del` does, report a read of it first, so that a plan restores it.
 
 Report a change in place, such as appending to a list, as a read and a write of each name that holds the list. Count writes for such a value, since a hash can't tell the list from a new copy that the other names don't share.
 

@@ -19,7 +19,8 @@ import ./snapshots { SavedBlock, Snapshot }
 import ./staleness
 
 // The host's number for a value, such as a count of writes or a hash of its contents. Until the
-// kernel restarts, two values of a variable may share a version only if they're the same.
+// kernel restarts, two values of a variable may share a version only if they're the same, even if
+// the variable was removed in between.
 pub type Version = memory.Version
 
 pub type StaleBlock = staleness.StaleBlock

@@ -1,6 +1,7 @@
 // Whether it's enough for a host to report what README.md tells it to.
 
 import random
+import ./helpers { described, run, sheet_of }
 import ./host { Counting, Host, Line }
 
 test "an edit reaches the reader of a variable that's removed afterward" {
@@ -11,6 +12,16 @@ test "an edit reaches the reader of a variable that's removed afterward" {
   host.rewrite("set", [:set("r", 7)])
   expect host.catch_up() is none
   expect host.outputs["show"] == "[7]"
+}
+
+test "with one count for the whole kernel, a removed variable's next value is a new one" {
+  var sheet = sheet_of("set show drop")
+  run(edit sheet, "set", "> r1")
+  run(edit sheet, "show", "r1")
+  run(edit sheet, "drop", "r1 > r-")
+  sheet.mark_edited("set")
+  run(edit sheet, "set", "> r2")
+  expect described(sheet.plan()) == "run show, run drop"
 }
 
 fn random_name(edit rng: random.Rng) -> Text { "v{rng.below(3)}" }

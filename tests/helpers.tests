@@ -20,10 +20,16 @@ pub fn stamps_of(words: Str) -> List<BlockStamp> {
 pub fn run(edit sheet: Worksheet, id: Str, accesses: Str) {
   sheet.start_run(id)
   (reads, writes) = accesses.cut('>')
-  for word in reads.words() { sheet.record_read(word[..1], word[1..].to_int()) }
-  for word in (writes else "").words() { sheet.record_write(word[..1], word[1..].to_int()) }
+  for word in reads.words() { sheet.record_read(name_in(word), version_in(word)) }
+  for word in (writes else "").words() { sheet.record_write(name_in(word), version_in(word)) }
   sheet.finish_run()
 }
+
+const letters = ascii_set_where(c => c is 'a'..='z')
+
+fn name_in(word: Str) -> Str { word[..word.skip(0, letters)] }
+
+fn version_in(word: Str) -> Int? { word[name_in(word).size..].to_int() }
 
 // Returns a worksheet in which a writes x, b makes y from it, and c shows y. All are current.
 pub fn chain() -> Worksheet {
@@ -39,3 +45,8 @@ pub fn current_ids(sheet: Worksheet) -> Text {
 }
 
 pub fn steps(plan: Plan) -> Text { plan.steps.map(step => "{step}").join(", ") }
+
+// Returns the plan's steps, and then any warnings.
+pub fn described(plan: Plan) -> Text {
+  steps(plan) + plan.missing.map(input => "; {input}").join("")
+}

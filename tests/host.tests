@@ -11,7 +11,7 @@ pub type Line =
   | remove(Text)       // del x
   | discard(Text)      // if "x" in globals(): del x
 
-// A version is a count of all the kernel's writes, or of that variable's.
+// A version is a count of all the kernel's writes, or of that variable's. Only a restart resets it.
 pub type Counting = per_kernel | per_variable
 
 data Variable { items: List<Int>, version: Int }
@@ -55,7 +55,7 @@ pub fn Host.take_step(edit self, step: Step) -> ignorable Bool {
   match step {
     :run(id) => @run(id)
     :remove(name) => {
-      @forget(name)
+      @variables.swap_remove(name)
       @sheet.record_outside_write(name, none)
       true
     }
@@ -129,11 +129,6 @@ fn Host.assign(edit self, name: Str, take items: List<Int>) {
 }
 
 fn Host.remove(edit self, name: Str) {
-  @forget(name)
-  @sheet.record_write(name, none)
-}
-
-fn Host.forget(edit self, name: Str) {
   @variables.swap_remove(name)
-  @write_counts.swap_remove(name)
+  @sheet.record_write(name, none)
 }

@@ -1,12 +1,11 @@
 // Plans for the blocks that the user has selected.
 
 import worksheets { Worksheet }
-import ./helpers { chain, run, sheet_of, stamps_of, steps }
+import ./helpers { chain, described, run, sheet_of, stamps_of, steps }
 
 // Returns the plan's steps and then its warnings, for ids that are separated by spaces.
 fn planned(sheet: Worksheet, ids: Str) -> Text {
-  plan = sheet.plan_selected(ids.words().map(id => copy id))
-  steps(plan) + plan.missing.map(input => "; {input}").join("")
+  described(sheet.plan_selected(ids.words().map(id => copy id)))
 }
 
 // Returns a worksheet in which load has written raw, clean has made df from it, and chart and table
