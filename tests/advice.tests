@@ -24,6 +24,17 @@ test "with one count for the whole kernel, a removed variable's next value is a 
   expect described(sheet.plan()) == "run show, run drop"
 }
 
+test "a change in place reaches the reader of a name that a lower block reuses or removes" {
+  var host = Host()
+  host.enter("load", [:set("data", 1)])
+  host.enter("pick", [:share("rows", "data")])
+  host.enter("chart", [:show("rows")])
+  host.enter("other", [each(Line.set("rows", 9), :remove("rows"))])
+  host.insert("grow", 2, [:append("data", 2)])
+  expect host.catch_up() is none
+  expect host.outputs["chart"] == "[1, 2]"
+}
+
 fn random_name(edit rng: random.Rng) -> Text { "v{rng.below(3)}" }
 
 fn random_code(edit rng: random.Rng) -> List<Line> {

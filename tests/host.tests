@@ -6,6 +6,9 @@ import worksheets { Step, Worksheet }
 pub type Line =
   | set(Text, Int)     // x = [5]
   | clone(Text, Text)  // x = y.copy()
+  | share(Text, Text)  // x = y
+  | wrap(Text, Text)  // x = [y]
+  | append(Text, Int)  // x.append(5)
   | show(Text)         // print(x)
   | probe(Text)        // print("x" in globals())
   | remove(Text)       // del x
@@ -14,7 +17,10 @@ pub type Line =
 // A version is a count of all the kernel's writes, or of that variable's. Only a restart resets it.
 pub type Counting = per_kernel | per_variable
 
-data Variable { items: List<Int>, version: Int }
+// Lists refer to each other, as variables do to them, by their positions in the host's `lists`.
+data PythonList { inner: Int? = none, items: List<Int> = [] }
+
+data Variable { list: Int, version: Int }
 data Undefined {}
 
 pub type Host {
@@ -22,6 +28,7 @@ pub type Host {
   pub sheet: Worksheet = Worksheet(),
   pub readonly outputs: Map<Text, Text> = Map(),
   code: Map<Text, List<Line>> = Map(),
+  lists: List<PythonList> = [],
   variables: Map<Text, Variable> = Map(),
   write_counts: Map<Text, Int> = Map(),
 }
@@ -94,11 +101,21 @@ fn Host.run(edit self, id: Str) -> Bool {
 
 fn Host.execute(edit self, id: Str, line: Line) {
   match line {
-    :set(name, item) => @assign(name, [item])
-    :clone(name, source) => @assign(name, @need(source))
+    :set(name, item) => @create(name, PythonList { items: [item] })
+    :clone(name, source) => {
+      list = @need(source)
+      @create(name, @lists[list])
+    }
+    :share(name, source) => @assign(name, @need(source))
+    :wrap(name, source) => @create(name, PythonList { inner: @need(source) })
+    :append(name, item) => {
+      list = @need(name)
+      @lists[list].items.push(item)
+      @report_change(list)
+    }
     :show(name) => {
-      items = @need(name)
-      @outputs[id].add("{items}")
+      text = @text_of(@need(name))
+      @outputs[id].add(text)
     }
     :probe(name) => {
       is_defined = @load(name) is not none
@@ -112,19 +129,40 @@ fn Host.execute(edit self, id: Str, line: Line) {
   }
 }
 
-fn Host.load(edit self, name: Str) -> List<Int>? {
-  variable = @variables.get(name)
-  @sheet.record_read(name, variable?.version)
-  variable?.items
+fn Host.report_change(edit self, list: Int) {
+  for name, variable in copy @variables {
+    if @lists_within(variable.list).has(list) { @assign(name, @need(name)) }
+  }
 }
 
-fn Host.need(edit self, name: Str) -> List<Int> { @load(name) else fail Undefined {} }
+// Returns the list, any that's inside it, any that's inside that, and so on.
+fn Host.lists_within(self, list: Int) -> List<Int> {
+  inner = @lists[list].inner else return [list]
+  [list] + @lists_within(inner)
+}
 
-fn Host.assign(edit self, name: Str, take items: List<Int>) {
+fn Host.text_of(self, list: Int) -> Text {
+  @lists_within(list).map(each => "{@lists[each].items}").join(" around ")
+}
+
+fn Host.load(edit self, name: Str) -> Int? {
+  variable = @variables.get(name)
+  @sheet.record_read(name, variable?.version)
+  variable?.list
+}
+
+fn Host.need(edit self, name: Str) -> Int { @load(name) else fail Undefined {} }
+
+fn Host.create(edit self, name: Str, take list: PythonList) {
+  @lists.push(list)
+  @assign(name, @lists.size - 1)
+}
+
+fn Host.assign(edit self, name: Str, list: Int) {
   counter = if @counting is :per_variable { name } else { "" }
   @write_counts.increment(counter)
   version = @write_counts[counter]
-  @variables[name] = Variable { items, version }
+  @variables[name] = Variable { list, version }
   @sheet.record_write(name, version)
 }
 
