@@ -38,17 +38,20 @@ test "a change in place reaches the reader of a name that a lower block reuses o
 fn random_name(edit rng: random.Rng) -> Text { "v{rng.below(3)}" }
 
 fn random_code(edit rng: random.Rng) -> List<Line> {
-  List.filled_by(1 + rng.below(2), _ => random_line(edit rng))
+  List.filled_by(if rng.below(4) == 0 { 2 } else { 1 }, _ => random_line(edit rng))
 }
 
 fn random_line(edit rng: random.Rng) -> Line {
   name = random_name(edit rng)
-  match rng.below(8) {
+  match rng.below(13) {
     0 | 1 => :set(name, rng.below(100))
     2 => :clone(name, random_name(edit rng))
     3 => :probe(name)
     4 => :remove(name)
     5 => :discard(name)
+    6 | 7 => :share(name, random_name(edit rng))
+    8 => :wrap(name, random_name(edit rng))
+    9 | 10 => :append(name, rng.below(100))
     else => :show(name)
   }
 }
@@ -56,10 +59,11 @@ fn random_line(edit rng: random.Rng) -> Line {
 // Returns a host whose blocks have all run from top to bottom, without a failure.
 fn working_host(edit rng: random.Rng, counting: Counting) -> Host {
   var host = Host(counting)
-  for number in 0..10 {
+  while host.sheet.ids().size < 8 {
+    id = "{host.sheet.ids().size}"
     var trial = copy host
-    trial.enter("{number}", random_code(edit rng))
-    if trial.sheet.is_current("{number}") { host = trial }
+    trial.enter(id, random_code(edit rng))
+    if trial.sheet.is_current(id) { host = trial }
   }
 
   host
@@ -67,7 +71,7 @@ fn working_host(edit rng: random.Rng, counting: Counting) -> Host {
 
 // Does one thing that a user might.
 fn act(edit host: Host, edit rng: random.Rng) {
-  id = "{rng.below(12)}"
+  id = "{rng.below(16)}"
   ids = host.sheet.ids()
   if not ids.has(id) {
     return host.insert(id, rng.below(ids.size + 1), random_code(edit rng))
@@ -97,7 +101,7 @@ fn expect_to_catch_up(edit host: Host) {
 
 test "catching up gives a fresh run's outputs, and fails just where it does" {
   counting = each(Counting.all)
-  for seed in 0..3000 {
+  for seed in 0..5000 {
     var rng = random.new(u64(seed)), host = working_host(edit rng, counting)
     for _ in 0..4 {
       for _ in 0..1 + rng.below(3) { act(edit host, edit rng) }
