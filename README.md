@@ -49,7 +49,7 @@ A version is an Int that stands for a value. **Until a restart, a version must n
 
 The version is `none` for a variable that isn't defined, or is being removed. If a removal needs the variable to be there, as Python's `del` does, report a read of it first, so that a plan restores it.
 
-Report a change in place, such as appending to a list, as a read and a write of each name that holds the list. Count writes for such a value, since a hash can't tell the list from a new copy that the other names don't share.
+Report a change in place, such as appending to a list, as a read and a write of each name that holds the list. **Also report a read of each name that held the list earlier,** at that name's present version, which is `none` if it has been removed. Without those reads, catching up can leave a wrong output current, since such a name may still hold the list at this point in a run from the top. Count writes for such a value, since a hash can't tell the list from a new copy that the other names don't share.
 
 An unknown or duplicate id, a bad position, or a report that doesn't fit the run in progress fails with a `Refusal`.
 

@@ -1,7 +1,7 @@
 // Whether it's enough for a host to report what README.md tells it to.
 
 import random
-import ./helpers { described, run, sheet_of }
+import ./helpers { described, run, sheet_of, stale_blocks }
 import ./host { Counting, Host, Line }
 
 test "an edit reaches the reader of a variable that's removed afterward" {
@@ -33,6 +33,18 @@ test "a change in place reaches the reader of a name that a lower block reuses o
   host.insert("grow", 2, [:append("data", 2)])
   expect host.catch_up() is none
   expect host.outputs["chart"] == "[1, 2]"
+}
+
+test "a read of a list's earlier name has the plan restore that name before the change" {
+  var sheet = sheet_of("load pick chart other")
+  run(edit sheet, "load", "> data1")
+  run(edit sheet, "pick", "data1 > rows2")
+  run(edit sheet, "chart", "rows2")
+  run(edit sheet, "other", "> rows3")
+  sheet.insert("sort", 2)
+  run(edit sheet, "sort", "data1 rows3 > data4")
+  expect stale_blocks(sheet) == ["sort: rows came from other, which is farther down"]
+  expect described(sheet.plan()) == "run load, run pick, run sort, run chart, run other"
 }
 
 fn random_name(edit rng: random.Rng) -> Text { "v{rng.below(3)}" }

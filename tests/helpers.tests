@@ -50,3 +50,5 @@ pub fn steps(plan: Plan) -> Text { plan.steps.map(step => "{step}").join(", ") }
 pub fn described(plan: Plan) -> Text {
   steps(plan) + plan.missing.map(input => "; {input}").join("")
 }
+
+pub fn stale_blocks(sheet: Worksheet) -> List<Text> { sheet.stale_blocks().map(block => "{block}") }

@@ -7,7 +7,7 @@ pub type Line =
   | set(Text, Int)     // x = [5]
   | clone(Text, Text)  // x = y.copy()
   | share(Text, Text)  // x = y
-  | wrap(Text, Text)  // x = [y]
+  | wrap(Text, Text)   // x = [y]
   | append(Text, Int)  // x.append(5)
   | show(Text)         // print(x)
   | probe(Text)        // print("x" in globals())
@@ -18,7 +18,8 @@ pub type Line =
 pub type Counting = per_kernel | per_variable
 
 // Lists refer to each other, as variables do to them, by their positions in the host's `lists`.
-data PythonList { inner: Int? = none, items: List<Int> = [] }
+// `holders` has every name that has held this one, even inside another.
+data PythonList { inner: Int? = none, items: List<Int> = [], holders: Set<Text> = Set() }
 
 data Variable { list: Int, version: Int }
 data Undefined {}
@@ -104,7 +105,7 @@ fn Host.execute(edit self, id: Str, line: Line) {
     :set(name, item) => @create(name, PythonList { items: [item] })
     :clone(name, source) => {
       list = @need(source)
-      @create(name, @lists[list])
+      @create(name, PythonList { ..@lists[list], holders: Set() })
     }
     :share(name, source) => @assign(name, @need(source))
     :wrap(name, source) => @create(name, PythonList { inner: @need(source) })
@@ -130,8 +131,8 @@ fn Host.execute(edit self, id: Str, line: Line) {
 }
 
 fn Host.report_change(edit self, list: Int) {
-  for name, variable in copy @variables {
-    if @lists_within(variable.list).has(list) { @assign(name, @need(name)) }
+  for name in copy @lists[list].holders {
+    if @load(name) is some(held) and @lists_within(held).has(list) { @assign(name, held) }
   }
 }
 
@@ -163,6 +164,7 @@ fn Host.assign(edit self, name: Str, list: Int) {
   @write_counts.increment(counter)
   version = @write_counts[counter]
   @variables[name] = Variable { list, version }
+  for held in @lists_within(list) { @lists[held].holders.add(name) }
   @sheet.record_write(name, version)
 }
 

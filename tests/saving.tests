@@ -1,7 +1,7 @@
 // Saving a worksheet, and reopening it.
 
 import worksheets { BlockStamp, Kernel, Worksheet }
-import ./helpers { sheet_of, stamps_of, steps }
+import ./helpers { sheet_of, stale_blocks, stamps_of, steps }
 
 const stamps: List<BlockStamp> = stamps_of("load=a clean=b chart=c")
 const same_kernel = Kernel.same([("raw", 1), ("df", 2)])
@@ -29,8 +29,6 @@ fn start_chart(edit sheet: Worksheet) {
   sheet.start_run("chart")
   sheet.record_read("df", 2)
 }
-
-fn stale_blocks(sheet: Worksheet) -> List<Text> { sheet.stale_blocks().map(block => "{block}") }
 
 fn stale_variables(sheet: Worksheet) -> List<Text> {
   sheet.stale_variables().map(value => "{value}")
