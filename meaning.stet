@@ -119,6 +119,11 @@ pub spec fn is_run_by(run: Run, key: BlockKey) -> Bool {
   every _, value in run.writes { value is :written(write) and write.by == key }
 }
 
+// The variable is defined, and this block gave it the value.
+pub spec fn is_value_from(value: Value, key: BlockKey) -> Bool {
+  value is :written(write) and write.by == key and write.version is not none
+}
+
 // A block's writes carry its own key, and it has no reads until it has run. Once it has run as it's
 // written, it's expected to read, write and remove just what it really did.
 pub spec fn is_faithful(block: Block) -> Bool {

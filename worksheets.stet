@@ -328,6 +328,16 @@ pub fn Worksheet.finish_run(edit self) fails Refusal {
     }
   }
 
+  // A block that finds its own earlier value doesn't stop being that variable's writer.
+  claim every at, block in old @blocks {
+    every name in block.expected.writes {
+      if @blocks[at].last_run.reads.get(name) is some(value)
+          and meaning.is_value_from(value, block.key) {
+        @blocks[at].expected.writes.has(name)
+      }
+    }
+  }
+
   if @active is none { fail :nothing_running }
   @end_any_run(has_finished: true)
 }

@@ -55,7 +55,7 @@ fn random_code(edit rng: random.Rng) -> List<Line> {
 
 fn random_line(edit rng: random.Rng) -> Line {
   name = random_name(edit rng)
-  match rng.below(13) {
+  match rng.below(15) {
     0 | 1 => :set(name, rng.below(100))
     2 => :clone(name, random_name(edit rng))
     3 => :probe(name)
@@ -64,6 +64,7 @@ fn random_line(edit rng: random.Rng) -> Line {
     6 | 7 => :share(name, random_name(edit rng))
     8 => :wrap(name, random_name(edit rng))
     9 | 10 => :append(name, rng.below(100))
+    11 | 12 => :set_if_missing(name, rng.below(100))
     else => :show(name)
   }
 }
@@ -118,6 +119,20 @@ test "catching up gives a fresh run's outputs, and fails just where it does" {
     for _ in 0..4 {
       for _ in 0..1 + rng.below(3) { act(edit host, edit rng) }
       expect_to_catch_up(edit host)
+    }
+  }
+}
+
+// The blocks below it haven't run in this kernel, so the second run can't have found their values.
+test "running a block twice in a row leaves the blocks below it with a writer for each input" {
+  for seed in 0..1000 {
+    var rng = random.new(u64(seed)), host = working_host(edit rng, :per_kernel)
+    host.restart()
+    for id in host.sheet.ids() {
+      host.take_step(:run(id))
+      var again = copy host
+      again.take_step(:run(id))
+      expect again.sheet.plan().missing.filter(input => input.block != id) == []
     }
   }
 }

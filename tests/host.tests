@@ -4,15 +4,16 @@
 import worksheets { Step, Worksheet }
 
 pub type Line =
-  | set(Text, Int)     // x = [5]
-  | clone(Text, Text)  // x = y.copy()
-  | share(Text, Text)  // x = y
-  | wrap(Text, Text)   // x = [y]
-  | append(Text, Int)  // x.append(5)
-  | show(Text)         // print(x)
-  | probe(Text)        // print("x" in globals())
-  | remove(Text)       // del x
-  | discard(Text)      // if "x" in globals(): del x
+  | set(Text, Int)             // x = [5]
+  | clone(Text, Text)          // x = y.copy()
+  | share(Text, Text)          // x = y
+  | wrap(Text, Text)           // x = [y]
+  | append(Text, Int)          // x.append(5)
+  | show(Text)                 // print(x)
+  | probe(Text)                // print("x" in globals())
+  | remove(Text)               // del x
+  | discard(Text)              // if "x" in globals(): del x
+  | set_if_missing(Text, Int)  // if "x" not in globals(): x = [5]
 
 // A version is a count of all the kernel's writes, or of that variable's. Only a restart resets it.
 pub type Counting = per_kernel | per_variable
@@ -127,6 +128,9 @@ fn Host.execute(edit self, id: Str, line: Line) {
       @remove(name)
     }
     :discard(name) => if @load(name) is not none { @remove(name) }
+    :set_if_missing(name, item) => if @load(name) is none {
+      @create(name, PythonList { items: [item] })
+    }
   }
 }
 

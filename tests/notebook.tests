@@ -45,6 +45,13 @@ pub data Job {
   wrote: Map<Text, Stamp> = Map(),
 }
 
+// Whether it read a value that an earlier run of its cell gave this variable.
+fn Job.found_own_value(self, name: Str) -> Bool {
+  @saw.any(input => {
+    input.name == name and input.stamp?.author == @number and input.stamp?.version is not none
+  })
+}
+
 pub data Options {
   hashes_values: Bool,
   has_branches: Bool,
@@ -314,7 +321,7 @@ fn Notebook.end(edit self, job: Job, has_finished: Bool, failed_on: Text? = none
   if cell.is_clean {
     cell.has_finished_code = true
     cell.may_read.clear()
-    cell.may_write.clear()
+    cell.may_write.retain(name => job.found_own_value(name))
   }
 
   if not job.is_superseded { cell.may_read.extend(job.saw.map(input => input.name)) }
