@@ -1,7 +1,8 @@
 # Notes
 
 ## Open questions
-- Should a plan for selected blocks rerun a stale block whose value they read? The ticket says that a block isn't added just because it's stale, so it doesn't while that value is still in memory. The selected block then runs on it, with no warning, and is shown as stale afterward.
+- Should a block that only loads what's missing also stay a writer when it finds a value that isn't its own, as when a lower block has updated the data? The rule in README.md only covers its own value, so it doesn't. Catching up still ends right, but a plan for just its reader removes the variable and doesn't load it, with a warning.
+- Do earlier versions have to tell today's saves from damage? Saves are still in format 1, and an earlier version calls one damaged if it has a block that's a writer only by that rule.
 
 ## Rules that must always hold
 1. A block is shown as current only if I haven't edited it since it ran, and everything it read came from the nearest block above that writes it, which is current too.
@@ -20,8 +21,10 @@
 14. A text that one version saved opens in every later version.
 15. Every block that I select is in its plan exactly once, in the worksheet's order, whether it's current or stale.
 16. Asking for a plan changes no other answer.
+17. A selection doesn't rerun a stale writer whose value is still in memory. The selected block runs on that value, with no warning, and is shown as stale afterward.
+18. If my host reports just as README.md says, catching up gives a fresh run's outputs, even with shared lists, removals and blocks that only load what's missing.
 
-Rules 3 to 5, 7 and 8 are about what each block is expected to read, write and remove. That's what it last did or what was declared, and nothing for a new block with no declaration. So a block below a stale one can be current until a run shows a new write, and the plan for one block doesn't run every stale block above it.
+Rules 3 to 5, 7 and 8 are about what each block is expected to read, write and remove. That's what it last did or what was declared, as README.md says, and nothing for a new block with no declaration. So a block below a stale one can be current until a run shows a new write, and the plan for one block doesn't run every stale block above it.
 
 A plan for selected blocks isn't a catch-up, so rule 4 isn't about it. Rules 3, 5, 7 and 8 are.
 
@@ -33,6 +36,7 @@ A plan for selected blocks isn't a catch-up, so rule 4 isn't about it. Rules 3, 
 - A plan for selected blocks adds another block only to restore an input: one that's been overwritten or lost, that the plan itself would overwrite, or that its nearest writer has yet to write.
 - For that plan, a value from the nearest writer needs no restoring even if that block was edited, has failed or is running. The exception is a variable that it left undefined though it's expected to define it, or the reverse, since the warnings go by what's expected.
 - A run has found a variable undefined if any of its reads did, even if another found a value. Reading back its own removal doesn't count.
+- A run has read its block's own earlier value if any of its reads did, even if another found something else. Finding that an earlier run removed the variable doesn't count.
 - Undoing an edit doesn't make a block current. Only a run does.
 - Moving a block isn't an edit, so it's current wherever its reads still have the same nearest writers.
 - A block that failed or is still running is stale, and a plan includes it. After a failure, it's expected to use the names that it was expected to before, and those that it just used.

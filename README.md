@@ -73,6 +73,8 @@ A step is `:run(id)` or `:remove(name)`. A variable is removed if it's left over
 
 A plan is a forecast. It expects each block to read and write what it did last time, or what you declared. So with `plan` or `plan_for`, **take the first step, report it, and plan again,** until the plan is empty or a block fails on the right inputs, as `catch_up` does in demo/host.stet. If a block reads something unexpected and gets the wrong value, `stale_blocks` gives a `:bad_read` among its reasons, and the next plan restores that input. So go on in that case, even if the block failed. Let the user interrupt that loop, since it may never end if something else, such as a background thread, keeps changing a variable.
 
+A block that only loads what's missing writes nothing on its second run. So if a run reads a value that its own block's earlier run left, and the block was expected to write that variable, it still is afterward. The block is stale, and catching up removes the value and loads it again. But while that value is in memory, a plan for selected blocks below it doesn't restore it.
+
 ## Running selected blocks
 `plan_selected(ids)` is for "run selected blocks", or for running a block again though it's current, as when the file that it loads has changed. Its plan runs each of those blocks once, from top to bottom, and has the usual warnings. An id that's listed twice counts once, an empty list gives an empty plan, and the first id that isn't in the worksheet is refused with `:unknown_block`. Asking changes nothing, and is allowed during a run.
 

@@ -70,13 +70,15 @@ pub fn Block.mark_edited(edit self) {
   @evidence = :guess
 }
 
-pub fn Block.end_run(edit self, take run: Run, has_finished: Bool) {
+// `reused` has the variables in which the run found a value from this same block.
+pub fn Block.end_run(edit self, take run: Run, reused: Set<Text>, has_finished: Bool) {
   @progress = if has_finished { :finished } else { :failed }
   if has_finished { @can_do_without = run.found_undefined }
 
   // A run that stopped early, or ran old code, doesn't show all that the next one will do.
   if @has_run_as_written() {
-    @expected = Footprint {}
+    // It may only have skipped a write because its earlier value was still there.
+    @expected = Footprint { writes: @expected.writes.intersection(reused) }
     @evidence = :finished_run
   }
 
@@ -97,6 +99,12 @@ pub fn Block.is_sound_at_rest(self) -> Bool {
   owns_writes
     and @evidence is :finished_run
     and @expected.reads == Set.of(@last_run.reads.keys())
-    and @expected.writes == Set.of(@last_run.writes.keys())
+    and @last_run.writes.all((name, _) => @expected.writes.has(name))
+    and @expected.writes.all(name => @last_run.writes.has(name) or @may_have_reused(name))
     and @expected.removes == @last_run.removed_names()
+}
+
+// A run that went on to read another value has both on record as one read from outside.
+fn Block.may_have_reused(self, name: Str) -> Bool {
+  @last_run.reads.get(name) is some(value) and (value.is_from(@key) or value is :outside(_))
 }

@@ -124,15 +124,24 @@ pub spec fn is_value_from(value: Value, key: BlockKey) -> Bool {
   value is :written(write) and write.by == key and write.version is not none
 }
 
+// The run read a value from this block, or its record can't rule that out.
+pub spec fn may_have_reused(run: Run, key: BlockKey, name: Text) -> Bool {
+  run.reads.get(name) is some(value) and (is_value_from(value, key) or value is :outside(_))
+}
+
 // A block's writes carry its own key, and it has no reads until it has run. Once it has run as it's
-// written, it's expected to read, write and remove just what it really did.
+// written, it's expected to read, write and remove just what it really did, except that it may
+// still be expected to write a variable in which it found its own earlier value.
 pub spec fn is_faithful(block: Block) -> Bool {
   is_run_by(block.last_run, block.key)
     and (block.progress is not :never_run or block.last_run.reads.is_empty())
     and if block.progress is :finished and not block.is_edited {
       every name: Text {
         block.expected.reads.has(name) == block.last_run.reads.has(name)
-          and block.expected.writes.has(name) == block.last_run.writes.has(name)
+          and (if block.last_run.writes.has(name) { block.expected.writes.has(name) })
+          and (if block.expected.writes.has(name) {
+            block.last_run.writes.has(name) or may_have_reused(block.last_run, block.key, name)
+          })
           and block.expected.removes.has(name)
             == (block.last_run.writes.get(name) is some(value) and value.version() is none)
       }
@@ -315,11 +324,12 @@ pub spec fn is_at_hand(
 }
 
 // The value is from the nearest writer above `at`, current or not. If that block has run as it's
-// written, it's from that run. Otherwise it's a removal just if one is expected.
+// written and wrote the variable, it's from that run. Otherwise it's a removal just if one is
+// expected.
 pub spec fn is_intact(blocks: [Block], name: Text, value: Value, at: Int) -> Bool {
   writer = nearest_writer(blocks, name, at) else return value is :unset
   block = blocks[writer]
-  if block.progress is :finished and not block.is_edited {
+  if block.progress is :finished and not block.is_edited and block.last_run.writes.has(name) {
     block.last_run.writes.get(name) == value
   } else {
     value is :written(write)

@@ -26,6 +26,11 @@ pub fn Value.version(self) -> Version? {
   }
 }
 
+// Whether the variable is defined, and this block gave it the value.
+pub fn Value.is_from(self, key: BlockKey) -> Bool {
+  self is :written(write) and write.by == key and write.version is not none
+}
+
 pub type Memory { pub readonly values: Map<Text, Value> = Map(), pub readonly session: Int = 0 }
 
 pub Memory is Bytes

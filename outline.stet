@@ -112,7 +112,9 @@ pub fn Outline.is_intact(self, writer: Size?, name: Str, value: Value) -> Bool {
 
   at = writer else return value is :unset
   block = @blocks[at]
-  if block.has_run_as_written() { return @is_latest_from(writer, name, value) }
+  if block.has_run_as_written() and block.last_run.writes.get(name) is some(latest) {
+    return latest == value
+  }
 
   // Its last run may not show all that it wrote, so any of its runs will do. But the warnings go by
   // whether it's expected to remove the variable, so the value has to agree with that.

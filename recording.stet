@@ -104,6 +104,15 @@ pub spec fn adds_read(before: Run, after: Run, name: Text, value: Value) -> Bool
   }
 }
 
+// These names include each variable whose read is credited to the run's own block, and any other is
+// one whose reads disagreed.
+pub spec fn lists_reused(reused: Set<Text>, run: Run, key: BlockKey) -> Bool {
+  (every name in reused { meaning.may_have_reused(run, key, name) })
+    and every name, value in run.reads {
+      if meaning.is_value_from(value, key) { reused.has(name) }
+    }
+}
+
 pub spec fn adds_write(before: Run, after: Run, name: Text, value: Value) -> Bool {
   identical(after, Run { ..before, writes: after.writes }) and every other: Text {
     after.writes.get(other) == if other == name { value } else { before.writes.get(other) }
@@ -129,8 +138,14 @@ pub spec fn adds_output(before: Block, after: Block, name: Text) -> Bool {
 // The run is now on record as the block's last. What was expected of the block before still is,
 // unless this run shows all that its present code does. A run that reached its end says just what
 // the block removes. Neither its reads nor its removals count if the block was edited and declared
-// meanwhile.
-pub spec fn ends_run(before: Block, after: Block, run: Run, has_finished: Bool) -> Bool {
+// meanwhile. It stays a writer of each variable in which it `reused` its own earlier value.
+pub spec fn ends_run(
+  before: Block,
+  after: Block,
+  run: Run,
+  reused: Set<Text>,
+  has_finished: Bool,
+) -> Bool {
   is_partial = not has_finished or before.is_edited
   identical(after.last_run, run)
     and after.progress == (if has_finished { :finished } else { :failed })
@@ -139,10 +154,10 @@ pub spec fn ends_run(before: Block, after: Block, run: Run, has_finished: Bool) 
     and after.evidence == (if is_partial { before.evidence } else { :finished_run })
     and every name: Text {
       is_read = run.reads.has(name) and not before.is_redeclared
+      keeps_write = before.expected.writes.has(name) and (is_partial or reused.has(name))
       after.expected.reads.has(name)
           == (is_read or (is_partial and before.expected.reads.has(name)))
-        and after.expected.writes.has(name)
-          == (run.writes.has(name) or (is_partial and before.expected.writes.has(name)))
+        and after.expected.writes.has(name) == (run.writes.has(name) or keeps_write)
         and after.expected.removes.has(name)
           == if has_finished and not before.is_redeclared {
             run.writes.get(name) is some(value) and version_of(value) is none
@@ -158,12 +173,13 @@ pub spec fn ends_run_of(
   after: [Block],
   key: BlockKey,
   run: Run,
+  reused: Set<Text>,
   has_finished: Bool,
 ) -> Bool {
   after.size == before.size and every at, block in before {
     after[at].key == block.key
       and if block.key == key {
-        ends_run(block, after[at], run, has_finished)
+        ends_run(block, after[at], run, reused, has_finished)
       } else {
         identical(after[at], block)
       }

@@ -6,7 +6,7 @@ fn sample() -> Snapshot {
   run.add_read("y", :unset)
   run.writes["x"] = memory.write("x", 1, block.key)
   run.writes["z"] = memory.write("z", none, block.key)
-  block.end_run(run, has_finished: true)
+  block.end_run(run, reused: Set(), has_finished: true)
   blocks: Map<Text, SavedBlock> = Map.of_pairs([("a", SavedBlock { block, stamp: "1" })])
   Snapshot { blocks, next_serial: 1, memory }
 }

@@ -66,8 +66,9 @@ Refusal is Shown {
   }
 }
 
-// This is kept apart from its block, which may be deleted while it runs.
-type ActiveRun { key: BlockKey, started_at: Size, run: Run = Run {} }
+// This is kept apart from its block, which may be deleted while it runs. `reused` has each variable
+// in which it has found a value from an earlier run of that block.
+type ActiveRun { key: BlockKey, started_at: Size, run: Run = Run {}, reused: Set<Text> = Set() }
 
 // Returns the block's position, unless it has been deleted. This is needed for each write, so it
 // only searches if the block is no longer where it started.
@@ -94,6 +95,9 @@ pub type Worksheet {
   }
   claim if @active is some(active) {
     active.key.serial < @next_serial and meaning.is_run_by(active.run, active.key)
+  }
+  claim if @active is some(active) {
+    recording.lists_reused(active.reused, active.run, active.key)
   }
 
   // Just one block is running, and it already counts as a writer of all that it has written.
@@ -257,6 +261,7 @@ pub fn Worksheet.start_run(edit self, id: Str) fails Refusal {
         and @active is some(active)
         and active.key == block.key
         and recording.is_blank(active.run)
+        and active.reused.is_empty()
     }
   }
 
@@ -279,10 +284,16 @@ pub fn Worksheet.record_read(edit self, name: Str, version: Version?) fails Refu
       and @active is some(after)
       and after.key == before.key
       and recording.adds_read(before.run, after.run, name, value)
+      and every other: Text {
+        is_reused = meaning.is_value_from(value, before.key) and not before.run.writes.has(name)
+        after.reused.has(other) == (before.reused.has(other) or (other == name and is_reused))
+      }
   }
 
   edit active = @active else fail :nothing_running
-  active.run.add_read(name, @memory.observe(name, version))
+  value = @memory.observe(name, version)
+  if value.is_from(active.key) and not active.run.writes.has(name) { active.reused.add(name) }
+  active.run.add_read(name, value)
 }
 
 // Reports that the running block wrote a variable. The version is none if it removed it.
@@ -294,6 +305,7 @@ pub fn Worksheet.record_write(edit self, name: Str, version: Version?) fails Ref
     recording.sets(old @memory, @memory, name, value)
       and @active is some(after)
       and after.key == before.key
+      and identical(after.reused, before.reused)
       and recording.adds_write(before.run, after.run, name, value)
   }
 
@@ -632,7 +644,7 @@ fn Worksheet.snapshot(self, stamps: [BlockStamp]) -> Snapshot {
 fn Worksheet.end_any_run(edit self, has_finished: Bool) {
   active = @active.take() else return
   at = active.position_in(@blocks) else return
-  @blocks[at].end_run(active.run, has_finished)
+  @blocks[at].end_run(active.run, active.reused, has_finished)
 }
 
 fn Worksheet.position_of(self, id: Str) -> Size fails Refusal {
@@ -660,7 +672,9 @@ spec fn Worksheet.has_inserted(self, before: Worksheet, id: Text, position: Int)
 spec fn Worksheet.has_ended_run(self, before: Worksheet, has_finished: Bool) -> Bool {
   @active is none
     and if before.active is some(active) {
-      recording.ends_run_of(before.blocks, @blocks, active.key, active.run, has_finished)
+      recording.ends_run_of(
+        before.blocks, @blocks, active.key, active.run, active.reused, has_finished,
+      )
     } else {
       identical(@blocks, before.blocks)
     }
