@@ -36,14 +36,19 @@ test "a change in place reaches the reader of a name that a lower block reuses o
 }
 
 test "a read of a list's earlier name has the plan restore that name before the change" {
+  (reuse, found, problem) = each(
+    ("> rows3", "rows3", "came from other, which is farther down"),
+    ("rows2 > rows-", "rows-", "should have come from pick"),
+  )
+
   var sheet = sheet_of("load pick chart other")
   run(edit sheet, "load", "> data1")
   run(edit sheet, "pick", "data1 > rows2")
   run(edit sheet, "chart", "rows2")
-  run(edit sheet, "other", "> rows3")
+  run(edit sheet, "other", reuse)
   sheet.insert("sort", 2)
-  run(edit sheet, "sort", "data1 rows3 > data4")
-  expect stale_blocks(sheet) == ["sort: rows came from other, which is farther down"]
+  run(edit sheet, "sort", "data1 {found} > data4")
+  expect stale_blocks(sheet) == ["sort: rows {problem}"]
   expect described(sheet.plan()) == "run load, run pick, run sort, run chart, run other"
 }
 
