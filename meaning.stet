@@ -38,8 +38,23 @@ pub spec fn is_current(blocks: [Block], at: Int) -> Bool {
 pub spec fn is_valid(blocks: [Block], name: Text, value: Value, at: Int) -> Bool {
   decreases (max(at, 0), 0)
 
-  writer = nearest_writer(blocks, name, at) else return value is :unset
-  blocks[writer].last_run.writes.get(name) == value and is_current(blocks, writer)
+  writer = nearest_writer(blocks, name, at) else return is_undefined(value)
+  leaves(blocks[writer].last_run, name, value) and is_current(blocks, writer)
+}
+
+// This is the value that the run last gave the variable, or it's undefined and the run removed it.
+pub spec fn leaves(run: Run, name: Text, value: Value) -> Bool {
+  run.writes.get(name) is some(latest) and are_alike(latest, value)
+}
+
+pub spec fn are_alike(value: Value, other: Value) -> Bool {
+  if is_undefined(value) { is_undefined(other) } else { value == other }
+}
+
+// It never matters what left a variable undefined. A read is only on record as `:outside(none)` if
+// the run had also read or written a value, so that doesn't count.
+pub spec fn is_undefined(value: Value) -> Bool {
+  value is :unset or (value is :written(write) and write.version is none)
 }
 
 // The ids of the blocks above `end` that aren't current, from the top down.

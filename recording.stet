@@ -93,8 +93,9 @@ pub spec fn declares(
 // A run depends on all that it reads, other than its own latest write. If it has already written
 // the variable or read another value of it, no block gets the credit.
 pub spec fn adds_read(before: Run, after: Run, name: Text, value: Value) -> Bool {
-  if before.writes.get(name) == value { return identical(after, before) }
-  is_consistent = not before.writes.has(name) and (before.reads.get(name) else value) == value
+  if meaning.leaves(before, name, value) { return identical(after, before) }
+  is_consistent =
+    not before.writes.has(name) and meaning.are_alike(before.reads.get(name) else value, value)
   input: Value = if is_consistent { value } else { :outside(version_of(value)) }
   identical(after.writes, before.writes) and every other: Text {
     is_newly_undefined = other == name and version_of(value) is none

@@ -12,6 +12,11 @@ const console = -1
 
 pub fn Stamp.is_from_console(self) -> Bool { @author == console }
 
+// It doesn't matter what left a variable undefined.
+pub fn are_alike(stamp: Stamp?, other: Stamp?) -> Bool {
+  stamp == other or (stamp?.version is none and other?.version is none)
+}
+
 // A read of anything but the run's own latest write.
 pub data Input { name: Text, stamp: Stamp?, missed_own_write: Bool }
 
@@ -334,7 +339,7 @@ fn Notebook.end(edit self, job: Job, has_finished: Bool, failed_on: Text? = none
 fn Notebook.load(edit self, name: Str, edit job: Job) -> Int? {
   stamp = @stamps.get(name)
   own = job.wrote.get(name)
-  if own is none or own != stamp {
+  if own is none or not are_alike(own, stamp) {
     job.saw.push(Input { name, stamp, missed_own_write: own is not none })
   }
 
@@ -376,8 +381,11 @@ pub fn Notebook.wrong_inputs(self, at: Int) -> Set<Text> {
 }
 
 pub fn Notebook.is_valid(self, name: Str, stamp: Stamp?, at: Int) -> Bool {
-  writer = @cells[..at].find_last_where(cell => cell.may_write.has(name)) else return stamp is none
-  stamp is not none and @cells[writer].wrote.get(name) == stamp and @is_current(writer)
+  writer = @cells[..at].find_last_where(cell => cell.may_write.has(name))
+    else return stamp?.version is none
+  @cells[writer].wrote.get(name) is some(latest)
+    and are_alike(latest, stamp)
+    and @is_current(writer)
 }
 
 // The warnings that a plan with these steps should have.

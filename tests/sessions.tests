@@ -2,7 +2,7 @@
 
 import random
 import worksheets { Plan, StaleValue, Step, Worksheet }
-import ./notebook { Notebook, Options, Stamp, messy_notebook }
+import ./notebook { Notebook, Options, Stamp, are_alike, messy_notebook }
 import ./programs { names }
 
 // In a predictable session, the package is told just what each block will read and write. In a
@@ -57,8 +57,14 @@ test "stale blocks and variables are just those that the spec's definition gives
 fn is_true(notebook: Notebook, stale: StaleValue, stamp: Stamp?, at: Int) -> Bool {
   cells = notebook.cells
   writer = cells[..at].find_last_where(cell => cell.may_write.has(stale.name))
+  if stamp?.version is none {
+    nearest = cells[writer else return false]
+    has_removed = nearest.wrote.get(stale.name) is some(latest) and latest.version is none
+    return stale.problem
+      == if has_removed { :stale_writer(nearest.id) } else { :missed_writer(nearest.id) }
+  }
+
   origin = cells.find_where(cell => cell.number == stamp?.author) else return match stale.problem {
-    :missed_writer(id) => stamp is none and writer == notebook.position_of(id)
     :from_deleted(_) => stamp is some(known) and not known.is_from_console()
     :from_outside => stamp is some(known) and known.is_from_console()
     else => false
@@ -91,7 +97,9 @@ test "each reason that's given for a stale value is true" {
         for reason in block.reasons {
           :bad_read(stale) = reason else continue
           inputs = notebook.cells[at].saw.filter(input => input.name == stale.name)
-          if inputs.any(input => input.missed_own_write or input.stamp != inputs[0].stamp) {
+          if inputs.any(
+            input => input.missed_own_write or not are_alike(input.stamp, inputs[0].stamp)
+          ) {
             expect stale.problem is :from_outside
           } else {
             expect is_true(notebook, stale, inputs[0].stamp, at)
