@@ -5,7 +5,7 @@
 - Do earlier versions have to tell today's saves from damage? Saves are still in format 1, and an earlier version calls one damaged if it has a block that's a writer only by that rule.
 
 ## Rules that must always hold
-1. A block is shown as current only if I haven't edited it since it ran, and everything it read came from the nearest block above that writes it, which is current too.
+1. A block is shown as current only if I haven't edited it since it ran, and everything it read came from the nearest block above that writes it, which is current too. If it found a variable undefined, that block left it removed, or there's no such block.
 2. A value from a block that I deleted never counts as valid, even if a new block gets the same id.
 3. A plan never runs a block on an overwritten input: it restores the input first.
 4. Once I've followed the whole worksheet's plan, my outputs and variables are those of a fresh run from top to bottom.
@@ -23,6 +23,7 @@
 16. Asking for a plan changes no other answer.
 17. A selection doesn't rerun a stale writer whose value is still in memory. The selected block runs on that value, with no warning, and is shown as stale afterward.
 18. If my host reports just as README.md says, catching up gives a fresh run's outputs, even with shared lists, removals and blocks that only load what's missing.
+19. Whether a block was right to find a variable undefined never depends on what left it undefined.
 
 Rules 3 to 5, 7 and 8 are about what each block is expected to read, write and remove. That's what it last did or what was declared, as README.md says, and nothing for a new block with no declaration. So a block below a stale one can be current until a run shows a new write, and the plan for one block doesn't run every stale block above it.
 
@@ -45,8 +46,7 @@ A plan for selected blocks isn't a catch-up, so rule 4 isn't about it. Rules 3, 
 - If a block is edited and then declared while it runs, that run's reads and removals don't count toward what it's expected to do, however the run ends, and even if it's edited again.
 - A value that no reported run wrote is never valid, and a plan removes or replaces it. So a host treats injected parameters as a block at the top, and built-in names as README.md says.
 - A read of a version that the variable wasn't known to hold is accepted, as a value from outside.
-- A run may read back its own write. If something else changed or removed that variable in between, the read is of a value from outside.
-- Finding a variable undefined is a read, which goes stale once a block above writes that variable.
+- A run may read back its own write. If something else changed or removed that value in between, the read is of a value from outside. So it is if two of its reads disagree, even if one found the variable undefined.
 - A block may be deleted while it runs. The rest of its reports are accepted, and its writes are a deleted block's.
 - A restart leaves outputs current, and fails a run in progress. A version from before it never matches one from after it.
 - A block that's left out of one reopening is deleted for good. If its id is listed when that worksheet is saved and reopened, it's a new block.

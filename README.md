@@ -66,6 +66,8 @@ An unknown or duplicate id, a bad position, or a report that doesn't fit the run
 
 A block counts as a writer of what it's [expected](#following-a-plan) to write. A stale block may write something new when it next runs, so a current block below it can still differ from a fresh run's, and `plan_for` won't see that. `plan` will, once that block has run.
 
+It never matters what left a variable undefined: any block, even a deleted one, a plan, a console or a restart. Finding it undefined is right if no block above writes it, or if its nearest writer is current and left it removed. Otherwise the reason names that writer: "came from train, which is stale" if its last run left it removed, and else "should have come from train".
+
 Each takes time roughly in proportion to the worksheet's reads and writes. With 10,000 blocks and 70,000 of those, a plan takes about 0.1 s, even with every block selected. Planning again after each step adds up, to about 1 s for a rerun of 1,000 blocks and 8 s for 3,000.
 
 ## Following a plan

@@ -25,12 +25,18 @@ pub data Run {
 
 pub fn Run.add_read(edit self, name: Str, value: Value) {
   // Reading back its own write doesn't make a run depend on anything.
-  if @writes.get(name) == value { return }
+  if @leaves(name, value) { return }
   if value.version() is none { @found_undefined.add(name) }
 
   // If this isn't what the run last wrote or read, the variable was changed from outside meanwhile.
-  has_changed = @writes.has(name) or (@reads.get(name) is some(earlier) and earlier != value)
+  has_changed =
+    @writes.has(name) or (@reads.get(name) is some(earlier) and not earlier.matches(value))
   @reads[name] = if has_changed { :outside(value.version()) } else { value }
+}
+
+// Whether the run's latest write of the variable left it with this value.
+pub fn Run.leaves(self, name: Str, value: Value) -> Bool {
+  @writes.get(name) is some(latest) and latest.matches(value)
 }
 
 fn Run.removed_names(self) -> Set<Text> {

@@ -26,6 +26,14 @@ pub fn Value.version(self) -> Version? {
   }
 }
 
+// `:outside(none)` isn't just undefined, since it marks a run that also read or wrote a value.
+pub fn Value.is_undefined(self) -> Bool { @version() is none and self is not :outside(_) }
+
+// Whether these are the same to a reader, to whom it never matters what left a variable undefined.
+pub fn Value.matches(self, other: Value) -> Bool {
+  self == other or (@is_undefined() and other.is_undefined())
+}
+
 // Whether the variable is defined, and this block gave it the value.
 pub fn Value.is_from(self, key: BlockKey) -> Bool {
   self is :written(write) and write.by == key and write.version is not none

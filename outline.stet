@@ -98,12 +98,12 @@ pub fn Outline.with_ancestors(self, target: Size) -> List<Bool> {
 }
 
 // Whether the value is the one that this writer last gave the variable. With no writer, the
-// variable should be unset.
+// variable should be undefined.
 pub fn Outline.is_latest_from(self, writer: Size?, name: Str, value: Value) -> Bool {
   proved require if writer is some(position) { position < @blocks.size }
 
-  at = writer else return value is :unset
-  @blocks[at].last_run.writes.get(name) == value
+  at = writer else return value.is_undefined()
+  @blocks[at].last_run.leaves(name, value)
 }
 
 // Whether a plan can use this value without rerunning this writer, which may be stale.

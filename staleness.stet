@@ -141,15 +141,14 @@ fn Review.problem(self, name: Str, value: Value, at: Size) -> Problem? {
 
   if @outline.is_valid(name, value, at, @current) { return none }
   writer = @outline.writer_above(name, at)
-  author = match value {
-    :written(write) => write.by
-    :outside(_) => return :from_outside
-    :unset => {
-      missed = writer else panic("a variable with no writer is right to be unset")
-      return :missed_writer(@id_at(missed))
-    }
+  if value.is_undefined() {
+    nearest = writer else panic("a variable with no writer is right to be undefined")
+    id = @id_at(nearest)
+    return if @outline.has_removed(nearest, name) { :stale_writer(id) } else { :missed_writer(id) }
   }
 
+  :written(write) = value else return :from_outside
+  author = write.by
   origin = @positions.get(author) else return :from_deleted(author.id)
   if origin > at { return :from_below(author.id) }
   if origin == at { return :from_itself }

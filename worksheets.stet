@@ -420,9 +420,7 @@ pub fn Worksheet.stale_variables(self) -> List<StaleValue> {
 
   // A value that a deleted block left is always listed.
   claim every name, value in @memory.values {
-    if @is_from_deleted(value) and value.version() is not none {
-      result.any(stale => stale.name == name)
-    }
+    if @is_from_deleted(value) { result.any(stale => stale.name == name) }
   }
 
   staleness.stale_variables(@blocks, @memory)
@@ -685,7 +683,7 @@ spec fn Worksheet.has_deleted(self, key: BlockKey) -> Bool {
 }
 
 spec fn Worksheet.is_from_deleted(self, value: Value) -> Bool {
-  value is :written(write) and @has_deleted(write.by)
+  value is :written(write) and write.version is not none and @has_deleted(write.by)
 }
 
 spec fn Worksheet.can_do_without(self, key: BlockKey, name: Text) -> Bool {

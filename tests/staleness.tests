@@ -69,7 +69,7 @@ test "removing a variable is a write" {
   run(edit sheet, "c", "x-")
   expect blocks(sheet) == []
   sheet.delete("b")
-  expect blocks(sheet) == ["c: x came from the deleted block b"]
+  expect blocks(sheet) == ["c: x should have come from a"]
   expect variables(sheet) == []
 }
 
