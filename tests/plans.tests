@@ -95,7 +95,7 @@ test "a variable that its last writer removed is a leftover if it comes back" {
   expect steps(sheet.plan()) == "remove t"
   sheet.record_outside_write("t", none)
   sheet.mark_edited("a")
-  expect steps(sheet.plan()) == "run a, remove t"
+  expect steps(sheet.plan()) == "run a"
   sheet.mark_edited("b")
   expect steps(sheet.plan()) == "run a, run b, run c"
 }

@@ -87,3 +87,68 @@ test "a run that read a deleted block's value is stale, even if it found it unde
   run(edit sheet, "use", "df1 df- df-")
   expect stale_blocks(sheet) == ["use: df came from outside the worksheet"]
 }
+
+test "a plan doesn't remove a variable that a lower or deleted block has removed" {
+  var sheet = run_twice()
+  if each(false, true) { sheet.delete("scratch") }
+  expect described(sheet.plan_selected(["train"])) == "run train"
+  sheet.mark_edited("train")
+  expect described(sheet.plan()) == "run train, run chart"
+}
+
+test "a block isn't rerun to remove a variable that a plan has removed" {
+  var sheet = reported()
+  run(edit sheet, "load", "> df1")
+  expect described(sheet.plan()) == "remove df"
+  expect described(sheet.plan_selected(["report"])) == "run train, run report"
+  sheet.record_outside_write("df", none)
+  expect described(sheet.plan_selected(["report"])) == "run report"
+  run(edit sheet, "report", "df- model2")
+  expect stale_blocks(sheet) == [] and described(sheet.plan()) == ""
+  sheet.mark_edited("train")
+  expect stale_blocks(sheet) == [
+    "train: it was edited",
+    "report: df came from train, which is stale; model came from train, which is stale",
+  ]
+}
+
+test "it is rerun if the plan itself defines the variable" {
+  expect described(reported().plan_selected(["load", "report"]))
+    == "run load, run train, run report"
+}
+
+// Blocks a and c each remove t, which top, b and d find undefined. The console has since set it.
+fn removed_twice() -> Worksheet {
+  var sheet = sheet_of("top make a b c d")
+  run(edit sheet, "top", "t-")
+  run(edit sheet, "make", "> t1")
+  for (remover, reader) in [("a", "b"), ("c", "d")] {
+    run(edit sheet, remover, "> t-")
+    run(edit sheet, reader, "t-")
+  }
+
+  sheet.record_outside_write("t", 2)
+  sheet
+}
+
+test "a block isn't rerun to remove what an earlier step will have removed" {
+  sheet = removed_twice()
+  expect described(sheet.plan_selected(["d"])) == "run c, run d"
+  expect described(sheet.plan_selected(["a", "d"])) == "run a, run d"
+  expect described(sheet.plan_selected(["b", "d"])) == "run a, run b, run d"
+  expect described(sheet.plan_selected(["top", "d"])) == "remove t, run top, run d"
+  expect described(sheet.plan_selected(["make", "a", "d"])) == "run make, run a, run d"
+  expect described(sheet.plan_selected(["top", "make", "d"]))
+    == "remove t, run top, run make, run c, run d"
+}
+
+test "a leftover is only removed at the end if it will be defined then" {
+  var sheet = removed_twice()
+  if each(false, true) { sheet.record_outside_write("t", none) }
+  sheet.mark_edited("make")
+  expect described(sheet.plan()) == "run make, remove t"
+  sheet.mark_edited("a")
+  expect described(sheet.plan()) == "run make, run a, run b"
+  sheet.declare("a", [], ["t"])
+  expect described(sheet.plan()) == "run make, run a, run b, remove t"
+}
