@@ -63,6 +63,7 @@ pub data Options {
   declares: Bool,
   declares_some: Bool = false,  // Even without `declares`, about half of all code is declared.
   can_fail: Bool,
+  is_tidy: Bool,   // Code often removes variables.
   overlaps: Bool,  // The user carries on while a cell runs.
 }
 
@@ -214,7 +215,7 @@ pub fn Notebook.rewrite(edit self, at: Int, code: Code) {
 }
 
 pub fn Notebook.new_code(self, edit rng: random.Rng) -> Code {
-  random_code(edit rng, @options.has_branches, @options.can_fail)
+  random_code(edit rng, @options.has_branches, @options.can_fail, @options.is_tidy)
 }
 
 fn Notebook.insert(edit self, id: Str, at: Int, code: Code) {

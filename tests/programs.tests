@@ -35,14 +35,19 @@ pub fn Code.outputs(self) -> List<Text> {
 fn Statement.changes_it(self) -> Bool { @action is :save | :remove }
 
 // Code has a second, thinner round of statements, so that it may read or write a name again.
-pub fn random_code(edit rng: random.Rng, has_branches: Bool, can_fail: Bool) -> Code {
+pub fn random_code(
+  edit rng: random.Rng,
+  has_branches: Bool,
+  can_fail: Bool,
+  is_tidy: Bool,
+) -> Code {
   branch_percent = if has_branches { 20 } else { 0 }
   rounds: List<(Action, Bool, Int)> = [
     (:load, false, 25),
     (:load, true, branch_percent),
     (:save, false, 30),
     (:save, true, branch_percent),
-    (:remove, false, 4),
+    (:remove, false, if is_tidy { 35 } else { 4 }),
     (:load, false, 15),
     (:save, false, 5),
   ]

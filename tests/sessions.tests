@@ -7,13 +7,15 @@ import ./programs { names }
 
 // In a predictable session, the package is told just what each block will read and write. In a
 // strict one, code may fail on an undefined variable. In a hectic one, the user also edits, moves,
-// deletes and uses the console while a cell runs.
-table Kind          | is_predictable: Bool | is_strict: Bool | overlaps: Bool {
-  predictable       | true                 | false           | false
-  surprising        | false                | false           | false
-  strict            | true                 | true            | false
-  strict_surprising | false                | true            | false
-  hectic            | false                | true            | true
+// deletes and uses the console while a cell runs. In a tidy one, code often removes variables.
+table Kind          | is_predictable: Bool | is_strict: Bool | overlaps: Bool | is_tidy: Bool {
+  predictable       | true                 | false           | false          | false
+  tidy              | true                 | false           | false          | true
+  surprising        | false                | false           | false          | false
+  strict            | true                 | true            | false          | false
+  strict_surprising | false                | true            | false          | false
+  hectic            | false                | true            | true           | false
+  tidy_hectic       | false                | true            | true           | true
 }
 
 fn each_session(kind: Kind, check: fn(edit Notebook, edit random.Rng)) {
@@ -24,6 +26,7 @@ fn each_session(kind: Kind, check: fn(edit Notebook, edit random.Rng)) {
       has_branches: not kind.is_predictable,
       declares: kind.is_predictable or seed % 3 == 0,
       can_fail: kind.is_strict,
+      is_tidy: kind.is_tidy,
       overlaps: kind.overlaps,
     }
 
@@ -85,7 +88,7 @@ fn is_true(notebook: Notebook, stale: StaleValue, stamp: Stamp?, at: Int) -> Boo
 }
 
 test "each reason that's given for a stale value is true" {
-  each_session(:hectic, (edit notebook, edit rng) => {
+  each_session(each(Kind.hectic, :tidy_hectic), (edit notebook, edit rng) => {
     for _ in 0..20 {
       notebook.act(edit rng)
       for stale in notebook.sheet.stale_variables() {
@@ -111,7 +114,7 @@ test "each reason that's given for a stale value is true" {
 }
 
 test "a stale block's reasons name each input that it got wrong once, and no other" {
-  each_session(:hectic, (edit notebook, edit rng) => {
+  each_session(each(Kind.hectic, :tidy_hectic), (edit notebook, edit rng) => {
     for _ in 0..20 {
       notebook.act(edit rng)
       for block in notebook.sheet.stale_blocks() {
@@ -146,7 +149,7 @@ fn expect_restored(notebook: Notebook) {
 }
 
 test "a whole plan runs each block on the right inputs, and ends as a fresh run does" {
-  each_session(:predictable, (edit notebook, edit _rng) => {
+  each_session(each(Kind.predictable, :tidy), (edit notebook, edit _rng) => {
     for step in notebook.sheet.plan().steps {
       notebook.take_step(step)
       if step is :run(id) { expect notebook.sheet.is_current(id) }
@@ -175,7 +178,7 @@ fn stands_in_for(notebook: Notebook, step: Step, dropped: [Step]) -> Bool {
 }
 
 test "planning again after a step never adds work, unless a block does something unexpected" {
-  each_session(:predictable, (edit notebook, edit _rng) => {
+  each_session(each(Kind.predictable, :tidy), (edit notebook, edit _rng) => {
     var steps = notebook.sheet.plan().steps
     while steps.first() is some(step) {
       notebook.take_step(step)
@@ -238,7 +241,7 @@ test "following the plans gets as far as a fresh run does, and fails just where 
 }
 
 test "a plan for one block runs each block on the right inputs, and gives it its fresh output" {
-  each_session(:predictable, (edit notebook, edit _rng) => {
+  each_session(each(Kind.predictable, :tidy), (edit notebook, edit _rng) => {
     fresh = notebook.fresh_run()
     for at, cell in notebook.cells {
       var trial = copy notebook
@@ -365,7 +368,7 @@ fn was_only_declared(notebook: Notebook, trial: Notebook, name: Str) -> Bool {
 
 // This goes by what the kernel holds when the block's turn comes, and not by who writes what.
 test "following a plan leaves a block without an input it needs just when the plan said so" {
-  each_session(:predictable, (edit notebook, edit _rng) => {
+  each_session(each(Kind.predictable, :tidy), (edit notebook, edit _rng) => {
     for plan in all_plans(notebook) {
       var trial = copy notebook
       for step in plan.steps {
@@ -399,6 +402,21 @@ test "a block that fails for want of an input was warned of, and still is afterw
         expect warns_of(plan, id, name) == (is_due and not was_only_declared(notebook, trial, name))
         expect warns_of(trial.sheet.plan(), id, name) == is_due
         break
+      }
+    }
+  })
+}
+
+test "a plan only removes a variable that will be defined" {
+  each_session(:tidy, (edit notebook, edit _rng) => {
+    for plan in all_plans(notebook) {
+      var trial = copy notebook
+      for step in plan.steps {
+        if step is :remove(name) {
+          expect trial.values.has(name) or was_only_declared(notebook, trial, name)
+        }
+
+        trial.take_step(step)
       }
     }
   })
@@ -444,7 +462,7 @@ fn skips_a_step(notebook: Notebook, chosen: Int, plan: Plan) -> Bool {
 
 // A plan has to allow for every rerun writing new versions, so the trials' reruns all do.
 test "any choice of reruns that would work includes all of the plan's" {
-  each_session(:predictable, (edit notebook, edit _rng) => {
+  each_session(each(Kind.predictable, :tidy), (edit notebook, edit _rng) => {
     if notebook.options.hashes_values { return }
     plan = notebook.sheet.plan()
     block_plans = notebook.cells.map(cell => notebook.sheet.plan_for(cell.id))
@@ -474,14 +492,15 @@ test "a plan for a selection runs each selected block, and its blocks once each 
 }
 
 // Whether the kernel has each of the cell's inputs from the nearest writer above, stale or not, and
-// has it undefined just if that writer is expected to remove it.
+// has it undefined just if there's no such writer or it's expected to remove it.
 fn has_its_inputs(notebook: Notebook, at: Int) -> Bool {
   notebook.cells[at].may_read.all(name => {
-    stamp = notebook.stamps.get(name)
-    writer =
-      notebook.cells[..at].last_where(cell => cell.may_write.has(name)) else return stamp is none
-
-    stamp?.author == writer.number and notebook.values.has(name) != writer.will_remove.has(name)
+    writer = notebook.cells[..at].last_where(cell => cell.may_write.has(name))
+    if writer is some(nearest) and not nearest.will_remove.has(name) {
+      notebook.values.has(name) and notebook.stamps[name].author == nearest.number
+    } else {
+      not notebook.values.has(name)
+    }
   })
 }
 
@@ -497,7 +516,7 @@ fn goes_well(notebook: Notebook, steps: [Step]) -> Bool {
 }
 
 test "a plan for a selection gives each block its inputs, and adds no step that it could skip" {
-  each_session(:predictable, (edit notebook, edit rng) => {
+  each_session(each(Kind.predictable, :tidy), (edit notebook, edit rng) => {
     for _ in 0..5 {
       notebook.act(edit rng)
       selected = random_selection(notebook, edit rng)
@@ -515,7 +534,7 @@ test "a plan for a selection gives each block its inputs, and adds no step that 
 }
 
 test "running selected blocks of a worksheet that's all current gives them their fresh outputs" {
-  each_session(:predictable, (edit notebook, edit rng) => {
+  each_session(each(Kind.predictable, :tidy), (edit notebook, edit rng) => {
     for step in notebook.sheet.plan().steps { notebook.take_step(step) }
     for step in notebook.sheet.plan_selected(random_selection(notebook, edit rng)).steps {
       notebook.take_step(step)
@@ -543,7 +562,7 @@ fn run_selected(edit notebook: Notebook, take left: List<Text>) -> List<Step> {
 }
 
 test "planning again for the rest of a selection takes just the first plan's steps" {
-  each_session(:predictable, (edit notebook, edit rng) => {
+  each_session(each(Kind.predictable, :tidy), (edit notebook, edit rng) => {
     selected = random_selection(notebook, edit rng)
     steps = notebook.sheet.plan_selected(selected).steps
     expect run_selected(edit notebook, selected) == steps
