@@ -24,15 +24,17 @@
 17. A selection doesn't rerun a stale writer whose value is still in memory. The selected block runs on that value, with no warning, and is shown as stale afterward.
 18. If my host reports just as README.md says, catching up gives a fresh run's outputs, even with shared lists, removals and blocks that only load what's missing.
 19. Whether a block was right to find a variable undefined never depends on what left it undefined.
+20. A plan adds no step to make undefined what will already be so.
 
-Rules 3 to 5, 7 and 8 are about what each block is expected to read, write and remove. That's what it last did or what was declared, as README.md says, and nothing for a new block with no declaration. So a block below a stale one can be current until a run shows a new write, and the plan for one block doesn't run every stale block above it.
+Rules 3 to 5, 7, 8 and 20 are about what each block is expected to read, write and remove. That's what it last did or what was declared, as README.md says, and nothing for a new block with no declaration. So a block below a stale one can be current until a run shows a new write, and the plan for one block doesn't run every stale block above it.
 
-A plan for selected blocks isn't a catch-up, so rule 4 isn't about it. Rules 3, 5, 7 and 8 are.
+A plan for selected blocks isn't a catch-up, so rule 4 isn't about it. Rules 3, 5, 7, 8 and 20 are.
 
 ## Other rules
 - A rerun keeps its readers current only if it reports the same version.
 - If no block above is expected to write a block's input, a plan removes that variable and runs the block, as a fresh run from the top would. It warns of that as README.md says.
 - If a variable's last writer removed it, and it's defined again, it's a leftover. A plan removes it, and doesn't rerun that block for it.
+- A plan that makes blocks current allows for a rerun defining a variable that it used to remove, so it lists that variable's readers too. They drop out of the next plan if it was removed again.
 - A leftover, such as a variable from the console, is removed by a step, with no warning. A plan for one block or for selected blocks only removes one that a block in it would read.
 - A plan for selected blocks adds another block only to restore an input: one that's been overwritten or lost, that the plan itself would overwrite, or that its nearest writer has yet to write.
 - For that plan, a value from the nearest writer needs no restoring even if that block was edited, has failed or is running. The exception is a variable that it left undefined though it's expected to define it, or the reverse, since the warnings go by what's expected.

@@ -71,7 +71,9 @@ It never matters what left a variable undefined: any block, even a deleted one, 
 Each takes time roughly in proportion to the worksheet's reads and writes. With 10,000 blocks and 70,000 of those, a plan takes about 0.1 s, even with every block selected. Planning again after each step adds up, to about 1 s for a rerun of 1,000 blocks and 8 s for 3,000.
 
 ## Following a plan
-A step is `:run(id)` or `:remove(name)`. A variable is removed if it's left over, or if a block would read it though nothing above writes it. A removal can't be undone, so first show the user the plan's removals and its [warnings](#warnings). A leftover, such as a variable from the console, is removed with no warning.
+A step is `:run(id)` or `:remove(name)`. A variable is removed if it's left over, or if a block would read it though it should find it undefined. A removal can't be undone, so first show the user the plan's removals and its [warnings](#warnings). A leftover, such as a variable from the console, is removed with no warning.
+
+A plan adds no step to make undefined what will already be so, going by what its earlier steps are expected to remove. If a variable will still be defined for a block whose nearest writer removes it, the plan reruns that writer. But if restoring that writer's inputs would mean removing the variable anyway, the plan just removes it.
 
 A plan is a forecast. It expects each block to read and write what it did last time, or what you declared. So with `plan` or `plan_for`, **take the first step, report it, and plan again,** until the plan is empty or a block fails on the right inputs, as `catch_up` does in demo/host.stet. If a block reads something unexpected and gets the wrong value, `stale_blocks` gives a `:bad_read` among its reasons, and the next plan restores that input. So go on in that case, even if the block failed. Let the user interrupt that loop, since it may never end if something else, such as a background thread, keeps changing a variable.
 
@@ -80,7 +82,7 @@ A block that only loads what's missing writes nothing on its second run. So if a
 ## Running selected blocks
 `plan_selected(ids)` is for "run selected blocks", or for running a block again though it's current, as when the file that it loads has changed. Its plan runs each of those blocks once, from top to bottom, and has the usual warnings. An id that's listed twice counts once, an empty list gives an empty plan, and the first id that isn't in the worksheet is refused with `:unknown_block`. Asking changes nothing, and is allowed during a run.
 
-It isn't a catch-up. Another block is only added to restore an input that's been overwritten or lost, or that hasn't been written yet. A variable is only removed if a block in the plan would read it though nothing above writes it. So a selected block may run on a stale block's value, and be stale afterward. So may the blocks that read what it writes.
+It isn't a catch-up. Another block is only added to restore an input that's been overwritten or lost, or that hasn't been written yet. A variable is only removed if a block in the plan should find it undefined. A stale writer isn't rerun while its value is still in memory, so a selected block may run on that value, and be stale afterward. So may the blocks that read what it writes.
 
 The same list would never give an empty plan, so **keep a list of the selected blocks that are still to run,** as `run_selected` does in demo/host.stet:
 1. Ask for that list's plan. If it's empty, you're done, which is just when the list is empty too.

@@ -1,9 +1,21 @@
-// Works out everything that follows from a list of rules, in time proportional to their number.
+// Works out everything that follows from a list of rules, in time roughly proportional to their
+// number.
 
-// If both `given` and `also` hold, then so does `then`.
-pub data Rule<Fact: Owned> { given: Fact, also: Fact, then: Fact }
+// If both `given` and `also` hold, then so does `then`, unless the exception holds.
+pub data Rule<Fact: Owned> { given: Fact, also: Fact, then: Fact, unless: Fact? = none }
 
-// Returns the smallest set of facts that has `start` and obeys every rule.
+// Whether the exception holds as well as the conclusion, as when it was found too late.
+pub fn Rule.is_overturned<Fact: Owned + Key>(self, known: Set<Fact>) -> Bool {
+  @is_excepted(known) and known.has(@then)
+}
+
+fn Rule.is_excepted<Fact: Owned + Key>(self, known: Set<Fact>) -> Bool {
+  @unless is some(exception) and known.has(exception)
+}
+
+// Returns a set of facts that has `start` and obeys every rule. Without exceptions, it's the
+// smallest. A fact is never taken back, so a rule with an exception waits until no other kind
+// applies, and then the earliest in the list goes first.
 pub fn consequences<Fact: Owned + Key + Copy>(start: Fact, rules: [Rule<Fact>]) -> Set<Fact> {
   claim result.has(start)
   claim every rule in rules { is_obeyed(rule, result) }
@@ -27,31 +39,48 @@ pub fn consequences<Fact: Owned + Key + Copy>(start: Fact, rules: [Rule<Fact>]) 
     if rule.also != rule.given { watchers.get_or_insert(rule.also, []).push(at) }
   }
 
-  var known = Set<Fact>(), pending = List<Fact>()
+  var known = Set<Fact>(), pending = List<Fact>(), doubtful = Heap<Size>()
   known.add(start)
   pending.push(start)
-  while pending.pop() is some(fact) {
-    invariant every rule in rules { is_obeyed(rule, known) or is_waiting(rule, pending) }
+  loop {
+    invariant every index, rule in rules {
+      is_obeyed(rule, known) or is_waiting(rule, pending) or doubtful.items().has(index)
+    }
+
+    fact = pending.pop() else {
+      rule = rules[doubtful.pop(is_earlier) else return known]
+      if not rule.is_excepted(known) and known.add(rule.then) { pending.push(rule.then) }
+      continue
+    }
 
     positions = watchers.get(fact) else continue
     for done, at in positions {
       invariant known.has(start)
       invariant every index, rule in rules {
-        is_obeyed(rule, known) or is_waiting(rule, pending) or positions[done..].has(index)
+        is_obeyed(rule, known)
+          or is_waiting(rule, pending)
+          or doubtful.items().has(index)
+          or positions[done..].has(index)
       }
 
       rule = rules[at]
-      if known.has(rule.given) and known.has(rule.also) and known.add(rule.then) {
+      if not (known.has(rule.given) and known.has(rule.also)) { continue }
+      if rule.unless is not none {
+        doubtful.push(at, is_earlier)
+      } else if known.add(rule.then) {
         pending.push(rule.then)
       }
     }
   }
-
-  known
 }
 
+fn is_earlier(position: Size, other: Size) -> Bool { position < other }
+
 pub spec fn is_obeyed<Fact: Owned + Key>(rule: Rule<Fact>, known: Set<Fact>) -> Bool {
-  known.has(rule.then) or not known.has(rule.given) or not known.has(rule.also)
+  known.has(rule.then)
+    or not known.has(rule.given)
+    or not known.has(rule.also)
+    or (rule.unless is some(exception) and known.has(exception))
 }
 
 pub spec fn is_implied<Fact: Owned + Key>(

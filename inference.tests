@@ -23,3 +23,15 @@ test "it agrees with applying every rule over and over" (triples: List<(Small, S
 
   expect consequences(0, rules) == known
 }
+
+test "a rule with an exception waits for the other kind, and for any earlier one" {
+  rules = [
+    Rule { given: 0, also: 0, then: 1, unless: 2 },
+    Rule { given: 2, also: 2, then: 3, unless: 4 },
+    Rule { given: 0, also: 0, then: 4, unless: 5 },
+    Rule { given: 0, also: 0, then: 2 },
+    Rule { given: 3, also: 3, then: 5 },
+  ]
+
+  expect consequences(0, rules) == Set.of([0, 2, 3, 5])
+}

@@ -47,6 +47,15 @@ pub fn Memory.new() -> Memory { Memory {} }
 
 pub fn Memory.get(self, name: Str) -> Value { @values.get(name) else :unset }
 
+pub fn Memory.defined_names(self) -> Set<Text> {
+  var names = Set<Text>()
+  for name, value in @values {
+    if not value.is_undefined() { names.add(name) }
+  }
+
+  names
+}
+
 // Returns the value that a read of this version found. If the variable was thought to hold another
 // version, then something changed it without a report, and no block gets the credit.
 pub fn Memory.observe(edit self, name: Str, version: Version?) -> Value {

@@ -106,20 +106,25 @@ pub fn Outline.is_latest_from(self, writer: Size?, name: Str, value: Value) -> B
   @blocks[at].last_run.leaves(name, value)
 }
 
-// Whether a plan can use this value without rerunning this writer, which may be stale.
-pub fn Outline.is_intact(self, writer: Size?, name: Str, value: Value) -> Bool {
+// Whether the readers of this writer are expected to find the variable undefined.
+pub fn Outline.leaves_undefined(self, writer: Size?, name: Str) -> Bool {
   proved require if writer is some(position) { position < @blocks.size }
 
-  at = writer else return value is :unset
-  block = @blocks[at]
+  at = writer else return true
+  @blocks[at].expected.removes.has(name)
+}
+
+// Whether a plan can use this value without rerunning this writer, which may be stale.
+pub fn Outline.is_intact(self, writer: Size, name: Str, value: Value) -> Bool {
+  proved require writer < @blocks.size
+
+  block = @blocks[writer]
   if block.has_run_as_written() and block.last_run.writes.get(name) is some(latest) {
     return latest == value
   }
 
-  // Its last run may not show all that it wrote, so any of its runs will do. But the warnings go by
-  // whether it's expected to remove the variable, so the value has to agree with that.
-  :written(write) = value else return false
-  write.by == block.key and (write.version is none) == block.expected.removes.has(name)
+  // Its last run may not show all that it wrote, so any of its runs will do.
+  value.is_from(block.key)
 }
 
 // Whether this writer's last run left the variable undefined by removing it.

@@ -2,9 +2,9 @@
 //
 // A plan runs blocks in their order, each at most once, so planning comes down to which of them
 // run. One rerun can call for others both below it and above it, so each such need is written as a
-// rule, and the plan is the least that obeys them all.
+// rule, and the plan has just the runs that those call for.
 
-part proofs/planning
+part removing, proofs/planning
 
 import ./blocks { Block }
 import ./inference { Rule, consequences }
@@ -42,7 +42,9 @@ pub data Plan { steps: List<Step> = [], missing: List<MissingInput> = [] }
 
 // `changes` says that the plan changes the variable at or above this writer. The top of the
 // worksheet counts as a writer too, with the position none, and "runs" by removing the variable.
-type Fact = always | runs(Size) | changes(Text, Size?)
+// `defined` says that the variable may be defined once the plan has passed this writer, and
+// `cleared` says that a step makes sure that it isn't.
+type Fact = always | runs(Size) | changes(Text, Size?) | defined(Text, Size?) | cleared(Text, Size?)
 
 pub fn plan_all(blocks: [Block], memory: Memory) -> Plan {
   proved require meaning.has_unique_ids(blocks)
@@ -83,12 +85,14 @@ pub fn plan_all(blocks: [Block], memory: Memory) -> Plan {
     rules.push(restoring_rule(outline, memory, :always, name, blocks.size))
   }
 
-  facts = consequences(Fact.always, rules)
-  proof obeying_is_enough(rules, blocks, memory, facts)
+  spec needs = rules
+  facts = facts_from(outline, memory, rules)
+  proof obeying_is_enough(needs, blocks, memory, facts)
 
   // Without this, the proof takes a far longer search.
-  proof wanted_blocks_keep_up(rules, blocks, facts, wanted)
-  var plan = plan_from(outline, memory, facts)
+  proof wanted_blocks_keep_up(needs, blocks, facts, wanted)
+  draft = plan_from(outline, memory, facts)
+  var plan = draft.plan
   proof supplied_inputs_are_restored(blocks, memory, plan.steps)
   prove every name: Text {
     if meaning.is_at_hand(blocks, memory, plan.steps, name, blocks.size) {
@@ -101,10 +105,10 @@ pub fn plan_all(blocks: [Block], memory: Memory) -> Plan {
   // Leftovers that weren't in any block's way go last.
   spec reruns = plan.steps
   planned = Set.of(plan.steps)
-  defined = defined_after(blocks, memory, planned)
-  proof the_rest_are_undefined(blocks, memory, reruns, planned, defined)
-  proof the_wanted_are_supplied(rules, blocks, memory, facts, reruns, names)
-  for name in defined {
+  candidates = defined_after(blocks, memory, planned)
+  proof the_rest_are_undefined(blocks, memory, reruns, planned, candidates)
+  proof the_wanted_are_supplied(needs, blocks, memory, facts, reruns, names)
+  for name in candidates {
     invariant every at in 0..blocks.size { meaning.is_settled(blocks, plan.steps, at) }
     invariant every id: Text { plan.steps.has(:run(id)) == reruns.has(:run(id)) }
     invariant if meaning.is_restored(blocks, memory) { plan.steps.is_empty() }
@@ -119,7 +123,7 @@ pub fn plan_all(blocks: [Block], memory: Memory) -> Plan {
 
     is_wanted = outline.writer_above(name, blocks.size) is some(last)
       and (planned.has(:run(blocks[last].key.id)) or not outline.has_removed(last, name))
-    if not is_wanted { plan.steps.push(:remove(name)) }
+    if draft.defined.has(name) and not is_wanted { plan.steps.push(:remove(name)) }
   }
 
   proof settled_is_enough(blocks, plan.steps, wanted, blocks.size)
@@ -138,7 +142,7 @@ fn defined_after(blocks: [Block], memory: Memory, steps: Set<Step>) -> Set<Text>
       names.has(other) == (not _rest.has(other) and may_be_defined(blocks, memory, steps, other, 0))
     }
 
-    if value.version() is not none and not steps.has(:remove(name)) { names.add(name) }
+    if not value.is_undefined() and not steps.has(:remove(name)) { names.add(name) }
   }
 
   for at, block in blocks {
@@ -167,14 +171,15 @@ pub fn plan_block(blocks: [Block], memory: Memory, target: Size) -> Plan {
   outline = Outline(blocks)
   wanted = outline.with_ancestors(target)
   rules = block_rules(outline, memory, outline.find_current(), wanted)
-  facts = consequences(Fact.always, rules)
-  proof obeying_is_enough(rules, blocks, memory, facts)
+  spec needs = rules
+  facts = facts_from(outline, memory, rules)
+  proof obeying_is_enough(needs, blocks, memory, facts)
 
   // Without this, the proof takes a far longer search.
-  proof wanted_blocks_keep_up(rules, blocks, facts, wanted)
-  proof runs_are_called_for(rules, blocks, facts, wanted)
+  proof wanted_blocks_keep_up(needs, blocks, facts, wanted)
+  proof runs_are_called_for(needs, blocks, facts, wanted)
   proof only_wanted_blocks_run(blocks, facts, wanted, 0)
-  plan = plan_from(outline, memory, facts)
+  plan = plan_from(outline, memory, facts).plan
   proof supplied_inputs_are_restored(blocks, memory, plan.steps)
   proof settled_is_enough(blocks, plan.steps, wanted, blocks.size)
   plan
@@ -213,10 +218,11 @@ pub fn plan_selected(blocks: [Block], memory: Memory, selected: Set<Text>) -> Pl
     if selected.has(block.key.id) { rules.push(implies(:always, :runs(at))) }
   }
 
-  facts = consequences(Fact.always, rules)
-  proof obeying_is_enough(rules, blocks, memory, facts)
-  proof runs_are_called_for(rules, blocks, facts, flags)
-  plan_from(outline, memory, facts)
+  spec needs = rules
+  facts = facts_from(outline, memory, rules)
+  proof obeying_is_enough(needs, blocks, memory, facts)
+  proof runs_are_called_for(needs, blocks, facts, flags)
+  plan_from(outline, memory, facts).plan
 }
 
 // Returns the rules for giving any block that runs its inputs, and for making the wanted blocks
@@ -315,54 +321,60 @@ fn rules_for(
 
 // If a variable is needed at this position, its writer has to run, unless that writer's value is in
 // memory now and the plan won't overwrite it on the way down. Whether a stale writer runs anyway is
-// up to the other rules.
+// up to the other rules. If it has to be undefined, any value that it has now will be lost.
 fn restoring_rule(outline: Outline, memory: Memory, need: Fact, name: Str, at: Size) -> Rule<Fact> {
   proved require at <= outline.blocks.size
 
-  writer = outline.writer_above(name, at)
-  restores: Fact = if writer is some(above) { :runs(above) } else { :changes(name, none) }
-  if outline.is_intact(writer, name, memory.get(name)) {
-    Rule { given: need, also: :changes(name, writer), then: restores }
+  writer = outline.writer_above(name, at) else return implies(need, :changes(name, none))
+  if outline.leaves_undefined(writer, name) {
+    implies(need, :changes(name, writer))
+  } else if outline.is_intact(writer, name, memory.get(name)) {
+    Rule { given: need, also: :changes(name, writer), then: :runs(writer) }
   } else {
-    implies(need, restores)
+    implies(need, :runs(writer))
   }
 }
 
 fn implies(given: Fact, then: Fact) -> Rule<Fact> { Rule { given, also: given, then } }
 
+// `defined` has the variables that will be defined after the plan.
+data Draft { plan: Plan, defined: Set<Text> }
+
 // A removal can't be undone, so each one comes as late as it can.
-fn plan_from(outline: Outline, memory: Memory, facts: Set<Fact>) -> Plan {
+fn plan_from(outline: Outline, memory: Memory, facts: Set<Fact>) -> Draft {
   spec blocks = outline.blocks
 
   proved require meaning.has_unique_ids(blocks) and is_enough(facts, blocks, memory)
-  claim meaning.runs_known_blocks(blocks, result.steps)
-  claim meaning.runs_in_order(blocks, result.steps)
-  claim meaning.supplies_inputs(blocks, memory, result.steps)
-  claim every at, block in blocks { result.steps.has(:run(block.key.id)) == facts.has(:runs(at)) }
+  claim meaning.runs_known_blocks(blocks, result.plan.steps)
+  claim meaning.runs_in_order(blocks, result.plan.steps)
+  claim meaning.supplies_inputs(blocks, memory, result.plan.steps)
+  claim every at, block in blocks {
+    result.plan.steps.has(:run(block.key.id)) == facts.has(:runs(at))
+  }
 
   claim every at in 0..blocks.size {
-    if keeps_up(facts, blocks, at) { meaning.is_settled(blocks, result.steps, at) }
+    if keeps_up(facts, blocks, at) { meaning.is_settled(blocks, result.plan.steps, at) }
   }
 
   claim every name: Text {
     if meaning.nearest_writer(blocks, name, blocks.size) is not none
         and supplies(facts, blocks, memory, name, blocks.size) {
-      meaning.is_at_hand(blocks, memory, result.steps, name, blocks.size)
+      meaning.is_at_hand(blocks, memory, result.plan.steps, name, blocks.size)
     }
   }
 
-  claim meaning.removes_only_obstacles(blocks, result.steps)
-  claim if every fact in facts { fact is :always } { result.steps.is_empty() }
-  claim meaning.warns_exactly(blocks, result)
+  claim meaning.removes_only_obstacles(blocks, result.plan.steps)
+  claim if every fact in facts { fact is :always } { result.plan.steps.is_empty() }
+  claim meaning.warns_exactly(blocks, result.plan)
 
-  var plan = Plan {}, removed = Set<Text>()
+  var plan = Plan {}, defined = memory.defined_names()
   for at, block in outline.blocks {
     invariant meaning.supplies_inputs(blocks, memory, plan.steps)
     invariant every other in 0..blocks.size {
       plan.steps.has(:run(blocks[other].key.id)) == (other < at and facts.has(:runs(other)))
     }
 
-    invariant every name: Text { follows(plan.steps, removed, facts, blocks, name, at) }
+    invariant every name: Text { follows(plan.steps, facts, blocks, name, at) }
     invariant settles_up_to(plan.steps, facts, blocks, at)
     invariant meaning.warns_exactly(blocks, plan)
     invariant meaning.removes_only_obstacles(blocks, plan.steps)
@@ -374,7 +386,7 @@ fn plan_from(outline: Outline, memory: Memory, facts: Set<Fact>) -> Plan {
         plan.steps.has(:run(blocks[other].key.id)) == (other < at and facts.has(:runs(other)))
       }
 
-      invariant every other: Text { follows(plan.steps, removed, facts, blocks, other, at) }
+      invariant every other: Text { follows(plan.steps, facts, blocks, other, at) }
       invariant every done in block.expected.reads {
         _rest.has(done) or meaning.is_at_hand(blocks, memory, plan.steps, done, at)
       }
@@ -384,7 +396,7 @@ fn plan_from(outline: Outline, memory: Memory, facts: Set<Fact>) -> Plan {
       invariant meaning.removes_only_obstacles(blocks, plan.steps + [Step.run(block.key.id)])
 
       writer = outline.writer_above(name, at)
-      if writer is none and memory.get(name) is not :unset and removed.add(name) {
+      if outline.leaves_undefined(writer, name) and defined.swap_remove(name) {
         plan.steps.push(:remove(name))
       }
 
@@ -392,9 +404,12 @@ fn plan_from(outline: Outline, memory: Memory, facts: Set<Fact>) -> Plan {
     }
 
     plan.steps.push(:run(block.key.id))
+    for name in block.expected.writes {
+      if block.expected.removes.has(name) { defined.swap_remove(name) } else { defined.add(name) }
+    }
   }
 
-  plan
+  Draft { plan, defined }
 }
 
 // Returns any warning for an input of the block at `at`, given its nearest writer above.

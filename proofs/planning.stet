@@ -89,20 +89,10 @@ proof fn obeying_is_enough(rules: [Rule<Fact>], blocks: [Block], memory: Memory,
 }
 
 // What the steps for the blocks above `at` have done to a variable.
-spec fn follows(
-  steps: [Step],
-  removed: Set<Text>,
-  facts: Set<Fact>,
-  blocks: [Block],
-  name: Text,
-  at: Size,
-) -> Bool {
+spec fn follows(steps: [Step], facts: Set<Fact>, blocks: [Block], name: Text, at: Size) -> Bool {
   last = meaning.last_change(blocks, steps, name)
   if last is not none and not facts.has(changes_above(blocks, name, at)) { return false }
-  writer = meaning.nearest_writer(blocks, name, at) else {
-    return if removed.has(name) { last == Step.remove(name) } else { last is none }
-  }
-
+  writer = meaning.nearest_writer(blocks, name, at) else return true
   not facts.has(:runs(writer)) or last == Step.run(blocks[writer].key.id)
 }
 

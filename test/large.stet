@@ -36,6 +36,28 @@ fn time_saving(sheet: Worksheet) {
   })
 }
 
+// Each pair of blocks loads the table if it's missing and then removes it, so once the console has
+// set it, each pair needs the one above. The plan follows that chain, and then just removes it.
+fn time_removals() {
+  var sheet = Worksheet()
+  for at in 0..block_count {
+    sheet.append("block {at}")
+    sheet.start_run("block {at}")
+    is_load = at % 2 == 1
+    if at > 0 {
+      sheet.record_read("table", if is_load { none } else { at - 1 })
+    }
+
+    sheet.record_write("table", if is_load { at } else { none })
+    sheet.finish_run()
+  }
+
+  sheet.record_outside_write("table", -1)
+  timed("plan_selected below many removals", () => {
+    sheet.plan_selected(["block {block_count - 1}"]).steps.size == 2
+  })
+}
+
 fn main() {
   var sheet = Worksheet()
   for at in 0..block_count {
@@ -77,4 +99,6 @@ fn main() {
   timed("a plan with removed inputs", () => {
     sheet.plan().missing.count(input => input.removed_by == "free") == block_count
   })
+
+  time_removals()
 }

@@ -32,6 +32,13 @@ pub fn Code.outputs(self) -> List<Text> {
   @statements.filter(each => each.changes_it() and not each.is_branch).map(each => each.name)
 }
 
+// Has the code give a value to each variable that it would have removed.
+pub fn Code.replace_removals(edit self) {
+  for edit statement in @statements {
+    if statement.action is :remove { statement.action = :save }
+  }
+}
+
 fn Statement.changes_it(self) -> Bool { @action is :save | :remove }
 
 // Code has a second, thinner round of statements, so that it may read or write a name again.

@@ -170,11 +170,16 @@ test "a plan that's made in the middle of a run is right once that run is interr
   })
 }
 
-// Whether this step removes a variable that one of these reruns would have removed.
+// Whether this step removes a variable that one of these dropped steps would have removed.
 fn stands_in_for(notebook: Notebook, step: Step, dropped: [Step]) -> Bool {
-  :remove(name) = step else return false
-  writer = notebook.cells.last_where(cell => cell.may_write.has(name)) else return false
-  dropped.has(:run(writer.id)) and writer.wrote.get(name) is some(stamp) and stamp.version is none
+  dropped.any(other => removals(notebook, other).has_any(removals(notebook, step)))
+}
+
+fn removals(notebook: Notebook, step: Step) -> Set<Text> {
+  match step {
+    :run(id) => Set.of(notebook.cells[notebook.position_of(id)].will_remove)
+    :remove(name) => Set.of([name])
+  }
 }
 
 test "planning again after a step never adds work, unless a block does something unexpected" {
@@ -184,7 +189,11 @@ test "planning again after a step never adds work, unless a block does something
       notebook.take_step(step)
       next = notebook.sheet.plan().steps
       dropped = steps[1..].filter(later => not next.has(later))
-      expect next.all(later => steps[1..].has(later) or stands_in_for(notebook, later, dropped))
+      added = next.filter(later => not steps[1..].has(later))
+      stand_ins = added.filter(later => stands_in_for(notebook, later, dropped))
+
+      // A block that stands in may need its own inputs restored.
+      expect added == stand_ins or stand_ins.any(later => later is :run(_))
       steps = next
     }
 
@@ -359,11 +368,19 @@ test "a plan warns of just the needed inputs that its first step would find unde
   })
 }
 
-// Whether the trial's variable was last changed by code that had only been declared when the plan
-// was made. A declaration doesn't say whether that's a removal.
-fn was_only_declared(notebook: Notebook, trial: Notebook, name: Str) -> Bool {
-  author = trial.stamps.get(name)?.author
-  notebook.cells.any(cell => cell.number == author and not cell.has_finished_code)
+// Whether the variable's nearest writer above this block has code that has only been declared. A
+// declaration doesn't say whether that's a removal.
+fn is_only_declared(notebook: Notebook, id: Str, name: Str) -> Bool {
+  above = notebook.cells[..notebook.position_of(id)]
+  above.last_where(cell => cell.may_write.has(name)) is some(writer)
+    and not writer.has_finished_code
+}
+
+// A declaration makes a removal look like a write, so this has such code do just what it said.
+fn keep_to_declarations(edit notebook: Notebook) {
+  for edit cell in notebook.cells {
+    if not cell.has_finished_code { cell.code.replace_removals() }
+  }
 }
 
 // This goes by what the kernel holds when the block's turn comes, and not by who writes what.
@@ -375,7 +392,7 @@ test "following a plan leaves a block without an input it needs just when the pl
         if step is :run(id) and trial.cells.first_where(cell => cell.id == id) is some(cell) {
           for name in cell.code.inputs() {
             is_lacking = not trial.values.has(name) and not cell.did_without.has(name)
-            is_due = is_lacking and not was_only_declared(notebook, trial, name)
+            is_due = is_lacking and not is_only_declared(notebook, id, name)
             expect warns_of(plan, id, name) == is_due
           }
         }
@@ -399,7 +416,7 @@ test "a block that fails for want of an input was warned of, and still is afterw
 
         // There's no warning if older code did without it.
         is_due = not cell.did_without.has(name)
-        expect warns_of(plan, id, name) == (is_due and not was_only_declared(notebook, trial, name))
+        expect warns_of(plan, id, name) == (is_due and not is_only_declared(notebook, id, name))
         expect warns_of(trial.sheet.plan(), id, name) == is_due
         break
       }
@@ -409,35 +426,33 @@ test "a block that fails for want of an input was warned of, and still is afterw
 
 test "a plan only removes a variable that will be defined" {
   each_session(:tidy, (edit notebook, edit _rng) => {
+    keep_to_declarations(edit notebook)
     for plan in all_plans(notebook) {
       var trial = copy notebook
       for step in plan.steps {
-        if step is :remove(name) {
-          expect trial.values.has(name) or was_only_declared(notebook, trial, name)
-        }
-
+        if step is :remove(name) { expect trial.values.has(name) }
         trial.take_step(step)
       }
     }
   })
 }
 
-// Runs the cells whose bits are set, after removing any inputs that nothing above them writes.
+// The steps that remove those of the cell's inputs that nothing above it writes.
+fn removals_before(notebook: Notebook, at: Int) -> List<Step> {
+  notebook.cells[at].code.inputs()
+    .filter(name => not notebook.cells[..at].any(above => above.may_write.has(name)))
+    .map(name => Step.remove(name))
+}
+
+// Runs the cells whose bits are set, each after those removals.
 fn after_running(notebook: Notebook, chosen: Int) -> Notebook {
   var trial = copy notebook
-  for at, cell in notebook.cells {
+  for at in 0..notebook.cells.size {
     if ((chosen >> at) & 1) == 0 { continue }
-    for name in cell.code.inputs() {
-      if not trial.cells[..at].any(above => above.may_write.has(name)) {
-        trial.take_step(:remove(name))
-      }
-    }
+    for step in removals_before(trial, at) { trial.take_step(step) }
 
     // A removal has no version to change, so here the rerun gives that variable a value instead.
-    for edit statement in trial.cells[at].code.statements {
-      if statement.action is :remove { statement.action = :save }
-    }
-
+    trial.cells[at].code.replace_removals()
     trial.run(at)
   }
 
@@ -456,8 +471,19 @@ fn is_restored(notebook: Notebook) -> Bool {
     and written.all(name => notebook.is_valid(name, notebook.stamps.get(name), bottom))
 }
 
+// Whether the choice leaves out one of the plan's reruns. There may be several ways to undefine a
+// variable, so it doesn't count if a removal for some other block stands in for one of those.
 fn skips_a_step(notebook: Notebook, chosen: Int, plan: Plan) -> Bool {
-  any at, cell in notebook.cells { ((chosen >> at) & 1) == 0 and plan.steps.has(:run(cell.id)) }
+  var skipped = List<Step>(), extra = List<Step>()
+  for at, cell in notebook.cells {
+    match (plan.steps.has(:run(cell.id)), (chosen >> at) & 1) {
+      (true, 0) => skipped.push(:run(cell.id))
+      (false, 1) => extra.append(removals_before(notebook, at))
+      else => {}
+    }
+  }
+
+  not skipped.is_empty() and not extra.any(step => stands_in_for(notebook, step, skipped))
 }
 
 // A plan has to allow for every rerun writing new versions, so the trials' reruns all do.
@@ -523,11 +549,18 @@ test "a plan for a selection gives each block its inputs, and adds no step that 
       steps = notebook.sheet.plan_selected(selected).steps
       expect goes_well(notebook, steps)
 
-      added = steps.filter(step => not (step is :run(id) and selected.has(id)))
+      var declared = copy notebook
+      keep_to_declarations(edit declared)
+      added = List
+        .filled_by(steps.size, at => at)
+        .filter(at => not (steps[at] is :run(id) and selected.has(id)))
       for chosen in 1..1 << added.size {
-        kept =
-          steps.filter(step => not (added.find(step) is some(at) and ((chosen >> at) & 1) == 1))
-        expect not goes_well(notebook, kept)
+        var kept = copy steps
+        for bit, at in reverse added {
+          if ((chosen >> bit) & 1) == 1 { _ = kept.remove(at) }
+        }
+
+        expect not goes_well(declared, kept)
       }
     }
   })
@@ -563,6 +596,7 @@ fn run_selected(edit notebook: Notebook, take left: List<Text>) -> List<Step> {
 
 test "planning again for the rest of a selection takes just the first plan's steps" {
   each_session(each(Kind.predictable, :tidy), (edit notebook, edit rng) => {
+    keep_to_declarations(edit notebook)
     selected = random_selection(notebook, edit rng)
     steps = notebook.sheet.plan_selected(selected).steps
     expect run_selected(edit notebook, selected) == steps

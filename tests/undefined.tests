@@ -152,3 +152,21 @@ test "a leftover is only removed at the end if it will be defined then" {
   sheet.declare("a", [], ["t"])
   expect described(sheet.plan()) == "run make, run a, run b, remove t"
 }
+
+test "a variable is just removed if rerunning its remover would take that removal anyway" {
+  var sheet = sheet_of("cache train report")
+  run(edit sheet, "cache", "df- > df1")
+  run(edit sheet, "train", "df1 > df-")
+  run(edit sheet, "report", "df-")
+  sheet.record_outside_write("df", 2)
+  expect described(sheet.plan_selected(["report"])) == "remove df, run report"
+}
+
+test "a lower block's value is put back after such a removal" {
+  var sheet = sheet_of("clear report load")
+  run(edit sheet, "clear", "df- > df-")
+  run(edit sheet, "report", "df-")
+  run(edit sheet, "load", "> df1")
+  sheet.mark_edited("report")
+  expect described(sheet.plan()) == "remove df, run report, run load"
+}
