@@ -4,7 +4,8 @@
 part of worksheets
 
 // The version that each step gives each variable, by the step's position and the variable's name. A
-// variable that's left out is removed. The claims hold for any choice of these.
+// variable is removed if it's left out, or if the block is expected to remove it. The claims hold
+// for any choice of these.
 type Versions = Map<(Int, Text), Version>
 
 // A plan's steps are all accepted. Afterward every block is current and memory is right, so the
@@ -108,6 +109,7 @@ fn run_as_expected(edit sheet: Worksheet, at: Size, step: Int, versions: Version
   for name in block.expected.writes {
     invariant recording.changes_only(start.blocks, sheet.blocks, block.key.id)
       and not sheet.blocks[at].is_edited
+    invariant every other in sheet.blocks[at].expected.writes { block.expected.writes.has(other) }
     invariant sheet.active is some(active) and active.key == block.key and every other: Text {
       active.run.reads.get(other)
         == if block.expected.reads.has(other) {
@@ -120,13 +122,17 @@ fn run_as_expected(edit sheet: Worksheet, at: Size, step: Int, versions: Version
     invariant sheet.active is some(active) and every other: Text {
       if block.expected.writes.has(other) and not _rest.has(other) {
         active.run.writes.get(other) == meaning.value_of(sheet.memory, other)
+          and if block.expected.removes.has(other) {
+            meaning.is_undefined(meaning.value_of(sheet.memory, other))
+          }
       } else {
         not active.run.writes.has(other)
           and meaning.value_of(sheet.memory, other) == meaning.value_of(start.memory, other)
       }
     }
 
-    sheet.record_write(name, versions.get((step, name)))
+    version = if block.expected.removes.has(name) { none } else { versions.get((step, name)) }
+    sheet.record_write(name, version)
   }
 
   sheet.finish_run()

@@ -43,6 +43,7 @@ pub fn consequences<Fact: Owned + Key + Copy>(start: Fact, rules: [Rule<Fact>]) 
   known.add(start)
   pending.push(start)
   loop {
+    invariant every index in doubtful.items() { applies(rules, index, known) }
     invariant every index, rule in rules {
       is_obeyed(rule, known) or is_waiting(rule, pending) or doubtful.items().has(index)
     }
@@ -56,6 +57,7 @@ pub fn consequences<Fact: Owned + Key + Copy>(start: Fact, rules: [Rule<Fact>]) 
     positions = watchers.get(fact) else continue
     for done, at in positions {
       invariant known.has(start)
+      invariant every index in doubtful.items() { applies(rules, index, known) }
       invariant every index, rule in rules {
         is_obeyed(rule, known)
           or is_waiting(rule, pending)
@@ -94,6 +96,10 @@ pub spec fn is_implied<Fact: Owned + Key>(
 // No rule applies to `start` alone.
 pub spec fn is_idle<Fact: Owned + Key>(start: Fact, rules: [Rule<Fact>]) -> Bool {
   every rule in rules { rule.given != start or rule.also != start }
+}
+
+spec fn applies<Fact: Owned + Key>(rules: [Rule<Fact>], at: Int, known: Set<Fact>) -> Bool {
+  0 <= at < rules.size and known.has(rules[at].given) and known.has(rules[at].also)
 }
 
 spec fn is_waiting<Fact: Owned + Key>(rule: Rule<Fact>, pending: [Fact]) -> Bool {

@@ -119,7 +119,7 @@ pub spec fn is_restored(blocks: [Block], memory: Memory) -> Bool {
         and not removed(blocks, writer, name) {
       blocks[writer].last_run.writes.get(name) == value_of(memory, name)
     } else {
-      value_of(memory, name).version() is none
+      is_undefined(value_of(memory, name))
     }
   }
 }
@@ -257,17 +257,34 @@ pub spec fn is_unwanted(blocks: [Block], steps: [Step], name: Text) -> Bool {
   removed(blocks, writer, name) and not steps.has(:run(blocks[writer].key.id))
 }
 
+// These steps leave the variable undefined, if each block removes what it's expected to.
 pub spec fn is_undefined_after(blocks: [Block], memory: Memory, steps: [Step], name: Text) -> Bool {
-  step = last_change(blocks, steps, name) else return value_of(memory, name).version() is none
-  step is :remove(_)
+  step = last_change(blocks, steps, name) else return is_undefined(value_of(memory, name))
+  step is :remove(_) or any block in blocks {
+    step == :run(block.key.id) and block.expected.removes.has(name)
+  }
 }
 
-// One of these steps runs a block that would read the variable, though nothing above it writes it.
+// No step removes a variable that will already be undefined.
+pub spec fn removes_only_defined(blocks: [Block], memory: Memory, steps: [Step]) -> Bool {
+  last = steps.last() else return true
+  before = steps[..steps.size - 1]
+  removes_only_defined(blocks, memory, before)
+    and if last is :remove(name) { not is_undefined_after(blocks, memory, before, name) }
+}
+
+// No block above `at` writes the variable, or the nearest is expected to remove it.
+pub spec fn is_unsupplied(blocks: [Block], name: Text, at: Int) -> Bool {
+  writer = nearest_writer(blocks, name, at) else return true
+  blocks[writer].expected.removes.has(name)
+}
+
+// One of these steps runs a block that would read the variable, and should find it undefined.
 pub spec fn is_in_the_way(blocks: [Block], steps: [Step], name: Text) -> Bool {
   any at, block in blocks {
     steps.has(:run(block.key.id))
       and block.expected.reads.has(name)
-      and nearest_writer(blocks, name, at) is none
+      and is_unsupplied(blocks, name, at)
   }
 }
 
@@ -308,8 +325,20 @@ pub spec fn is_in_place(
   step =
     last_change(blocks, steps, name) else return is_valid(blocks, name, value_of(memory, name), at)
 
-  writer = nearest_writer(blocks, name, at) else return step is :remove(_)
-  step == :run(blocks[writer].key.id)
+  runs_writer(blocks, step, name, at)
+    or (is_undefined_after(blocks, memory, steps, name)
+      and is_unsupplied(blocks, name, at)
+      and has_fresh_writer(blocks, steps, name, at))
+}
+
+// The nearest writer above `at`, if there is one, is current or is run by one of these steps.
+pub spec fn has_fresh_writer(blocks: [Block], steps: [Step], name: Text, at: Int) -> Bool {
+  writer = nearest_writer(blocks, name, at) else return true
+  is_current(blocks, writer) or steps.has(:run(blocks[writer].key.id))
+}
+
+pub spec fn runs_writer(blocks: [Block], step: Step, name: Text, at: Int) -> Bool {
+  nearest_writer(blocks, name, at) is some(writer) and step == :run(blocks[writer].key.id)
 }
 
 // The same as `restores_inputs`, except that an input may come from a stale writer.
@@ -323,7 +352,7 @@ pub spec fn supplies_inputs(blocks: [Block], memory: Memory, steps: [Step]) -> B
   }
 }
 
-// The same as `is_in_place`, except that a value which no step changes needn't be valid.
+// The same as `is_in_place`, except that a writer which doesn't run needn't be current.
 pub spec fn is_at_hand(
   blocks: [Block],
   memory: Memory,
@@ -331,32 +360,33 @@ pub spec fn is_at_hand(
   name: Text,
   at: Int,
 ) -> Bool {
-  if last_change(blocks, steps, name) is none {
-    is_intact(blocks, name, value_of(memory, name), at)
-  } else {
-    is_in_place(blocks, memory, steps, name, at)
-  }
+  step =
+    last_change(blocks, steps, name) else return is_intact(blocks, name, value_of(memory, name), at)
+
+  runs_writer(blocks, step, name, at)
+    or (is_undefined_after(blocks, memory, steps, name) and is_unsupplied(blocks, name, at))
 }
 
-// The value is from the nearest writer above `at`, current or not. If that block has run as it's
-// written and wrote the variable, it's from that run. Otherwise it's a removal just if one is
-// expected.
+// The variable is undefined just if it's expected to be at `at`. Any value is from the nearest
+// writer above, current or not, and is the latest if that block has run as it's written.
 pub spec fn is_intact(blocks: [Block], name: Text, value: Value, at: Int) -> Bool {
-  writer = nearest_writer(blocks, name, at) else return value is :unset
+  writer = nearest_writer(blocks, name, at) else return is_undefined(value)
   block = blocks[writer]
-  if block.progress is :finished and not block.is_edited and block.last_run.writes.has(name) {
+  if block.expected.removes.has(name) {
+    is_undefined(value)
+  } else if block.progress is :finished
+      and not block.is_edited
+      and block.last_run.writes.has(name) {
     block.last_run.writes.get(name) == value
   } else {
-    value is :written(write)
-      and write.by == block.key
-      and (write.version is none) == block.expected.removes.has(name)
+    is_value_from(value, block.key)
   }
 }
 
-// The variable is unset, or a block that's now above `at` gave it this value.
+// The variable is undefined, or a block that's now above `at` gave it this value.
 pub spec fn is_from_above(blocks: [Block], value: Value, at: Int) -> Bool {
-  :written(write) = value else return value is :unset
-  any above, block in blocks { above < at and block.key == write.by }
+  is_undefined(value)
+    or any above, block in blocks { above < at and is_value_from(value, block.key) }
 }
 
 pub spec fn last_change(blocks: [Block], steps: [Step], name: Text) -> Step? {
@@ -411,7 +441,8 @@ pub spec fn warns_of_undefined_inputs(
     every name in block.expected.reads {
       if last == :run(block.key.id) {
         warns_of(missing, block.key.id, name)
-          == (is_gone_after(blocks, memory, before, name) and not block.can_do_without.has(name))
+          == (is_undefined_after(blocks, memory, before, name)
+            and not block.can_do_without.has(name))
       }
     }
   }
@@ -419,11 +450,4 @@ pub spec fn warns_of_undefined_inputs(
 
 pub spec fn warns_of(missing: [MissingInput], id: Text, name: Text) -> Bool {
   any input in missing { input.block == id and input.name == name }
-}
-
-// These steps leave the variable undefined, if each block removes what it's expected to.
-pub spec fn is_gone_after(blocks: [Block], memory: Memory, steps: [Step], name: Text) -> Bool {
-  is_undefined_after(blocks, memory, steps, name) or any block in blocks {
-    last_change(blocks, steps, name) == Step.run(block.key.id) and block.expected.removes.has(name)
-  }
 }

@@ -48,6 +48,10 @@ pub fn Memory.new() -> Memory { Memory {} }
 pub fn Memory.get(self, name: Str) -> Value { @values.get(name) else :unset }
 
 pub fn Memory.defined_names(self) -> Set<Text> {
+  claim every name: Text {
+    result.has(name) == not meaning.is_undefined(value_of(self, name))
+  }
+
   var names = Set<Text>()
   for name, value in @values {
     if not value.is_undefined() { names.add(name) }

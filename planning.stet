@@ -48,6 +48,7 @@ type Fact = always | runs(Size) | changes(Text, Size?) | defined(Text, Size?) | 
 
 pub fn plan_all(blocks: [Block], memory: Memory) -> Plan {
   proved require meaning.has_unique_ids(blocks)
+  proved require every block in blocks { meaning.is_faithful(block) }
   claim meaning.runs_known_blocks(blocks, result.steps)
   claim meaning.supplies_inputs(blocks, memory, result.steps)
   claim meaning.restores_inputs(blocks, memory, result.steps)
@@ -56,6 +57,7 @@ pub fn plan_all(blocks: [Block], memory: Memory) -> Plan {
   claim meaning.ends_with_right_memory(blocks, memory, result.steps)
   claim meaning.removes_only_obstacles_and_leftovers(blocks, result.steps)
   claim if meaning.is_restored(blocks, memory) { result.steps.is_empty() }
+  claim meaning.removes_only_defined(blocks, memory, result.steps)
   claim meaning.warns_exactly(blocks, result)
 
   outline = Outline(blocks)
@@ -112,6 +114,13 @@ pub fn plan_all(blocks: [Block], memory: Memory) -> Plan {
     invariant every at in 0..blocks.size { meaning.is_settled(blocks, plan.steps, at) }
     invariant every id: Text { plan.steps.has(:run(id)) == reruns.has(:run(id)) }
     invariant if meaning.is_restored(blocks, memory) { plan.steps.is_empty() }
+    invariant meaning.removes_only_defined(blocks, memory, plan.steps)
+    invariant every other: Text {
+      if _rest.has(other) {
+        meaning.last_change(blocks, plan.steps, other) == meaning.last_change(blocks, reruns, other)
+      }
+    }
+
     invariant meaning.removes_only_obstacles_and_leftovers(blocks, plan.steps)
     invariant every other: Text {
       if meaning.is_unwanted(blocks, reruns, other) {
@@ -166,6 +175,7 @@ pub fn plan_block(blocks: [Block], memory: Memory, target: Size) -> Plan {
   claim meaning.ends_current(blocks, result.steps, target)
   claim meaning.removes_only_obstacles(blocks, result.steps)
   claim if meaning.is_current(blocks, target) { result.steps.is_empty() }
+  claim meaning.removes_only_defined(blocks, memory, result.steps)
   claim meaning.warns_exactly(blocks, result)
 
   outline = Outline(blocks)
@@ -203,6 +213,7 @@ pub fn plan_selected(blocks: [Block], memory: Memory, selected: Set<Text>) -> Pl
   claim meaning.supplies_inputs(blocks, memory, result.steps)
   claim meaning.removes_only_obstacles(blocks, result.steps)
   claim if selected.is_empty() { result.steps.is_empty() }
+  claim meaning.removes_only_defined(blocks, memory, result.steps)
   claim meaning.warns_exactly(blocks, result)
 
   // No block has to end up current, so none runs for being stale or for reading from one that runs.
@@ -357,19 +368,22 @@ fn plan_from(outline: Outline, memory: Memory, facts: Set<Fact>) -> Draft {
   }
 
   claim every name: Text {
-    if meaning.nearest_writer(blocks, name, blocks.size) is not none
-        and supplies(facts, blocks, memory, name, blocks.size) {
+    if ends_supplied(facts, blocks, memory, name) {
       meaning.is_at_hand(blocks, memory, result.plan.steps, name, blocks.size)
     }
   }
 
   claim meaning.removes_only_obstacles(blocks, result.plan.steps)
   claim if every fact in facts { fact is :always } { result.plan.steps.is_empty() }
+  claim meaning.removes_only_defined(blocks, memory, result.plan.steps)
+  claim lists_defined(result.defined, blocks, memory, result.plan.steps)
   claim meaning.warns_exactly(blocks, result.plan)
 
   var plan = Plan {}, defined = memory.defined_names()
   for at, block in outline.blocks {
     invariant meaning.supplies_inputs(blocks, memory, plan.steps)
+    invariant meaning.removes_only_defined(blocks, memory, plan.steps)
+    invariant lists_defined(defined, blocks, memory, plan.steps)
     invariant every other in 0..blocks.size {
       plan.steps.has(:run(blocks[other].key.id)) == (other < at and facts.has(:runs(other)))
     }
@@ -382,6 +396,8 @@ fn plan_from(outline: Outline, memory: Memory, facts: Set<Fact>) -> Draft {
     if not facts.has(:runs(at)) { continue }
     for name in block.expected.reads {
       invariant meaning.supplies_inputs(blocks, memory, plan.steps)
+      invariant meaning.removes_only_defined(blocks, memory, plan.steps)
+      invariant lists_defined(defined, blocks, memory, plan.steps)
       invariant every other in 0..blocks.size {
         plan.steps.has(:run(blocks[other].key.id)) == (other < at and facts.has(:runs(other)))
       }
@@ -404,7 +420,17 @@ fn plan_from(outline: Outline, memory: Memory, facts: Set<Fact>) -> Draft {
     }
 
     plan.steps.push(:run(block.key.id))
+    spec before = defined
     for name in block.expected.writes {
+      invariant every other: Text {
+        defined.has(other)
+          == if block.expected.writes.has(other) and not _rest.has(other) {
+            not block.expected.removes.has(other)
+          } else {
+            before.has(other)
+          }
+      }
+
       if block.expected.removes.has(name) { defined.swap_remove(name) } else { defined.add(name) }
     }
   }

@@ -8,6 +8,13 @@ part of planning
 
 // Returns what follows from these rules, together with those for rerunning a remover.
 fn facts_from(outline: Outline, memory: Memory, take rules: List<Rule<Fact>>) -> Set<Fact> {
+  claim result.has(:always)
+  claim obeys(result, old rules)
+  claim runs_follow_from(old rules, outline.blocks, result)
+  claim if inference.is_idle(Fact.always, old rules) {
+    every fact in result { fact is :always }
+  }
+
   // If nothing has to run, it doesn't matter what's defined.
   if rules.all(rule => rule.given != :always or rule.also != :always) {
     return Set.of([Fact.always])
@@ -15,6 +22,13 @@ fn facts_from(outline: Outline, memory: Memory, take rules: List<Rule<Fact>>) ->
 
   rules.append(removal_rules(outline, memory))
   loop {
+    invariant every rule in old rules { rule.unless is not none or rules.has(rule) }
+    invariant every rule in rules {
+      if rule.then is :runs(_) {
+        (old rules).has(rule) or restores_input(rule, outline.blocks)
+      }
+    }
+
     facts = consequences(Fact.always, rules)
 
     // A remover's own inputs may call for a step that clears its variable sooner. Then it's better
@@ -28,6 +42,10 @@ fn facts_from(outline: Outline, memory: Memory, take rules: List<Rule<Fact>>) ->
 // A variable stays defined unless it's cleared. These rules go from the top down, so that a remover
 // that's added can save adding a lower one. They only cover the variables that have a remover.
 fn removal_rules(outline: Outline, memory: Memory) -> List<Rule<Fact>> {
+  claim every rule in result {
+    if rule.then is :runs(_) { restores_input(rule, outline.blocks) }
+  }
+
   var names = Set<Text>(), rules = List<Rule<Fact>>()
   for block in outline.blocks { names.add_all(block.expected.removes) }
   for name in names {

@@ -436,6 +436,7 @@ pub fn Worksheet.plan(self) -> Plan {
   claim every at in 0..@blocks.size { meaning.ends_current(@blocks, result.steps, at) }
   claim meaning.ends_with_right_memory(@blocks, @memory, result.steps)
   claim meaning.removes_only_obstacles_and_leftovers(@blocks, result.steps)
+  claim meaning.removes_only_defined(@blocks, @memory, result.steps)
   claim if meaning.is_restored(@blocks, @memory) { result.steps.is_empty() }
   claim meaning.warns_exactly(@blocks, result)
   claim meaning.warns_of_undefined_inputs(@blocks, @memory, result.steps, result.missing) by {
@@ -451,6 +452,7 @@ pub fn Worksheet.plan_for(self, id: Str) -> Plan fails Refusal {
   claim if succeeds { meaning.runs_known_blocks(@blocks, result.steps) }
   claim if succeeds { meaning.restores_inputs(@blocks, @memory, result.steps) }
   claim if succeeds { meaning.removes_only_obstacles(@blocks, result.steps) }
+  claim if succeeds { meaning.removes_only_defined(@blocks, @memory, result.steps) }
   claim if succeeds { meaning.warns_exactly(@blocks, result) }
   claim if succeeds {
     meaning.warns_of_undefined_inputs(@blocks, @memory, result.steps, result.missing)
@@ -507,6 +509,7 @@ pub fn Worksheet.plan_selected(self, ids: [Text]) -> Plan fails Refusal {
 
   claim if succeeds { meaning.supplies_inputs(@blocks, @memory, result.steps) }
   claim if succeeds { meaning.removes_only_obstacles(@blocks, result.steps) }
+  claim if succeeds { meaning.removes_only_defined(@blocks, @memory, result.steps) }
   claim if succeeds { meaning.warns_exactly(@blocks, result) }
   claim if succeeds {
     meaning.warns_of_undefined_inputs(@blocks, @memory, result.steps, result.missing)

@@ -4,19 +4,23 @@
 part of worksheets
 
 // The same blocks are in the same order, and are expected to read and write the same variables.
+// Each is still expected to remove what it was.
 spec fn has_same_shape(start: [Block], now: [Block]) -> Bool {
   now.size == start.size and every at, block in start {
     now[at].key == block.key and every name: Text {
       now[at].expected.reads.has(name) == block.expected.reads.has(name)
         and now[at].expected.writes.has(name) == block.expected.writes.has(name)
+        and if block.expected.writes.has(name) and block.expected.removes.has(name) {
+          now[at].expected.removes.has(name)
+        }
     }
   }
 }
 
 // The value is now the nearest earlier writer's latest, whether or not that writer is current.
 spec fn is_latest(start: [Block], now: [Block], name: Text, value: Value, at: Int) -> Bool {
-  writer = meaning.nearest_writer(start, name, at) else return value is :unset
-  writer < now.size and now[writer].last_run.writes.get(name) == value
+  writer = meaning.nearest_writer(start, name, at) else return meaning.is_undefined(value)
+  writer < now.size and meaning.leaves(now[writer].last_run, name, value)
 }
 
 // The block is current if those that it reads from are.
@@ -38,7 +42,14 @@ spec fn has_followed(
   memory: Memory,
 ) -> Bool {
   has_same_shape(start, now)
-    and (every at, block in start { steps.has(:run(block.key.id)) or identical(now[at], block) })
+    and (every at, block in start {
+      if steps.has(:run(block.key.id)) {
+        now[at].has_run_as_written()
+      } else {
+        identical(now[at], block)
+      }
+    })
+    and (every block in now { meaning.is_faithful(block) })
     and keeps_settled(start, steps, now)
     and keeps_in_place(start, start_memory, steps, now, memory)
     and keeps_undefined(start, start_memory, steps, memory)
@@ -74,7 +85,7 @@ spec fn keeps_undefined(
 ) -> Bool {
   every name: Text {
     if meaning.is_undefined_after(start, start_memory, steps, name) {
-      recording.version_of(meaning.value_of(memory, name)) is none
+      meaning.is_undefined(meaning.value_of(memory, name))
     }
   }
 }
@@ -90,6 +101,7 @@ spec fn has_run(
   if not (0 <= at < before.size and has_same_shape(before, after)) { return false }
   run = after[at].last_run
   after[at].has_run_as_written()
+    and meaning.is_faithful(after[at])
     and (every other in 0..before.size { other == at or identical(after[other], before[other]) })
     and (every name, value in run.reads {
       before[at].expected.reads.has(name) and value == meaning.value_of(before_memory, name)

@@ -16,15 +16,17 @@ spec fn changes_above(blocks: [Block], name: Text, at: Size) -> Fact {
 }
 
 spec fn restores(blocks: [Block], name: Text, at: Size) -> Fact {
-  if meaning.nearest_writer(blocks, name, at) is some(writer) {
+  if meaning.nearest_writer(blocks, name, at) is some(writer)
+      and not meaning.is_unsupplied(blocks, name, at) {
     :runs(writer)
   } else {
-    :changes(name, none)
+    changes_above(blocks, name, at)
   }
 }
 
 spec fn is_in_memory(blocks: [Block], memory: Memory, name: Text, at: Size) -> Bool {
-  meaning.is_intact(blocks, name, meaning.value_of(memory, name), at)
+  not meaning.is_unsupplied(blocks, name, at)
+    and meaning.is_intact(blocks, name, meaning.value_of(memory, name), at)
 }
 
 spec fn has_restoring_rule(
@@ -57,11 +59,20 @@ spec fn has_block_rules(rules: [Rule<Fact>], blocks: [Block], memory: Memory, at
     and every name in blocks[at].expected.writes { has_write_rules(rules, blocks, name, at) }
 }
 
-// The right value for this position is either kept in memory or restored.
+// The right value for this position is either kept in memory or restored. If the variable should be
+// undefined, the plan is free to remove it.
 spec fn supplies(facts: Set<Fact>, blocks: [Block], memory: Memory, name: Text, at: Size) -> Bool {
   is_kept =
     is_in_memory(blocks, memory, name, at) and not facts.has(changes_above(blocks, name, at))
   is_kept or facts.has(restores(blocks, name, at))
+}
+
+// The variable's last writer runs, or its value is kept in memory.
+spec fn ends_supplied(facts: Set<Fact>, blocks: [Block], memory: Memory, name: Text) -> Bool {
+  blocks.size <= 1 << 56
+    and meaning.nearest_writer(blocks, name, blocks.size) is some(last)
+    and (facts.has(:runs(last))
+      or (is_in_memory(blocks, memory, name, blocks.size) and not facts.has(:changes(name, last))))
 }
 
 spec fn is_enough_for(facts: Set<Fact>, blocks: [Block], memory: Memory, at: Size) -> Bool {
@@ -81,10 +92,15 @@ spec fn is_enough(facts: Set<Fact>, blocks: [Block], memory: Memory) -> Bool {
   blocks.size <= 1 << 56 and every at in 0..blocks.size { is_enough_for(facts, blocks, memory, at) }
 }
 
+// The facts obey each of these rules that has no exception.
+spec fn obeys(facts: Set<Fact>, rules: [Rule<Fact>]) -> Bool {
+  every rule in rules { rule.unless is not none or inference.is_obeyed(rule, facts) }
+}
+
 proof fn obeying_is_enough(rules: [Rule<Fact>], blocks: [Block], memory: Memory, facts: Set<Fact>) {
   require blocks.size <= 1 << 56
   require every at in 0..blocks.size { has_block_rules(rules, blocks, memory, at) }
-  require every rule in rules { inference.is_obeyed(rule, facts) }
+  require obeys(facts, rules)
   claim is_enough(facts, blocks, memory)
 }
 
@@ -94,6 +110,12 @@ spec fn follows(steps: [Step], facts: Set<Fact>, blocks: [Block], name: Text, at
   if last is not none and not facts.has(changes_above(blocks, name, at)) { return false }
   writer = meaning.nearest_writer(blocks, name, at) else return true
   not facts.has(:runs(writer)) or last == Step.run(blocks[writer].key.id)
+}
+
+spec fn lists_defined(defined: Set<Text>, blocks: [Block], memory: Memory, steps: [Step]) -> Bool {
+  every name: Text {
+    defined.has(name) == not meaning.is_undefined_after(blocks, memory, steps, name)
+  }
 }
 
 spec fn has_reader_rule(rules: [Rule<Fact>], blocks: [Block], name: Text, at: Size) -> Bool {
@@ -122,7 +144,7 @@ proof fn wanted_blocks_keep_up(
   wanted: [Bool],
 ) {
   require blocks.size <= 1 << 56 and wanted.size == blocks.size and facts.has(:always)
-  require every rule in rules { inference.is_obeyed(rule, facts) }
+  require obeys(facts, rules)
   require every at in 0..blocks.size {
     if wanted[at] {
       has_reader_rules(rules, blocks, at)
@@ -165,6 +187,17 @@ spec fn restores_input(rule: Rule<Fact>, blocks: [Block]) -> Bool {
     and meaning.reads_from(blocks, reader, writer)
 }
 
+// Each block that runs is called for by one of these rules, or supplies another that runs.
+spec fn runs_follow_from(rules: [Rule<Fact>], blocks: [Block], facts: Set<Fact>) -> Bool {
+  every fact in facts {
+    if fact is :runs(at) {
+      inference.is_implied(fact, rules, facts) or any reader: Size {
+        facts.has(:runs(reader)) and meaning.reads_from(blocks, reader, at)
+      }
+    }
+  }
+}
+
 // Each block that runs is flagged, or supplies another that runs.
 spec fn runs_only_for(facts: Set<Fact>, blocks: [Block], flags: [Bool]) -> Bool {
   blocks.size <= 1 << 56 and flags.size == blocks.size and every at in 0..blocks.size {
@@ -183,7 +216,7 @@ proof fn runs_are_called_for(
   flags: [Bool],
 ) {
   require blocks.size <= 1 << 56 and flags.size == blocks.size
-  require every fact in facts { fact is :always or inference.is_implied(fact, rules, facts) }
+  require runs_follow_from(rules, blocks, facts)
   require every rule in rules {
     if rule.then is :runs(at) { flags.get(at) == true or restores_input(rule, blocks) }
   }
@@ -205,26 +238,34 @@ proof fn only_wanted_blocks_run(blocks: [Block], facts: Set<Fact>, wanted: [Bool
   if start < blocks.size { only_wanted_blocks_run(blocks, facts, wanted, start + 1) }
 }
 
-// The nearest writer above `at`, if there is one, is current or is run by one of these steps.
-spec fn has_fresh_writer(blocks: [Block], steps: [Step], name: Text, at: Int) -> Bool {
-  writer = meaning.nearest_writer(blocks, name, at) else return true
-  meaning.is_current(blocks, writer) or steps.has(:run(blocks[writer].key.id))
+// A block that's only a writer because it found its own earlier value isn't current.
+proof fn current_blocks_wrote(blocks: [Block]) {
+  require meaning.has_unique_ids(blocks) and every block in blocks { meaning.is_faithful(block) }
+  claim every at, block in blocks {
+    every name in block.expected.writes {
+      if meaning.is_current(blocks, at) { block.last_run.writes.has(name) }
+    }
+  }
 }
 
 proof fn at_hand_is_in_place(blocks: [Block], memory: Memory, steps: [Step], name: Text, at: Int) {
-  require has_fresh_writer(blocks, steps, name, at)
+  require meaning.has_unique_ids(blocks) and every block in blocks { meaning.is_faithful(block) }
+  require meaning.has_fresh_writer(blocks, steps, name, at)
   claim if meaning.is_at_hand(blocks, memory, steps, name, at) {
     meaning.is_in_place(blocks, memory, steps, name, at)
   }
+
+  current_blocks_wrote(blocks)
 }
 
 // A plan that runs each stale writer before its readers never uses a stale writer's old value.
 proof fn supplied_inputs_are_restored(blocks: [Block], memory: Memory, steps: [Step]) {
   require meaning.has_unique_ids(blocks) and meaning.runs_in_order(blocks, steps)
+  require every block in blocks { meaning.is_faithful(block) }
   require meaning.supplies_inputs(blocks, memory, steps)
   require every at, block in blocks {
     every name in block.expected.reads {
-      if steps.has(:run(block.key.id)) { has_fresh_writer(blocks, steps, name, at) }
+      if steps.has(:run(block.key.id)) { meaning.has_fresh_writer(blocks, steps, name, at) }
     }
   }
 
@@ -265,7 +306,8 @@ spec fn may_be_defined(
   name: Text,
   end: Int,
 ) -> Bool {
-  is_kept = meaning.value_of(memory, name).version() is not none and not steps.has(:remove(name))
+  is_kept =
+    not meaning.is_undefined(meaning.value_of(memory, name)) and not steps.has(:remove(name))
   is_kept or any at in 0..end {
     meaning.writes(blocks, at, name) and steps.has(:run(blocks[at].key.id))
   }
@@ -310,8 +352,10 @@ proof fn the_wanted_are_supplied(
   names: [Text],
 ) {
   require blocks.size <= 1 << 56 and facts.has(:always)
-  require every rule in rules { inference.is_obeyed(rule, facts) }
+  require obeys(facts, rules)
   require every at, block in blocks { steps.has(:run(block.key.id)) == facts.has(:runs(at)) }
+  require meaning.runs_stale_blocks(blocks, steps)
+    and every block in blocks { meaning.is_faithful(block) }
   require every block in blocks {
     every name in block.expected.writes { names.has(name) }
   }
@@ -322,7 +366,7 @@ proof fn the_wanted_are_supplied(
   }
 
   claim every name: Text {
-    meaning.is_unwanted(blocks, steps, name) or supplies(facts, blocks, memory, name, blocks.size)
+    meaning.is_unwanted(blocks, steps, name) or ends_supplied(facts, blocks, memory, name)
   }
 }
 
@@ -335,12 +379,6 @@ spec fn is_warning_of(plan: Plan, blocks: [Block], at: Size, left: SpecSet<Text>
   }
 }
 
-// No block above `at` writes the variable, or the nearest is expected to remove it.
-spec fn is_unsupplied(blocks: [Block], name: Text, at: Int) -> Bool {
-  writer = meaning.nearest_writer(blocks, name, at) else return true
-  blocks[writer].expected.removes.has(name)
-}
-
 proof fn unsupplied_inputs_are_gone(
   blocks: [Block],
   memory: Memory,
@@ -350,7 +388,8 @@ proof fn unsupplied_inputs_are_gone(
 ) {
   require meaning.has_unique_ids(blocks) and every block in blocks { meaning.is_faithful(block) }
   claim if meaning.is_at_hand(blocks, memory, steps, name, at) {
-    meaning.is_gone_after(blocks, memory, steps, name) == is_unsupplied(blocks, name, at)
+    meaning.is_undefined_after(blocks, memory, steps, name)
+      == meaning.is_unsupplied(blocks, name, at)
   }
 }
 
@@ -359,7 +398,7 @@ proof fn unsupplied_inputs_are_missing(blocks: [Block], plan: Plan, name: Text, 
   require 0 <= at < blocks.size and plan.steps.has(:run(blocks[at].key.id))
   require blocks[at].expected.reads.has(name)
   claim meaning.warns_of(plan.missing, blocks[at].key.id, name)
-    == (is_unsupplied(blocks, name, at) and not blocks[at].can_do_without.has(name))
+    == (meaning.is_unsupplied(blocks, name, at) and not blocks[at].can_do_without.has(name))
 
   removed_by: Text? = if meaning.nearest_writer(blocks, name, at) is some(writer) {
     blocks[writer].key.id
@@ -390,7 +429,7 @@ pub proof fn undefined_inputs_are_missing(
     every name in block.expected.reads {
       if last == :run(block.key.id) {
         meaning.warns_of(plan.missing, block.key.id, name)
-          == (meaning.is_gone_after(blocks, memory, before, name)
+          == (meaning.is_undefined_after(blocks, memory, before, name)
             and not block.can_do_without.has(name))
       }
     }
