@@ -2,7 +2,8 @@
 
 ## Open questions
 - Should a block that only loads what's missing also stay a writer when it finds a value that isn't its own, as when a lower block has updated the data? The rule in README.md only covers its own value, so it doesn't. Catching up still ends right, but a plan for just its reader removes the variable and doesn't load it, with a warning.
-- Do earlier versions have to tell today's saves from damage? Saves are still in format 1, and an earlier version calls one damaged if it has a block that's a writer only by that rule.
+- Should a plan ever rerun a block only so that it removes a variable that's still defined? It does, as README.md says, though a step that just removed the variable would be cheaper.
+- Do earlier versions have to tell today's saves from damage? Saves are still in format 1, and an earlier version calls one damaged if it has a block that's only a writer because it found its own earlier value.
 
 ## Rules that must always hold
 1. A block is shown as current only if I haven't edited it since it ran, and everything it read came from the nearest block above that writes it, which is current too. If it found a variable undefined, that block left it removed, or there's no such block.
@@ -21,7 +22,7 @@
 14. A text that one version saved opens in every later version.
 15. Every block that I select is in its plan exactly once, in the worksheet's order, whether it's current or stale.
 16. Asking for a plan changes no other answer.
-17. A selection doesn't rerun a stale writer whose value is still in memory. The selected block runs on that value, with no warning, and is shown as stale afterward.
+17. A selection doesn't rerun a stale writer whose value is still in memory, unless it's expected to remove that variable. The selected block runs on that value, with no warning, and is shown as stale afterward.
 18. If my host reports just as README.md says, catching up gives a fresh run's outputs, even with shared lists, removals and blocks that only load what's missing.
 19. Whether a block was right to find a variable undefined never depends on what left it undefined.
 20. A plan adds no step to make undefined what will already be so.
@@ -37,7 +38,7 @@ A plan for selected blocks isn't a catch-up, so rule 4 isn't about it. Rules 3, 
 - A plan that makes blocks current allows for a rerun defining a variable that it used to remove, so it lists that variable's readers too. They drop out of the next plan if it was removed again.
 - A leftover, such as a variable from the console, is removed by a step, with no warning. A plan for one block or for selected blocks only removes one that a block in it would read.
 - A plan for selected blocks adds another block only to restore an input: one that's been overwritten or lost, that the plan itself would overwrite, or that its nearest writer has yet to write.
-- For that plan, a value from the nearest writer needs no restoring even if that block was edited, has failed or is running. The exception is a variable that it left undefined though it's expected to define it, or the reverse, since the warnings go by what's expected.
+- For that plan, a value from the nearest writer needs no restoring even if that block was edited, has failed or is running. But a variable that it left undefined is restored if it's expected to define it, since the warnings go by what's expected.
 - A run has found a variable undefined if any of its reads did, even if another found a value. Reading back its own removal doesn't count.
 - A run has read its block's own earlier value if any of its reads did, even if another found something else. Finding that an earlier run removed the variable doesn't count.
 - Undoing an edit doesn't make a block current. Only a run does.

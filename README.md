@@ -158,7 +158,7 @@ There are two limits:
 Both calls take time roughly in proportion to the worksheet's size, however the file has changed. With 10,000 blocks and 70,000 reads and writes, the text is 6 MB. Saving it takes about 0.06 s, and reopening it with the order reversed and every stamp changed takes about 0.04 s.
 
 ## What's proved
-The proofs stop at your reports. They're about versions and not values, and know nothing of a read, write or edit that you leave out. A variable's writers, and a planned block's inputs, go by what each block is [expected](#following-a-plan) to do.
+The proofs stop at your reports. They're about versions and not values, and know nothing of a read, write or edit that you leave out, or of a version that you use for two values. A variable's writers, and a planned block's inputs, go by what each block is [expected](#following-a-plan) to do.
 
 **The record follows your reports** (worksheets.stet, recording.stet and histories.stet).
 - Each call is refused just when it should be, and a refused call changes nothing. An accepted one makes its own change to the order, the runs, the expectations or memory, and no other.
@@ -167,25 +167,27 @@ The proofs stop at your reports. They're about versions and not values, and know
 - After an edit, whatever calls follow, a block isn't current until a run that started after its latest edit has reached its end.
 - What a block has shown that it can do without changes only when its own run reaches the end, and is then what that run found undefined.
 - What a block is expected to remove changes only when a declaration takes effect or its own run reaches the end, as [described above](#warnings).
+- A block that reads a value from its own earlier run is still expected to write that variable, if it was before.
 
 **The answers follow the record** (worksheets.stet and meaning.stet).
-- A block is called current exactly when it ran to its end, is unedited, and got every read from the latest run of the nearest earlier writer, which is current too. With no such writer, it must have found the variable undefined, and not because a block had removed it.
+- A block is called current exactly when it ran to its end, is unedited, and got every read from the latest run of the nearest earlier writer, which is current too. If there's no such writer, or that run left the variable removed, it must have found it undefined, whatever left it so.
 - `stale_blocks` lists exactly the blocks that aren't current. `stale_variables` lists exactly the defined variables that a block at the very bottom would be wrong to read.
 - A stale block's reasons have one `:bad_read` for each input that its last run got wrong, and none for any other. They also say just when it hasn't run, is running, has failed or was edited since it ran.
 - A block that read a deleted block's value is never current, and such a value is always listed as stale while a variable holds it. That stays true if the id is used again.
 
 **Plans give each block its inputs** (worksheets.stet and meaning.stet). That a plan has no needless rerun is only tested.
 - `plan` runs every stale block, and `plan_for` runs its block if that's stale. `plan` is empty if every block is current and memory is right, and `plan_for` is empty if its block is current.
-- When either runs a block, each input is from the nearest earlier writer, or undefined if there's no such writer. Either an earlier step saw to that, or the input was already valid and no step has changed it.
+- When either runs a block, each input is from the nearest earlier writer, or undefined if there's no such writer or it's expected to remove it. That writer was current, or an earlier step has run it.
 - `plan_selected` runs every selected block, and adds only the nearest earlier writers of inputs that the plan uses. It runs no block twice or out of order, though a later plan may run one again.
 - `plan_selected` also gives each block its inputs from the nearest earlier writer, but that writer may be stale. So an input may come from old code, or from a run that failed or hasn't ended.
-- The first step of `plan_selected` never runs a block on an input from outside, from a deleted block, from farther down or from that block itself.
+- The first step of `plan_selected` never runs a block on a value from outside, from a deleted block, from farther down or from that block itself.
 - `plan_selected` is refused just when an id is unknown, and names the first such id. An empty list gives an empty plan.
-- `plan_for` and `plan_selected` only remove a variable that a planned block would read though nothing above writes it. `plan` may also remove one that no block writes, or that its last writer removed.
+- `plan_for` and `plan_selected` only remove a variable that a planned block should find undefined. `plan` may also remove one that no block writes, or that its last writer removed.
+- No plan has a `:remove` step for a variable that will already be undefined, if the earlier steps remove just what they're expected to.
 - A plan's `missing` has exactly the pairs that meet the three conditions above, each with the right `removed_by`.
 - A plan warns of just the inputs that will be undefined when their block runs, unless that block has shown that it can do without. That supposes that the earlier steps remove just what they're expected to.
 
-**Following one plan to its end works, for `plan` and `plan_for`** (following.stet). Planning again after each step is only tested. Suppose that no run is in progress, and that you report each of the plan's steps and nothing else. Suppose too that each block reads and then writes just what it's expected to, and reaches its end. It may write any versions.
+**Following one plan to its end works, for `plan` and `plan_for`** (following.stet). Planning again after each step is only tested. Suppose that no run is in progress, and that you report each of the plan's steps and nothing else. Suppose too that each block reads and then writes just what it's expected to, removes at least what it's expected to, and reaches its end. It may write any versions.
 - Every one of those reports is accepted.
 - After `plan`, every block is current and memory is right: each variable is as its last writer left it, and one with no writer is undefined. The next plan is empty.
 - After `plan_for`, its block is current.
@@ -201,14 +203,15 @@ Every index is proved to be in range, but it isn't proved that every call return
 
 ## What's only tested
 - Following `plan` gives the outputs and values of a fresh run. So does planning again after each step, as described above, when blocks do the unexpected, and it gets just as far as a fresh run when a block fails on an undefined variable.
-- No rerun in `plan` or `plan_for` could be left out, supposing that every rerun writes new versions.
+- A host that reports just as this page says gets a fresh run's outputs by catching up, even with shared and nested lists, removals and blocks that only load what's missing.
+- No rerun in `plan` or `plan_for` could be left out, supposing that every rerun writes new versions. In particular, no plan reruns a block to remove what will already be undefined.
 - `plan_selected` adds no step that the inputs don't call for, so it adds no block just for being stale.
-- Following `plan_selected` one step at a time, as described above, takes just the first plan's steps if each block does what's expected. Otherwise it still runs every selected block or stops at a failure, and gives each block its expected inputs.
+- Following `plan_selected` one step at a time, as described above, takes just the first plan's steps if each block does what's expected. The rare exception is that one plan may just remove a variable where another reruns its remover. If a block does something else, it still runs every selected block or stops at a failure, and gives each block its expected inputs.
 - A version from before a restart never matches one from after it.
 - Which `Problem` is given for a wrong input or a stale variable, the order of a block's reasons, and which `Refusal` a refused call fails with, other than where that's said above.
 - A plan lists each warning once, with blocks from top to bottom, and words it as shown above.
 - A reopened worksheet gives the very same answers, in the same order, as one that was told of each change, then and after later reports and reopenings.
-- Saving twice gives the same text, which doesn't grow with reruns that use the same names. A text in today's format, kept in tests/format_1.txt, still opens.
+- Saving twice gives the same text, which doesn't grow with reruns that use the same names. Texts that earlier versions saved, which are kept in tests/, still open.
 - A handmade text can't fail those run-time checks, then or later.
 
-Most of that is tested on thousands of random sessions with a small real kernel, in tests/. Its code branches, reads back its own writes and fails on undefined variables. Its user also edits, moves, deletes, uses the console, restarts and asks questions in the middle of a run.
+Most of that is tested on thousands of random sessions with a small real kernel, in tests/. Its code branches, reads back its own writes and fails on undefined variables. Its user also edits, moves, deletes, uses the console, restarts and asks questions in the middle of a run. A second kernel has lists that several names can share.

@@ -139,7 +139,8 @@ pub fn plan_all(blocks: [Block], memory: Memory) -> Plan {
   plan
 }
 
-// Returns the variables that may be defined once these steps have been taken.
+// Returns the variables that may be defined once these steps have been taken, in the order that a
+// plan removes its leftovers.
 fn defined_after(blocks: [Block], memory: Memory, steps: Set<Step>) -> Set<Text> {
   claim every name: Text {
     result.has(name) == may_be_defined(blocks, memory, steps, name, blocks.size)

@@ -43,7 +43,7 @@ test "a snapshot is damaged if a block's record contradicts itself" {
     7 => block.expected.reads.clear()
     8 => block.expected.reads.add("w")
     9 => block.expected.writes.clear()
-    10 => block.expected.writes.add("w")
+    10 => block.expected.writes.add(each("w", "y"))
     else => block.expected.removes.clear()
   }
 
