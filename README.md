@@ -157,6 +157,13 @@ There are two limits:
 
 Both calls take time roughly in proportion to the worksheet's size, however the file has changed. With 10,000 blocks and 70,000 reads and writes, the text is 6 MB. Saving it takes about 0.06 s, and reopening it with the order reversed and every stamp changed takes about 0.04 s.
 
+## Limits
+- A save grows with each new variable name until a restart, even if that variable is removed. It can also carry a deleted block's id and its variables' names.
+- Without declarations, catching up can take many more runs than a fresh run.
+- Restoring a selected block's input can overwrite a lower block's work, with no warning.
+- To mark every block, ask `stale_blocks` once, and not `is_current` of each.
+- A block that only loads what's missing stops being a writer if it finds another block's value.
+
 ## What's proved
 The proofs stop at your reports. They're about versions and not values, and know nothing of a read, write or edit that you leave out, or of a version that you use for two values. A variable's writers, and a planned block's inputs, go by what each block is [expected](#following-a-plan) to do.
 

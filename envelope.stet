@@ -2,8 +2,7 @@
 // "worksheet 1 aGk=" followed by a seal.
 //
 // The seal is a CRC-32 in hex, which shows any one changed byte, and then the line's only period,
-// which shows that it wasn't cut short. Later formats have to keep the seal as it is, since that's
-// how this version tells them from damage.
+// which shows that it wasn't cut short.
 
 part proofs/envelope
 
@@ -11,7 +10,8 @@ import codec
 import crc
 import ./worksheets { Refusal }
 
-// A version that saves anything that this one can't read needs a new number here.
+// A later version has to open this one's saves, so it only needs a new number here if it has to
+// tell them from its own. This version needn't open a later one's, and may call them damaged.
 const heading = "worksheet 1 "
 
 const seal_size = 9
