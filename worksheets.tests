@@ -1,7 +1,7 @@
 // Texts that this version didn't write: one that an earlier version did, and handmade ones.
 
 import bytes { Bytes }
-import ./tests/helpers { run, sheet_of, stamps_of, steps }
+import ./tests/helpers { run, sheet_of, stale_blocks, stamps_of, steps }
 
 // Every later version has to open this, so never write it again. It's what `varied` gave.
 const format_1_file: Str = embed "tests/format_1.txt"
@@ -30,7 +30,7 @@ fn varied() -> Worksheet {
 
 test "a text that was saved in format 1 still opens, with all that it held" {
   sheet = Worksheet.reopen(format_1, stamps, same_kernel)
-  expect sheet.stale_blocks().map(block => "{block}") == [
+  expect stale_blocks(sheet) == [
     "c: g came from the deleted block gone; o came from outside the worksheet",
     "d: it hasn't run",
     "e: its last run stopped early; it was edited",

@@ -40,15 +40,29 @@ pub fn chain() -> Worksheet {
   sheet
 }
 
+// Returns a worksheet in which load has written raw, clean has made df from it, and each of these
+// blocks below them has read df.
+pub fn charted(readers: Str = "chart") -> Worksheet {
+  var sheet = sheet_of("load clean {readers}")
+  run(edit sheet, "load", "> raw1")
+  run(edit sheet, "clean", "raw1 > df2")
+  for id in readers.words() { run(edit sheet, id, "df2") }
+  sheet
+}
+
 pub fn current_ids(sheet: Worksheet) -> Text {
   sheet.ids().filter(id => sheet.is_current(id)).join(" ")
 }
 
 pub fn steps(plan: Plan) -> Text { plan.steps.map(step => "{step}").join(", ") }
 
+pub fn warnings(plan: Plan) -> List<Text> { plan.missing.map(input => "{input}") }
+
 // Returns the plan's steps, and then any warnings.
-pub fn described(plan: Plan) -> Text {
-  steps(plan) + plan.missing.map(input => "; {input}").join("")
-}
+pub fn described(plan: Plan) -> Text { ([steps(plan)] + warnings(plan)).join("; ") }
 
 pub fn stale_blocks(sheet: Worksheet) -> List<Text> { sheet.stale_blocks().map(block => "{block}") }
+
+pub fn stale_variables(sheet: Worksheet) -> List<Text> {
+  sheet.stale_variables().map(value => "{value}")
+}

@@ -80,10 +80,7 @@ test "a run doesn't count for a block that replaced the running one" {
 test "a block isn't current if a variable changed between two of its reads" {
   var sheet = sheet_of("a")
   sheet.record_outside_write("x", 1)
-  sheet.start_run("a")
-  sheet.record_read("x", 1)
-  sheet.record_read("x", none)
-  sheet.finish_run()
+  run(edit sheet, "a", "x1 x-")
   expect not sheet.is_current("a")
 }
 

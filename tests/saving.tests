@@ -1,40 +1,15 @@
 // Saving a worksheet, and reopening it.
 
 import worksheets { BlockStamp, Kernel, Worksheet }
-import ./helpers { sheet_of, stale_blocks, stamps_of, steps }
+import ./helpers { charted, run, stale_blocks, stale_variables, stamps_of, steps, warnings }
 
 const stamps: List<BlockStamp> = stamps_of("load=a clean=b chart=c")
 const same_kernel = Kernel.same([("raw", 1), ("df", 2)])
-
-// Returns a worksheet in which load has written raw, clean has made df from it, and chart read df.
-fn charted() -> Worksheet {
-  var sheet = sheet_of("load clean chart")
-  run_load(edit sheet)
-  sheet.start_run("clean")
-  sheet.record_read("raw", 1)
-  sheet.record_write("df", 2)
-  sheet.finish_run()
-  start_chart(edit sheet)
-  sheet.finish_run()
-  sheet
-}
-
-fn run_load(edit sheet: Worksheet) {
-  sheet.start_run("load")
-  sheet.record_write("raw", 1)
-  sheet.finish_run()
-}
 
 fn start_chart(edit sheet: Worksheet) {
   sheet.start_run("chart")
   sheet.record_read("df", 2)
 }
-
-fn stale_variables(sheet: Worksheet) -> List<Text> {
-  sheet.stale_variables().map(value => "{value}")
-}
-
-fn warnings(sheet: Worksheet) -> List<Text> { sheet.plan().missing.map(input => "{input}") }
 
 test "saving is refused unless it's given just the worksheet's ids, in order" {
   wrong = each(
@@ -59,7 +34,7 @@ test "saving during a run gives the same text twice, and the run goes on" {
 
 test "a save doesn't grow with the number of runs" {
   var sheet = charted()
-  for _ in 0..1000 { run_load(edit sheet) }
+  for _ in 0..1000 { run(edit sheet, "load", "> raw1") }
   expect sheet.save(stamps) == charted().save(stamps)
 }
 
@@ -69,7 +44,7 @@ test "a new kernel counts as a restart" {
   expect stale_blocks(sheet) == [] and stale_variables(sheet) == []
   expect steps(sheet.plan()) == "run load, run clean, run chart"
   expect steps(original.plan()) == ""
-  run_load(edit sheet)
+  run(edit sheet, "load", "> raw1")
   expect stale_blocks(sheet)
     == ["clean: raw came from an outdated run of load", "chart: df came from clean, which is stale"]
 }
@@ -99,7 +74,7 @@ test "blocks may have been added, moved and edited while the notebook was closed
   ]
 
   expect steps(sheet.plan()) == "run load, run note, run chart, run clean"
-  expect warnings(sheet) == ["chart reads df, which no block above it writes"]
+  expect warnings(sheet.plan()) == ["chart reads df, which no block above it writes"]
 }
 
 test "a block that isn't listed is deleted, even if its id comes back at the next reopening" {
@@ -130,15 +105,10 @@ test "a run that was in progress at the save has failed" {
 
 test "declarations, expected removals and what a block can do without all survive" {
   var original = charted()
-  start_chart(edit original)
-  original.record_read("font", none)
-  original.finish_run()
+  run(edit original, "chart", "df2 font-")
   original.mark_edited("chart")
   original.append("free")
-  original.start_run("free")
-  original.record_read("df", 2)
-  original.record_write("df", none)
-  original.finish_run()
+  run(edit original, "free", "df2 > df-")
   original.append("late")
   original.declare("late", ["df"], [])
 
@@ -146,7 +116,7 @@ test "declarations, expected removals and what a block can do without all surviv
   sheet = Worksheet.reopen(original.save(listed), listed, :new)
   expect stale_blocks(sheet) == ["chart: it was edited", "late: it hasn't run"]
   expect steps(sheet.plan()) == "run load, run clean, run chart, run free, run late"
-  expect warnings(sheet) == ["late reads df, which free removes"]
+  expect warnings(sheet.plan()) == ["late reads df, which free removes"]
 }
 
 test "a changed stamp is an edit until the block runs, whatever stamp it has next time" {
@@ -154,8 +124,7 @@ test "a changed stamp is an edit until the block runs, whatever stamp it has nex
   first = Worksheet.reopen(charted().save(stamps), changed, same_kernel)
   var second = Worksheet.reopen(first.save(changed), each(changed, stamps), same_kernel)
   expect stale_blocks(second) == ["chart: it was edited"]
-  start_chart(edit second)
-  second.finish_run()
+  run(edit second, "chart", "df2")
   expect stale_blocks(second) == []
 }
 
@@ -217,6 +186,6 @@ test "a run that was edited, declared and edited again has no reads that count o
   reopened = Worksheet.reopen(original.save(stamps), stamps, same_kernel)
   original.fail_run()
   for sheet in [original, reopened] {
-    expect steps(sheet.plan()) == "run chart" and warnings(sheet) == []
+    expect steps(sheet.plan()) == "run chart" and warnings(sheet.plan()) == []
   }
 }

@@ -1,39 +1,15 @@
 // Plans for the blocks that the user has selected.
 
 import worksheets { Worksheet }
-import ./helpers { chain, described, run, sheet_of, stamps_of, steps }
+import ./helpers { chain, charted, described, run, sheet_of, stale_blocks, stamps_of, steps }
 
 // Returns the plan's steps and then its warnings, for ids that are separated by spaces.
 fn planned(sheet: Worksheet, ids: Str) -> Text {
   described(sheet.plan_selected(ids.words().map(id => copy id)))
 }
 
-// Returns a worksheet in which load has written raw, clean has made df from it, and chart and table
-// have read df.
-fn charted() -> Worksheet {
-  var sheet = sheet_of("load clean chart table")
-  run_load(edit sheet, 1)
-  sheet.start_run("clean")
-  sheet.record_read("raw", 1)
-  sheet.record_write("df", 2)
-  sheet.finish_run()
-  for id in ["chart", "table"] {
-    sheet.start_run(id)
-    sheet.record_read("df", 2)
-    sheet.finish_run()
-  }
-
-  sheet
-}
-
-fn run_load(edit sheet: Worksheet, version: Int) {
-  sheet.start_run("load")
-  sheet.record_write("raw", version)
-  sheet.finish_run()
-}
-
 test "a current block runs if it's selected, and asking changes nothing" {
-  sheet = charted()
+  sheet = charted("chart table")
   stamps = stamps_of("load=a clean=b chart=c table=d")
   text = sheet.save(stamps)
   expect planned(sheet, "chart") == "run chart"
@@ -43,15 +19,16 @@ test "a current block runs if it's selected, and asking changes nothing" {
 }
 
 test "selected blocks run once each, from top to bottom" {
-  expect planned(charted(), "table chart table") == "run chart, run table"
-  expect planned(charted(), "table chart clean load") == "run load, run clean, run chart, run table"
+  sheet = charted("chart table")
+  expect planned(sheet, "table chart table") == "run chart, run table"
+  expect planned(sheet, "table chart clean load") == "run load, run clean, run chart, run table"
 }
 
 test "a selected block's readers are left to go stale, and an empty list gives an empty plan" {
-  var sheet = charted()
+  var sheet = charted("chart table")
   expect planned(sheet, "load") == "run load"
-  run_load(edit sheet, 3)
-  expect sheet.stale_blocks().map(block => "{block}") == [
+  run(edit sheet, "load", "> raw3")
+  expect stale_blocks(sheet) == [
     "clean: raw came from an outdated run of load",
     "chart: df came from clean, which is stale",
     "table: df came from clean, which is stale",
@@ -61,7 +38,7 @@ test "a selected block's readers are left to go stale, and an empty list gives a
 }
 
 test "other stale blocks and leftovers are left alone" {
-  var sheet = charted()
+  var sheet = charted("chart table")
   sheet.mark_edited("chart")
   sheet.record_outside_write("tmp", 9)
   expect planned(sheet, "table") == "run table"
@@ -70,7 +47,7 @@ test "other stale blocks and leftovers are left alone" {
 }
 
 test "a missing input is warned of if its reader is selected" {
-  var sheet = charted()
+  var sheet = charted("chart table")
   sheet.append("score")
   sheet.declare("score", ["df", "model"], [])
   expect planned(sheet, "score chart")
@@ -79,7 +56,7 @@ test "a missing input is warned of if its reader is selected" {
 }
 
 test "the refusal names the first unknown id in the list" {
-  var sheet = charted()
+  var sheet = charted("chart table")
   sheet.delete("table")
   expect sheet.plan_selected(["chart", "table", "plot"]) fails refusal
     and "{refusal}" == "there is no block with the id table"
@@ -87,7 +64,7 @@ test "the refusal names the first unknown id in the list" {
 }
 
 test "asking is allowed during a run, which goes on" {
-  var sheet = charted()
+  var sheet = charted("chart table")
   sheet.start_run("table")
   sheet.record_read("df", 2)
   expect planned(sheet, "chart") == "run chart"
@@ -126,7 +103,7 @@ test "an input that the console changed or removed is restored" {
 }
 
 test "inputs that a restart lost are restored" {
-  var sheet = charted()
+  var sheet = charted("chart table")
   sheet.record_restart()
   expect planned(sheet, "table") == "run load, run clean, run table"
 }
@@ -146,9 +123,9 @@ test "a deleted block's value is removed before a selected block can read it" {
 }
 
 test "a block between two selected ones isn't added, before or after it goes stale" {
-  var sheet = charted()
+  var sheet = charted("chart table")
   expect planned(sheet, "load chart") == "run load, run chart"
-  run_load(edit sheet, 3)
+  run(edit sheet, "load", "> raw3")
   expect planned(sheet, "chart") == "run chart"
 }
 

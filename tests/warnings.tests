@@ -1,11 +1,9 @@
 // Which inputs a plan lists as missing.
 
 import worksheets { Plan, Worksheet }
-import ./helpers { run, sheet_of, steps }
+import ./helpers { run, sheet_of, steps, warnings }
 
-fn warnings(plan: Plan) -> Text {
-  plan.missing.map(input => "{input.block} {input.name}").join(", ")
-}
+fn no_writer(id: Str, name: Str) -> Text { "{id} reads {name}, which no block above it writes" }
 
 // Reports a run that finds the variable undefined, and stops early.
 fn fail_without(edit sheet: Worksheet, id: Str, name: Str) {
@@ -16,28 +14,23 @@ fn fail_without(edit sheet: Worksheet, id: Str, name: Str) {
 
 test "a declared read of a deleted block's value is warned of" {
   var sheet = sheet_of("train")
-  sheet.start_run("train")
-  sheet.record_write("model", 1)
-  sheet.finish_run()
+  run(edit sheet, "train", "> model1")
   sheet.delete("train")
   sheet.append("score")
   sheet.declare("score", ["model"], ["result"])
   for plan in [sheet.plan(), sheet.plan_for("score")] {
     expect steps(plan) == "remove model, run score"
-    expect plan.missing.map(input => "{input}")
-      == ["score reads model, which no block above it writes"]
+    expect warnings(plan) == ["score reads model, which no block above it writes"]
   }
 }
 
 test "a declared read of a value from farther down is warned of, if the plan runs the reader" {
   var sheet = sheet_of("load")
-  sheet.start_run("load")
-  sheet.record_write("df", 1)
-  sheet.finish_run()
+  run(edit sheet, "load", "> df1")
   sheet.insert("peek", 0)
   sheet.declare("peek", ["df"], [])
   expect steps(sheet.plan()) == "remove df, run peek, run load"
-  expect warnings(sheet.plan()) == "peek df"
+  expect warnings(sheet.plan()) == [no_writer("peek", "df")]
   expect sheet.plan_for("load") == Plan {}
 }
 
@@ -46,49 +39,43 @@ test "a declared write only supplies the blocks below it" {
   sheet.declare("peek", ["df"], [])
   sheet.declare("load", [], ["df"])
   expect steps(sheet.plan()) == "run peek, run load"
-  expect warnings(sheet.plan()) == "peek df"
+  expect warnings(sheet.plan()) == [no_writer("peek", "df")]
   sheet.move("load", 0)
   expect steps(sheet.plan()) == "run load, run peek"
-  expect warnings(sheet.plan()) == ""
+  expect warnings(sheet.plan()) == []
 }
 
 test "a warning stays after the block fails for want of the variable" {
   var sheet = sheet_of("train score")
-  sheet.start_run("train")
-  sheet.record_write("model", 1)
-  sheet.finish_run()
-  sheet.start_run("score")
-  sheet.record_read("model", 1)
-  sheet.finish_run()
+  run(edit sheet, "train", "> model1")
+  run(edit sheet, "score", "model1")
   sheet.delete("train")
   sheet.record_outside_write("model", none)
   fail_without(edit sheet, "score", "model")
   expect steps(sheet.plan()) == "run score"
-  expect warnings(sheet.plan()) == "score model"
+  expect warnings(sheet.plan()) == [no_writer("score", "model")]
 }
 
 test "a block that finished without a variable isn't warned of, even after an edit or a failure" {
   var sheet = sheet_of("options")
-  sheet.start_run("options")
-  sheet.record_read("debug", none)
-  sheet.finish_run()
+  run(edit sheet, "options", "debug-")
   sheet.mark_edited("options")
   expect steps(sheet.plan()) == "run options"
-  expect warnings(sheet.plan()) == ""
+  expect warnings(sheet.plan()) == []
   fail_without(edit sheet, "options", "debug")
   expect steps(sheet.plan()) == "run options"
-  expect warnings(sheet.plan()) == ""
+  expect warnings(sheet.plan()) == []
 }
 
 test "a first run that fails on a variable is warned of, until the read is no longer expected" {
   var sheet = sheet_of("sum")
   fail_without(edit sheet, "sum", "totl")
   expect steps(sheet.plan()) == "run sum"
-  expect warnings(sheet.plan()) == "sum totl"
+  expect warnings(sheet.plan()) == [no_writer("sum", "totl")]
   sheet.mark_edited("sum")
   sheet.declare("sum", [], [])
   expect steps(sheet.plan()) == "run sum"
-  expect warnings(sheet.plan()) == ""
+  expect warnings(sheet.plan()) == []
 }
 
 test "each block and variable is listed once, with blocks from top to bottom" {
@@ -97,7 +84,7 @@ test "each block and variable is listed once, with blocks from top to bottom" {
   sheet.declare("b", ["x", "y", "x"], [])
   fail_without(edit sheet, "b", "x")
   sheet.move("b", 0)
-  expect warnings(sheet.plan()) == "b x, b y, a x"
+  expect warnings(sheet.plan()) == [no_writer("b", "x"), no_writer("b", "y"), no_writer("a", "x")]
 }
 
 test "only the latest run that reached its end shows what a block can do without" {
@@ -105,7 +92,7 @@ test "only the latest run that reached its end shows what a block can do without
   run(edit sheet, "a", "x-")
   run(edit sheet, "a", each("x1", ""))
   fail_without(edit sheet, "a", "x")
-  expect warnings(sheet.plan()) == "a x"
+  expect warnings(sheet.plan()) == [no_writer("a", "x")]
 }
 
 test "a run that reaches its end counts even if the block was edited while it ran" {
@@ -114,7 +101,7 @@ test "a run that reaches its end counts even if the block was edited while it ra
   sheet.record_read("x", none)
   sheet.mark_edited("a")
   sheet.finish_run()
-  expect steps(sheet.plan()) == "run a" and warnings(sheet.plan()) == ""
+  expect steps(sheet.plan()) == "run a" and warnings(sheet.plan()) == []
 }
 
 test "a run that's in progress, or that a restart cut short, shows nothing" {
@@ -124,15 +111,15 @@ test "a run that's in progress, or that a restart cut short, shows nothing" {
   sheet.declare("a", ["x", "y"], [])
   sheet.start_run("a")
   sheet.record_read("y", none)
-  expect warnings(sheet.plan()) == "a y"
+  expect warnings(sheet.plan()) == [no_writer("a", "y")]
   sheet.record_restart()
-  expect warnings(sheet.plan()) == "a y"
+  expect warnings(sheet.plan()) == [no_writer("a", "y")]
 }
 
 test "a run has found a variable undefined if any of its reads did" {
   var sheet = sheet_of("a")
   run(edit sheet, "a", each("x- x1", "x1 x-"))
-  expect steps(sheet.plan()).ends_with("run a") and warnings(sheet.plan()) == ""
+  expect steps(sheet.plan()).ends_with("run a") and warnings(sheet.plan()) == []
 }
 
 test "reading back its own removal doesn't show that a block can do without" {
@@ -142,7 +129,7 @@ test "reading back its own removal doesn't show that a block can do without" {
   sheet.record_write("x", none)
   sheet.record_read("x", none)
   sheet.finish_run()
-  expect warnings(sheet.plan()) == "a x"
+  expect warnings(sheet.plan()) == [no_writer("a", "x")]
 }
 
 test "a new block has shown nothing, even if it has a deleted block's id" {
@@ -151,23 +138,23 @@ test "a new block has shown nothing, even if it has a deleted block's id" {
   sheet.delete("a")
   sheet.append("a")
   sheet.declare("a", ["x"], [])
-  expect warnings(sheet.plan()) == "a x"
+  expect warnings(sheet.plan()) == [no_writer("a", "x")]
 }
 
 test "a block above that removes a variable doesn't supply it" {
   var sheet = sheet_of("a b")
   run(edit sheet, "a", "> x-")
   fail_without(edit sheet, "b", "x")
-  expect steps(sheet.plan()) == "run b" and warnings(sheet.plan()) == "b x"
+  expect steps(sheet.plan()) == "run b" and warnings(sheet.plan()) == ["b reads x, which a removes"]
 }
 
 test "a built-in name is warned of until its reader finishes, and a block above can hide it" {
   var sheet = sheet_of("a b")
   run(edit sheet, "a", "")
   sheet.declare("b", ["p"], [])
-  expect warnings(sheet.plan()) == "b p"
+  expect warnings(sheet.plan()) == [no_writer("b", "p")]
   run(edit sheet, "b", "p-")
   expect sheet.plan() == Plan {}
   run(edit sheet, "a", "> p1")
-  expect steps(sheet.plan()) == "run b" and warnings(sheet.plan()) == ""
+  expect steps(sheet.plan()) == "run b" and warnings(sheet.plan()) == []
 }

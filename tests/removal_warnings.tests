@@ -1,17 +1,9 @@
 // When a plan warns of an input that a block above removes.
 
 import worksheets { MissingInput, Plan, Worksheet }
-import ./helpers { sheet_of, steps }
+import ./helpers { run, sheet_of, steps, warnings }
 
 const warning: Text = "plot reads df, which train removes"
-
-fn warnings(plan: Plan) -> List<Text> { plan.missing.map(input => "{input}") }
-
-fn run_load(edit sheet: Worksheet) {
-  sheet.start_run("load")
-  sheet.record_write("df", 1)
-  sheet.finish_run()
-}
 
 fn start_train(edit sheet: Worksheet) {
   sheet.start_run("train")
@@ -27,9 +19,8 @@ fn finish_train(edit sheet: Worksheet) {
 // Returns a worksheet in which load has written df, and train has used it and then removed it.
 fn trained() -> Worksheet {
   var sheet = sheet_of("load train plot")
-  run_load(edit sheet)
-  start_train(edit sheet)
-  finish_train(edit sheet)
+  run(edit sheet, "load", "> df1")
+  run(edit sheet, "train", "df1 > model1 df-")
   sheet
 }
 
@@ -53,10 +44,8 @@ test "a read below a removal is warned of, if the plan runs the reader" {
 
 test "a plan warns before it removes a variable again that was restored by hand" {
   var sheet = trained()
-  run_load(edit sheet)
-  sheet.start_run("plot")
-  sheet.record_read("df", 1)
-  sheet.finish_run()
+  run(edit sheet, "load", "> df1")
+  run(edit sheet, "plot", "df1")
   expect steps(sheet.plan()) == "run train, run plot" and warnings(sheet.plan()) == [warning]
 }
 
@@ -66,9 +55,7 @@ test "a removed input is warned of until its reader has finished without it" {
   sheet.record_read("df", none)
   sheet.fail_run()
   expect steps(sheet.plan()) == "run plot" and warnings(sheet.plan()) == [warning]
-  sheet.start_run("plot")
-  sheet.record_read("df", none)
-  sheet.finish_run()
+  run(edit sheet, "plot", "df-")
   sheet.mark_edited("plot")
   expect steps(sheet.plan()) == "run plot" and warnings(sheet.plan()) == []
 }
@@ -98,7 +85,7 @@ test "a removal is still expected after a failed run, and only the nearest write
 
 test "a removal doesn't count if its block was edited and declared during that run" {
   var sheet = ready_to_plot()
-  run_load(edit sheet)
+  run(edit sheet, "load", "> df1")
   start_train(edit sheet)
   sheet.mark_edited("train")
   sheet.declare("train", ["df"], ["model"])
@@ -122,7 +109,7 @@ test "a host can get the removing block's id, and is warned of each pair once fr
 test "an edit during a run only discounts its removal if a declaration follows" {
   var sheet = ready_to_plot()
   sheet.mark_edited("train")
-  run_load(edit sheet)
+  run(edit sheet, "load", "> df1")
   start_train(edit sheet)
   sheet.declare("train", ["df"], ["df", "model"])
   sheet.mark_edited("train")
@@ -132,16 +119,15 @@ test "an edit during a run only discounts its removal if a declaration follows" 
 
 test "a further edit doesn't bring back a discounted removal, but the next whole run does" {
   var sheet = ready_to_plot()
-  run_load(edit sheet)
+  run(edit sheet, "load", "> df1")
   start_train(edit sheet)
   sheet.mark_edited("train")
   sheet.declare("train", ["df"], ["df", "model"])
   sheet.mark_edited("train")
   finish_train(edit sheet)
   expect warnings(sheet.plan()) == []
-  run_load(edit sheet)
-  start_train(edit sheet)
-  finish_train(edit sheet)
+  run(edit sheet, "load", "> df1")
+  run(edit sheet, "train", "df1 > model1 df-")
   expect warnings(sheet.plan()) == [warning]
 }
 
@@ -158,10 +144,6 @@ test "a run that hasn't reached its end doesn't change what a block is expected 
 
 test "a block that removes a variable and then writes it again supplies it" {
   var sheet = ready_to_plot()
-  sheet.start_run("train")
-  sheet.record_write("df", none)
-  sheet.record_write("df", 2)
-  sheet.record_write("model", 2)
-  sheet.finish_run()
+  run(edit sheet, "train", "> df- df2 model2")
   expect steps(sheet.plan()) == "run plot" and warnings(sheet.plan()) == []
 }
