@@ -1,7 +1,7 @@
 // Blocks that only load what's missing, and so may find their own earlier value and leave it there.
 
 import worksheets { Worksheet }
-import ./helpers { described, run, sheet_of, stale_blocks, stamps_of }
+import ./helpers { described, run, sheet_of, stale_blocks, stamps_of, steps, warnings }
 
 const warning = "cache reads df, which no block above it writes"
 const unloaded = "remove df, run use; use reads df, which no block above it writes"
@@ -78,4 +78,15 @@ test "a deleted block's value isn't that of a new block with its id" {
   sheet.declare("cache", ["df"], ["df"])
   run(edit sheet, "cache", "df1")
   expect described(sheet.plan_selected(["use"])) == unloaded
+}
+
+test "a block that finds another's value stops being a writer" {
+  var sheet = loaded()
+  sheet.append("update")
+  run(edit sheet, "update", "df1 > df2")
+  run(edit sheet, "cache", "df2")
+  expect described(sheet.plan_selected(["use"])) == unloaded
+  expect steps(sheet.plan()) == "remove df, run cache, run use, run update"
+  expect warnings(sheet.plan())
+    == ["cache", "use", "update"].map(id => "{id} reads df, which no block above it writes")
 }

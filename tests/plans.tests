@@ -1,5 +1,5 @@
 import worksheets { MissingInput, Worksheet }
-import ./helpers { chain, run, sheet_of, steps }
+import ./helpers { chain, run, sheet_of, steps, warnings }
 
 // Block b needs a's x, which c has overwritten.
 fn overwritten() -> Worksheet {
@@ -223,4 +223,26 @@ test "a variable that was undefined all along isn't missing" {
   run(edit sheet, "a", "x-")
   sheet.mark_edited("a")
   expect steps(sheet.plan()) == "run a" and sheet.plan().missing == []
+}
+
+test "leftovers go in the order that they were set, and those that the plan defines go last" {
+  var sheet = sheet_of("peek make drop")
+  run(edit sheet, "make", "> t1")
+  run(edit sheet, "drop", "> t-")
+  for name in ["p", "r", "q"] { sheet.record_outside_write(name, 2) }
+  sheet.declare("peek", ["p"], [])
+  sheet.mark_edited("make")
+  expect steps(sheet.plan()) == "remove p, run peek, run make, remove r, remove q, remove t"
+  expect warnings(sheet.plan()) == ["peek reads p, which no block above it writes"]
+}
+
+test "a leftover that a step removes and a block defines again goes with that block's" {
+  var sheet = sheet_of("peek make drop")
+  run(edit sheet, "make", "> u1 t2")
+  run(edit sheet, "drop", "> t- u-")
+  for name in ["t", "q"] { sheet.record_outside_write(name, 3) }
+  sheet.mark_edited("make")
+  expect steps(sheet.plan()) == "run peek, run make, remove t, remove q, remove u"
+  sheet.declare("peek", ["t"], [])
+  expect steps(sheet.plan()) == "remove t, run peek, run make, remove q, remove u, remove t"
 }

@@ -1,7 +1,9 @@
 // Saving a worksheet, and reopening it.
 
 import worksheets { BlockStamp, Kernel, Worksheet }
-import ./helpers { charted, run, stale_blocks, stale_variables, stamps_of, steps, warnings }
+import ./helpers {
+  charted, described, run, sheet_of, stale_blocks, stale_variables, stamps_of, steps, warnings,
+}
 
 const stamps: List<BlockStamp> = stamps_of("load=a clean=b chart=c")
 const same_kernel = Kernel.same([("raw", 1), ("df", 2)])
@@ -188,4 +190,18 @@ test "a run that was edited, declared and edited again has no reads that count o
   for sheet in [original, reopened] {
     expect steps(sheet.plan()) == "run chart" and warnings(sheet.plan()) == []
   }
+}
+
+test "a block that was deleted during the run in progress at the save stays deleted" {
+  var original = sheet_of("scratch")
+  original.start_run("scratch")
+  original.record_write("x", 1)
+  original.delete("scratch")
+  original.record_write("y", 2)
+
+  sheet = Worksheet.reopen(original.save([]), stamps_of("scratch=a"), :same([("x", 1), ("y", 2)]))
+  expect stale_blocks(sheet) == ["scratch: it hasn't run"]
+  expect stale_variables(sheet)
+    == ["x came from the deleted block scratch", "y came from the deleted block scratch"]
+  expect described(sheet.plan()) == "run scratch, remove x, remove y"
 }

@@ -1,7 +1,9 @@
 // Plans for the blocks that the user has selected.
 
 import worksheets { Worksheet }
-import ./helpers { chain, charted, described, run, sheet_of, stale_blocks, stamps_of, steps }
+import ./helpers {
+  chain, charted, described, run, sheet_of, stale_blocks, stale_variables, stamps_of, steps,
+}
 
 // Returns the plan's steps and then its warnings, for ids that are separated by spaces.
 fn planned(sheet: Worksheet, ids: Str) -> Text {
@@ -162,4 +164,30 @@ test "an input that its writer is expected to remove is warned of, and will be u
   sheet.record_write("y", 3)
   sheet.fail_run()
   expect planned(sheet, "c") == "run b, run c; c reads y, which b removes"
+}
+
+test "restoring an input can overwrite a lower block's work, with no warning" {
+  var sheet = sheet_of("load chart train")
+  run(edit sheet, "load", "> df1 model2")
+  run(edit sheet, "chart", "df1")
+  run(edit sheet, "train", "df1 model2 > df3 model4")
+  expect planned(sheet, "chart") == "run load, run chart"
+  run(edit sheet, "load", "> df5 model6")
+  run(edit sheet, "chart", "df5")
+  expect stale_variables(sheet)
+    == ["df should have come from train", "model should have come from train"]
+  expect described(sheet.plan()) == "run train"
+}
+
+test "a later plan may run a selected block again, if another does something unexpected" {
+  var sheet = sheet_of("a b m c")
+  run(edit sheet, "a", "> x1 y2")
+  run(edit sheet, "b", "> x3")
+  run(edit sheet, "m", "> y4")
+  run(edit sheet, "c", "x3 y4")
+  sheet.mark_edited("m")
+  expect planned(sheet, "b m c") == "run b, run m, run c"
+  run(edit sheet, "b", "> x5")
+  run(edit sheet, "m", "")
+  expect planned(sheet, "c") == "run a, run b, run c"
 }

@@ -170,3 +170,18 @@ test "a lower block's value is put back after such a removal" {
   sheet.mark_edited("report")
   expect described(sheet.plan()) == "remove df, run report, run load"
 }
+
+test "reads that disagreed differ from a read that found nothing, even once reopened" {
+  var sheet = sheet_of("load use peek")
+  run(edit sheet, "load", "> df1")
+  run(edit sheet, "use", "df1 df-")
+  run(edit sheet, "peek", "df-")
+  stamps = stamps_of("load=a use=b peek=c")
+  if each(false, true) {
+    sheet = Worksheet.reopen(sheet.save(stamps), stamps, :same([]))
+  }
+
+  expect stale_blocks(sheet)
+    == ["use: df came from outside the worksheet", "peek: df should have come from load"]
+  expect described(sheet.plan()) == "run load, run use, run peek"
+}
