@@ -6,19 +6,19 @@ import worksheets { BlockStamp, Kernel, MissingInput, Step, Worksheet }
 import ./programs { Code, mix, names, random_code }
 
 // Says where a value came from. The author is a cell's number, or `console`.
-pub data Stamp { author: Int, session: Int, version: Int? }
+pub data Origin { author: Int, session: Int, version: Int? }
 
 const console = -1
 
-pub fn Stamp.is_from_console(self) -> Bool { @author == console }
+pub fn Origin.is_from_console(self) -> Bool { @author == console }
 
 // It doesn't matter what left a variable undefined.
-pub fn are_alike(stamp: Stamp?, other: Stamp?) -> Bool {
-  stamp == other or (stamp?.version is none and other?.version is none)
+pub fn are_alike(origin: Origin?, other: Origin?) -> Bool {
+  origin == other or (origin?.version is none and other?.version is none)
 }
 
 // A read of anything but the run's own latest write.
-pub data Input { name: Text, stamp: Stamp?, missed_own_write: Bool }
+pub data Input { name: Text, origin: Origin?, missed_own_write: Bool }
 
 pub data Cell {
   id: Text,
@@ -30,7 +30,7 @@ pub data Cell {
   has_finished_code: Bool = false,  // Some run of its present code reached the end.
   failed_on: Text? = none,          // Its latest run needed this variable, which was undefined.
   saw: List<Input> = [],
-  wrote: Map<Text, Stamp> = Map(),
+  wrote: Map<Text, Origin> = Map(),
   may_read: Set<Text> = Set(),
   may_write: Set<Text> = Set(),
   will_remove: List<Text> = [],
@@ -47,13 +47,13 @@ pub data Job {
   is_edited: Bool = false,
   is_superseded: Bool = false,  // Newer code has been declared for its cell.
   saw: List<Input> = [],
-  wrote: Map<Text, Stamp> = Map(),
+  wrote: Map<Text, Origin> = Map(),
 }
 
 // Whether it read a value that an earlier run of its cell gave this variable.
 fn Job.found_own_value(self, name: Str) -> Bool {
   @saw.any(input => {
-    input.name == name and input.stamp?.author == @number and input.stamp?.version is not none
+    input.name == name and input.origin?.author == @number and input.origin?.version is not none
   })
 }
 
@@ -73,7 +73,7 @@ pub data Notebook {
   cells: List<Cell> = [],
   job: Job? = none,
   values: Map<Text, Int> = Map(),
-  stamps: Map<Text, Stamp> = Map(),
+  origins: Map<Text, Origin> = Map(),
   session: Int = 0,
   write_count: Int = 0,
   cell_count: Int = 0,
@@ -168,7 +168,7 @@ fn Notebook.change_kernel(edit self, edit rng: random.Rng) -> Kernel {
       @sheet.record_outside_write(name, @store(name, other_value, console).version)
     }
 
-    if @stamps.get(name)?.version is some(version) { defined.push((name, version)) }
+    if @origins.get(name)?.version is some(version) { defined.push((name, version)) }
   }
 
   :same(defined)
@@ -249,7 +249,7 @@ pub fn Notebook.take_step(edit self, step: Step) {
     :run(id) => @run(@position_of(id))
     :remove(name) => {
       @values.swap_remove(name)
-      @stamps.swap_remove(name)
+      @origins.swap_remove(name)
       @sheet.record_outside_write(name, none)
     }
   }
@@ -258,7 +258,7 @@ pub fn Notebook.take_step(edit self, step: Step) {
 pub fn Notebook.restart(edit self) {
   if @job.take() is some(job) { @end(job, has_finished: false) }
   @values.clear()
-  @stamps.clear()
+  @origins.clear()
   @session += 1
   @write_count = 0
   @sheet.record_restart()
@@ -321,7 +321,7 @@ fn Notebook.end(edit self, job: Job, has_finished: Bool, failed_on: Text? = none
   cell.wrote = job.wrote
   if has_finished {
     cell.did_without =
-      job.saw.filter(input => input.stamp?.version is none).map(input => input.name)
+      job.saw.filter(input => input.origin?.version is none).map(input => input.name)
   }
 
   if cell.is_clean {
@@ -338,33 +338,44 @@ fn Notebook.end(edit self, job: Job, has_finished: Bool, failed_on: Text? = none
 }
 
 fn Notebook.load(edit self, name: Str, edit job: Job) -> Int? {
-  stamp = @stamps.get(name)
+  origin = @origins.get(name)
   own = job.wrote.get(name)
-  if own is none or not are_alike(own, stamp) {
-    job.saw.push(Input { name, stamp, missed_own_write: own is not none })
+  if own is none or not are_alike(own, origin) {
+    job.saw.push(Input { name, origin, missed_own_write: own is not none })
   }
 
-  @sheet.record_read(name, stamp?.version)
+  @sheet.record_read(name, origin?.version)
   @values.get(name)
 }
 
 fn Notebook.save(edit self, name: Str, value: Int?, edit job: Job) {
-  stamp = @store(name, value, job.number)
-  job.wrote[name] = stamp
+  origin = @store(name, value, job.number)
+  job.wrote[name] = origin
   if edit @cells.first_where(each => each.number == job.number) is some(cell) {
     cell.may_write.add(name)
   }
 
-  @sheet.record_write(name, stamp.version)
+  @sheet.record_write(name, origin.version)
 }
 
-fn Notebook.store(edit self, name: Str, value: Int?, author: Int) -> Stamp {
+fn Notebook.store(edit self, name: Str, value: Int?, author: Int) -> Origin {
   if value is some(number) { @values[name] = number } else { @values.swap_remove(name) }
   @write_count += 1
   version = value.map(number => if @options.hashes_values { number } else { @write_count })
-  stamp = Stamp { author, session: @session, version }
-  @stamps[name] = stamp
-  stamp
+  origin = Origin { author, session: @session, version }
+  @origins[name] = origin
+  origin
+}
+
+// Returns the position of the nearest cell above `at` that's expected to write the variable.
+pub fn Notebook.writer_above(self, name: Str, at: Int) -> Int? {
+  @cells[..at].find_last_where(cell => cell.may_write.has(name))
+}
+
+// The same, but none if that cell is expected to remove it.
+pub fn Notebook.supplier_above(self, name: Str, at: Int) -> Int? {
+  writer = try @writer_above(name, at)
+  if @cells[writer].will_remove.has(name) { none } else { writer }
 }
 
 // SPEC.md's definition: a block is current if it is unedited, and every read came from the nearest
@@ -375,17 +386,16 @@ pub fn Notebook.had_valid_inputs(self, at: Int) -> Bool { @wrong_inputs(at).is_e
 
 pub fn Notebook.wrong_inputs(self, at: Int) -> Set<Text> {
   wrong = @cells[at].saw.filter(input => {
-    input.missed_own_write or not @is_valid(input.name, input.stamp, at)
+    input.missed_own_write or not @is_valid(input.name, input.origin, at)
   })
 
   Set.of(wrong.map(input => input.name))
 }
 
-pub fn Notebook.is_valid(self, name: Str, stamp: Stamp?, at: Int) -> Bool {
-  writer = @cells[..at].find_last_where(cell => cell.may_write.has(name))
-    else return stamp?.version is none
+pub fn Notebook.is_valid(self, name: Str, origin: Origin?, at: Int) -> Bool {
+  writer = @writer_above(name, at) else return origin?.version is none
   @cells[writer].wrote.get(name) is some(latest)
-    and are_alike(latest, stamp)
+    and are_alike(latest, origin)
     and @is_current(writer)
 }
 
@@ -395,11 +405,9 @@ pub fn Notebook.warnings(self, steps: [Step]) -> List<MissingInput> {
   for at, cell in @cells {
     if not steps.has(:run(cell.id)) { continue }
     for name in cell.may_read {
-      writer = @cells[..at].last_where(above => above.may_write.has(name))
-      if writer is some(nearest) and not nearest.will_remove.has(name) { continue }
-      if not cell.did_without.has(name) {
-        warnings.push(MissingInput { block: cell.id, name, removed_by: writer?.id })
-      }
+      if @supplier_above(name, at) is not none or cell.did_without.has(name) { continue }
+      removed_by = @writer_above(name, at).map(writer => copy @cells[writer].id)
+      warnings.push(MissingInput { block: cell.id, name, removed_by })
     }
   }
 

@@ -2,7 +2,7 @@
 
 import random
 import worksheets { Plan, StaleValue, Step, Worksheet }
-import ./notebook { Notebook, Options, Stamp, are_alike, messy_notebook }
+import ./notebook { Notebook, Options, Origin, are_alike, messy_notebook }
 import ./programs { names }
 
 // In a predictable session, the package is told just what each block will read and write. In a
@@ -48,7 +48,7 @@ test "stale blocks and variables are just those that the spec's definition gives
 
       bottom = notebook.cells.size
       invalid = notebook.values.keys().filter(name => {
-        not notebook.is_valid(name, notebook.stamps.get(name), bottom)
+        not notebook.is_valid(name, notebook.origins.get(name), bottom)
       })
 
       expect notebook.sheet.stale_variables().map(value => value.name).sorted() == invalid.sorted()
@@ -57,33 +57,33 @@ test "stale blocks and variables are just those that the spec's definition gives
 }
 
 // Whether the problem says something true of this value, as seen from this position.
-fn is_true(notebook: Notebook, stale: StaleValue, stamp: Stamp?, at: Int) -> Bool {
+fn is_true(notebook: Notebook, stale: StaleValue, origin: Origin?, at: Int) -> Bool {
   cells = notebook.cells
-  writer = cells[..at].find_last_where(cell => cell.may_write.has(stale.name))
-  if stamp?.version is none {
+  writer = notebook.writer_above(stale.name, at)
+  if origin?.version is none {
     nearest = cells[writer else return false]
     has_removed = nearest.wrote.get(stale.name) is some(latest) and latest.version is none
     return stale.problem
       == if has_removed { :stale_writer(nearest.id) } else { :missed_writer(nearest.id) }
   }
 
-  origin = cells.find_where(cell => cell.number == stamp?.author) else return match stale.problem {
-    :from_deleted(_) => stamp is some(known) and not known.is_from_console()
-    :from_outside => stamp is some(known) and known.is_from_console()
+  source = cells.find_where(cell => cell.number == origin?.author) else return match stale.problem {
+    :from_deleted(_) => origin is some(known) and not known.is_from_console()
+    :from_outside => origin is some(known) and known.is_from_console()
     else => false
   }
 
-  author = cells[origin]
-  is_latest = author.wrote.get(stale.name) == stamp
+  author = cells[source]
+  is_latest = author.wrote.get(stale.name) == origin
   is_running = notebook.job?.number == author.number
   match stale.problem {
     :from_deleted(_) | :from_outside => false
-    :from_below(id) => id == author.id and origin > at
-    :from_itself => origin == at
-    :missed_writer(id) => writer == notebook.position_of(id) and origin < notebook.position_of(id)
-    :stale_writer(id) => id == author.id and writer == origin and (is_latest or is_running)
+    :from_below(id) => id == author.id and source > at
+    :from_itself => source == at
+    :missed_writer(id) => writer == notebook.position_of(id) and source < notebook.position_of(id)
+    :stale_writer(id) => id == author.id and writer == source and (is_latest or is_running)
     :outdated(id) =>
-      id == author.id and origin < at and (writer != origin or not (is_latest or is_running))
+      id == author.id and source < at and (writer != source or not (is_latest or is_running))
   }
 }
 
@@ -92,7 +92,7 @@ test "each reason that's given for a stale value is true" {
     for _ in 0..20 {
       notebook.act(edit rng)
       for stale in notebook.sheet.stale_variables() {
-        expect is_true(notebook, stale, notebook.stamps.get(stale.name), notebook.cells.size)
+        expect is_true(notebook, stale, notebook.origins.get(stale.name), notebook.cells.size)
       }
 
       for block in notebook.sheet.stale_blocks() {
@@ -101,11 +101,11 @@ test "each reason that's given for a stale value is true" {
           :bad_read(stale) = reason else continue
           inputs = notebook.cells[at].saw.filter(input => input.name == stale.name)
           if inputs.any(
-            input => input.missed_own_write or not are_alike(input.stamp, inputs[0].stamp)
+            input => input.missed_own_write or not are_alike(input.origin, inputs[0].origin)
           ) {
             expect stale.problem is :from_outside
           } else {
-            expect is_true(notebook, stale, inputs[0].stamp, at)
+            expect is_true(notebook, stale, inputs[0].origin, at)
           }
         }
       }
@@ -371,9 +371,8 @@ test "a plan warns of just the needed inputs that its first step would find unde
 // Whether the variable's nearest writer above this block has code that has only been declared. A
 // declaration doesn't say whether that's a removal.
 fn is_only_declared(notebook: Notebook, id: Str, name: Str) -> Bool {
-  above = notebook.cells[..notebook.position_of(id)]
-  above.last_where(cell => cell.may_write.has(name)) is some(writer)
-    and not writer.has_finished_code
+  writer = notebook.writer_above(name, notebook.position_of(id)) else return false
+  not notebook.cells[writer].has_finished_code
 }
 
 // A declaration makes a removal look like a write, so this has such code do just what it said.
@@ -440,7 +439,7 @@ test "a plan only removes a variable that will be defined" {
 // The steps that remove those of the cell's inputs that nothing above it writes.
 fn removals_before(notebook: Notebook, at: Int) -> List<Step> {
   notebook.cells[at].code.inputs()
-    .filter(name => not notebook.cells[..at].any(above => above.may_write.has(name)))
+    .filter(name => notebook.writer_above(name, at) is none)
     .map(name => Step.remove(name))
 }
 
@@ -463,12 +462,12 @@ fn after_running(notebook: Notebook, chosen: Int) -> Notebook {
 fn is_restored(notebook: Notebook) -> Bool {
   bottom = notebook.cells.size
   written = names.filter(name => {
-    writer = notebook.cells.last_where(cell => cell.may_write.has(name)) else return false
-    writer.wrote.get(name)?.version is not none
+    writer = notebook.writer_above(name, bottom) else return false
+    notebook.cells[writer].wrote.get(name)?.version is not none
   })
 
   (every at in 0..bottom { notebook.is_current(at) })
-    and written.all(name => notebook.is_valid(name, notebook.stamps.get(name), bottom))
+    and written.all(name => notebook.is_valid(name, notebook.origins.get(name), bottom))
 }
 
 // Whether the choice leaves out one of the plan's reruns. There may be several ways to undefine a
@@ -521,9 +520,8 @@ test "a plan for a selection runs each selected block, and its blocks once each 
 // has it undefined just if there's no such writer or it's expected to remove it.
 fn has_its_inputs(notebook: Notebook, at: Int) -> Bool {
   notebook.cells[at].may_read.all(name => {
-    writer = notebook.cells[..at].last_where(cell => cell.may_write.has(name))
-    if writer is some(nearest) and not nearest.will_remove.has(name) {
-      notebook.values.has(name) and notebook.stamps[name].author == nearest.number
+    if notebook.supplier_above(name, at) is some(writer) {
+      notebook.values.has(name) and notebook.origins[name].author == notebook.cells[writer].number
     } else {
       not notebook.values.has(name)
     }
