@@ -3,38 +3,8 @@
 import worksheets { Plan, Step }
 import ./notebook { Notebook }
 import ./programs { names }
-import ./sessions { Kind, all_plans, each_session, expect_restored, keep_to_declarations }
-
-// Whether this step removes a variable that one of these dropped steps would have removed.
-fn stands_in_for(notebook: Notebook, step: Step, dropped: [Step]) -> Bool {
-  dropped.any(other => removals(notebook, other).has_any(removals(notebook, step)))
-}
-
-fn removals(notebook: Notebook, step: Step) -> Set<Text> {
-  match step {
-    :run(id) => Set.of(notebook.cells[notebook.position_of(id)].will_remove)
-    :remove(name) => Set.of([name])
-  }
-}
-
-test "planning again after a step never adds work, unless a block does something unexpected" {
-  each_session(each(Kind.predictable, :tidy), (edit notebook, edit _rng) => {
-    var steps = notebook.sheet.plan().steps
-    while steps.first() is some(step) {
-      notebook.take_step(step)
-      next = notebook.sheet.plan().steps
-      dropped = steps[1..].filter(later => not next.has(later))
-      added = next.filter(later => not steps[1..].has(later))
-      stand_ins = added.filter(later => stands_in_for(notebook, later, dropped))
-
-      // A block that stands in may need its own inputs restored.
-      expect added == stand_ins or stand_ins.any(later => later is :run(_))
-      steps = next
-    }
-
-    expect_restored(notebook)
-  })
-}
+import ./sessions { Kind, all_plans, each_session, keep_to_declarations }
+import ./stand_ins { stands_in_for }
 
 test "a plan only removes a variable that will be defined" {
   each_session(:tidy, (edit notebook, edit _rng) => {

@@ -378,6 +378,13 @@ pub fn Notebook.supplier_above(self, name: Str, at: Int) -> Int? {
   if @cells[writer].will_remove.has(name) { none } else { writer }
 }
 
+// Whether the kernel has the variable from its supplier above `at`, stale or not, or has it
+// undefined if there's none.
+pub fn Notebook.has_input(self, name: Str, at: Int) -> Bool {
+  supplier = @supplier_above(name, at) else return not @values.has(name)
+  @values.has(name) and @origins[name].author == @cells[supplier].number
+}
+
 // SPEC.md's definition: a block is current if it is unedited, and every read came from the nearest
 // earlier writer, itself current.
 pub fn Notebook.is_current(self, at: Int) -> Bool { @cells[at].is_clean and @had_valid_inputs(at) }

@@ -19,16 +19,8 @@ test "a plan for a selection runs each selected block, and its blocks once each 
   })
 }
 
-// Whether the kernel has each of the cell's inputs from the nearest writer above, stale or not, and
-// has it undefined just if there's no such writer or it's expected to remove it.
 fn has_its_inputs(notebook: Notebook, at: Int) -> Bool {
-  notebook.cells[at].may_read.all(name => {
-    if notebook.supplier_above(name, at) is some(writer) {
-      notebook.values.has(name) and notebook.origins[name].author == notebook.cells[writer].number
-    } else {
-      not notebook.values.has(name)
-    }
-  })
+  notebook.cells[at].may_read.all(name => notebook.has_input(name, at))
 }
 
 // Takes the steps, and says whether each cell had its inputs when its turn came.

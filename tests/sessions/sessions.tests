@@ -18,20 +18,22 @@ pub table Kind      | is_predictable: Bool | is_strict: Bool | overlaps: Bool | 
 }
 
 pub fn each_session(kind: Kind, check: fn(edit Notebook, edit random.Rng)) {
-  for seed in 0..1000 {
-    var rng = random.new(u64(seed))
-    options = Options {
-      hashes_values: seed % 2 == 0,
-      has_branches: not kind.is_predictable,
-      declares: kind.is_predictable or seed % 3 == 0,
-      can_fail: kind.is_strict,
-      is_tidy: kind.is_tidy,
-      overlaps: kind.overlaps,
-    }
+  for seed in 0..1000 { with_session(kind, seed, check) }
+}
 
-    var notebook = messy_notebook(edit rng, options)
-    check(edit notebook, edit rng)
+pub fn with_session(kind: Kind, seed: Int, check: fn(edit Notebook, edit random.Rng)) {
+  var rng = random.new(u64(seed))
+  options = Options {
+    hashes_values: seed % 2 == 0,
+    has_branches: not kind.is_predictable,
+    declares: kind.is_predictable or seed % 3 == 0,
+    can_fail: kind.is_strict,
+    is_tidy: kind.is_tidy,
+    overlaps: kind.overlaps,
   }
+
+  var notebook = messy_notebook(edit rng, options)
+  check(edit notebook, edit rng)
 }
 
 // Some of the cells' ids, in any order and perhaps with repeats.
