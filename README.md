@@ -167,7 +167,7 @@ Both calls take time roughly in proportion to the worksheet's size, however the 
 ## What's proved
 The proofs stop at your reports. They're about versions and not values, and know nothing of a read, write or edit that you leave out, or of a version that you use for two values. A variable's writers, and a planned block's inputs, go by what each block is [expected](#following-a-plan) to do.
 
-**The record follows your reports** (worksheets.stet, recording.stet and histories.stet).
+**The record follows your reports** (worksheets.stet, claims/recording.stet and claims/histories.stet).
 - Each call is refused just when it should be, and a refused call changes nothing. An accepted one makes its own change to the order, the runs, the expectations or memory, and no other.
 - A read is credited to the write that memory holds only if their versions agree. When a run ends, its block's record is just what that run read and wrote. A read of its own latest write is left out.
 - If a block is current when its run finishes, each read that you reported had the version that it should: the run's own latest write, or else the nearest earlier writer's, or none if there's no writer. That holds whatever else you reported during the run.
@@ -176,13 +176,13 @@ The proofs stop at your reports. They're about versions and not values, and know
 - What a block is expected to remove changes only when a declaration takes effect or its own run reaches the end, as [described above](#warnings).
 - A block that reads a value from its own earlier run is still expected to write that variable, if it was before.
 
-**The answers follow the record** (worksheets.stet and meaning.stet).
+**The answers follow the record** (worksheets.stet and claims/meaning.stet).
 - A block is called current exactly when it ran to its end, is unedited, and got every read from the latest run of the nearest earlier writer, which is current too. If there's no such writer, or that run left the variable removed, it must have found it undefined, whatever left it so.
 - `stale_blocks` lists exactly the blocks that aren't current. `stale_variables` lists exactly the defined variables that a block at the very bottom would be wrong to read.
 - A stale block's reasons have one `:bad_read` for each input that its last run got wrong, and none for any other. They also say just when it hasn't run, is running, has failed or was edited since it ran.
 - A block that read a deleted block's value is never current, and such a value is always listed as stale while a variable holds it. That stays true if the id is used again.
 
-**Plans give each block its inputs** (worksheets.stet and meaning.stet). That a plan has no needless rerun is only tested.
+**Plans give each block its inputs** (worksheets.stet and claims/meaning.stet). That a plan has no needless rerun is only tested.
 - `plan` runs every stale block, and `plan_for` runs its block if that's stale. `plan` is empty if every block is current and memory is right, and `plan_for` is empty if its block is current.
 - When either runs a block, each input is from the nearest earlier writer, or undefined if there's no such writer or it's expected to remove it. That writer was current, or an earlier step has run it.
 - `plan_selected` runs every selected block, and adds only the nearest earlier writers of inputs that the plan uses. It runs no block twice or out of order, though a later plan may run one again.
@@ -194,12 +194,12 @@ The proofs stop at your reports. They're about versions and not values, and know
 - A plan's `missing` has exactly the pairs that meet the three conditions above, each with the right `removed_by`.
 - A plan warns of just the inputs that will be undefined when their block runs, unless that block has shown that it can do without. That supposes that the earlier steps remove just what they're expected to.
 
-**Following one plan to its end works, for `plan` and `plan_for`** (following.stet). Planning again after each step is only tested. Suppose that no run is in progress, and that you report each of the plan's steps and nothing else. Suppose too that each block reads and then writes just what it's expected to, removes at least what it's expected to, and reaches its end. It may write any versions.
+**Following one plan to its end works, for `plan` and `plan_for`** (claims/following.stet). Planning again after each step is only tested. Suppose that no run is in progress, and that you report each of the plan's steps and nothing else. Suppose too that each block reads and then writes just what it's expected to, removes at least what it's expected to, and reaches its end. It may write any versions.
 - Every one of those reports is accepted.
 - After `plan`, every block is current and memory is right: each variable is as its last writer left it, and one with no writer is undefined. The next plan is empty.
 - After `plan_for`, its block is current.
 
-**A save reopens as it should** (reopening.stet, worksheets.stet, snapshots.stet and envelope.stet). This is for worksheets that have had at most 2^62 blocks and restarts.
+**A save reopens as it should** (claims/reopening.stet, worksheets.stet, snapshots.stet and envelope.stet). This is for worksheets that have had at most 2^62 blocks and restarts.
 - Saving is refused just when the ids are wrong, and gives printable ASCII. Reopening that text is refused just when an id or a variable is listed twice.
 - The reopened worksheet has the saved one's record of each block and variable, with just the [three changes above](#saving-and-reopening). That it lists variables in the same order is only tested.
 - A block whose stamp changed isn't current until it has run again, whatever reports follow. A deleted block stays deleted.

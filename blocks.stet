@@ -1,6 +1,6 @@
 // What the package remembers about each block and its latest run.
 
-import ./meaning
+import ./claims/meaning
 import ./memory { Value }
 
 // Identifies a block for good. The host may give a deleted block's id to a new one, but a serial

@@ -2,8 +2,8 @@
 
 import bytes { Bytes }
 import ./blocks { BlockKey }
-import ./meaning { value_of }
-import ./recording
+import ./claims/meaning { value_of }
+import ./claims/recording
 
 // The host's number for a value, such as a count of writes or a hash of its contents.
 pub type Version = Int

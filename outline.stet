@@ -2,7 +2,7 @@
 // are current.
 
 import ./blocks { Block }
-import ./meaning
+import ./claims/meaning
 import ./memory { Value }
 
 // `writers` has the positions of each variable's writers, from the top down.

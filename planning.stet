@@ -4,11 +4,11 @@
 // run. One rerun can call for others both below it and above it, so each such need is written as a
 // rule, and the plan has just the runs that those call for.
 
-part removing, proofs/planning
+part planning/removers, proofs/planning
 
 import ./blocks { Block }
+import ./claims/meaning
 import ./inference { Rule, consequences }
-import ./meaning
 import ./memory { Memory }
 import ./outline { Outline }
 

@@ -4,8 +4,8 @@ part proofs/snapshots
 
 import bytes { Bytes }
 import ./blocks { Block }
+import ./claims/meaning
 import ./envelope
-import ./meaning
 import ./memory { Memory }
 import ./worksheets { Refusal }
 

@@ -2,7 +2,7 @@
 // run from top to bottom wouldn't have left there.
 
 import ./blocks { Block, BlockKey }
-import ./meaning
+import ./claims/meaning
 import ./memory { Memory, Value }
 import ./outline { Outline }
 

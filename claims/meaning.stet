@@ -1,9 +1,9 @@
 // The rules of SPEC.md and NOTES.md, as definitions for claims to use. None of this is compiled.
 
-import ./blocks { Block, BlockKey, Run }
-import ./memory { Memory, Value }
-import ./planning { MissingInput, Plan, Step }
-import ./staleness { Reason, StaleBlock }
+import ../blocks { Block, BlockKey, Run }
+import ../memory { Memory, Value }
+import ../planning { MissingInput, Plan, Step }
+import ../staleness { Reason, StaleBlock }
 
 pub spec fn writes(blocks: [Block], at: Int, name: Text) -> Bool {
   0 <= at < blocks.size and blocks[at].expected.writes.has(name)

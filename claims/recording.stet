@@ -1,9 +1,9 @@
 // What each report has to do to the record, as definitions for claims to use. None of this is
 // compiled.
 
-import ./blocks { Block, BlockKey, Footprint, Run }
+import ../blocks { Block, BlockKey, Footprint, Run }
+import ../memory { Memory, Value, Version, Write }
 import ./meaning { value_of }
-import ./memory { Memory, Value, Version, Write }
 
 pub spec fn version_of(value: Value) -> Version? {
   match value {
