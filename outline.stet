@@ -115,7 +115,7 @@ pub fn Outline.leaves_undefined(self, writer: Size?, name: Str) -> Bool {
 }
 
 // Whether a plan can use this value without rerunning this writer, which may be stale.
-pub fn Outline.is_intact(self, writer: Size, name: Str, value: Value) -> Bool {
+pub fn Outline.can_keep(self, writer: Size, name: Str, value: Value) -> Bool {
   proved require writer < @blocks.size
 
   block = @blocks[writer]

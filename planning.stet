@@ -50,8 +50,8 @@ pub fn plan_all(blocks: [Block], memory: Memory) -> Plan {
   proved require meaning.has_unique_ids(blocks)
   proved require every block in blocks { meaning.is_faithful(block) }
   claim meaning.runs_known_blocks(blocks, result.steps)
-  claim meaning.supplies_inputs(blocks, memory, result.steps)
-  claim meaning.restores_inputs(blocks, memory, result.steps)
+  claim meaning.gives_inputs_from_writers(blocks, memory, result.steps)
+  claim meaning.gives_valid_inputs(blocks, memory, result.steps)
   claim meaning.runs_stale_blocks(blocks, result.steps)
   claim every at in 0..blocks.size { meaning.ends_current(blocks, result.steps, at) }
   claim meaning.ends_with_right_memory(blocks, memory, result.steps)
@@ -95,13 +95,13 @@ pub fn plan_all(blocks: [Block], memory: Memory) -> Plan {
   proof wanted_blocks_keep_up(needs, blocks, facts, wanted)
   draft = plan_from(outline, memory, facts)
   var plan = draft.plan
-  proof supplied_inputs_are_restored(blocks, memory, plan.steps)
+  proof inputs_from_fresh_writers_are_valid(blocks, memory, plan.steps)
   prove every name: Text {
-    if meaning.is_at_hand(blocks, memory, plan.steps, name, blocks.size) {
-      meaning.is_in_place(blocks, memory, plan.steps, name, blocks.size)
+    if meaning.is_from_writer_after(blocks, memory, plan.steps, name, blocks.size) {
+      meaning.is_valid_after(blocks, memory, plan.steps, name, blocks.size)
     }
   } by {
-    at_hand_is_in_place(blocks, memory, plan.steps, name, blocks.size)
+    fresh_writers_value_is_valid(blocks, memory, plan.steps, name, blocks.size)
   }
 
   // Leftovers that weren't in any block's way go last.
@@ -126,7 +126,7 @@ pub fn plan_all(blocks: [Block], memory: Memory) -> Plan {
       if meaning.is_unwanted(blocks, reruns, other) {
         _rest.has(other) or meaning.is_undefined_after(blocks, memory, plan.steps, other)
       } else {
-        meaning.is_in_place(blocks, memory, plan.steps, other, blocks.size)
+        meaning.is_valid_after(blocks, memory, plan.steps, other, blocks.size)
       }
     }
 
@@ -170,8 +170,8 @@ pub fn plan_block(blocks: [Block], memory: Memory, target: Size) -> Plan {
   proved require meaning.has_unique_ids(blocks) and target < blocks.size
   proved require every block in blocks { meaning.is_faithful(block) }
   claim meaning.runs_known_blocks(blocks, result.steps)
-  claim meaning.supplies_inputs(blocks, memory, result.steps)
-  claim meaning.restores_inputs(blocks, memory, result.steps)
+  claim meaning.gives_inputs_from_writers(blocks, memory, result.steps)
+  claim meaning.gives_valid_inputs(blocks, memory, result.steps)
   claim meaning.is_current(blocks, target) or result.steps.has(:run(blocks[target].key.id))
   claim meaning.ends_current(blocks, result.steps, target)
   claim meaning.removes_only_obstacles(blocks, result.steps)
@@ -191,7 +191,7 @@ pub fn plan_block(blocks: [Block], memory: Memory, target: Size) -> Plan {
   proof runs_are_called_for(needs, blocks, facts, wanted)
   proof only_wanted_blocks_run(blocks, facts, wanted, 0)
   plan = plan_from(outline, memory, facts).plan
-  proof supplied_inputs_are_restored(blocks, memory, plan.steps)
+  proof inputs_from_fresh_writers_are_valid(blocks, memory, plan.steps)
   proof settled_is_enough(blocks, plan.steps, wanted, blocks.size)
   plan
 }
@@ -211,7 +211,7 @@ pub fn plan_selected(blocks: [Block], memory: Memory, selected: Set<Text>) -> Pl
     }
   }
 
-  claim meaning.supplies_inputs(blocks, memory, result.steps)
+  claim meaning.gives_inputs_from_writers(blocks, memory, result.steps)
   claim meaning.removes_only_obstacles(blocks, result.steps)
   claim if selected.is_empty() { result.steps.is_empty() }
   claim meaning.removes_only_defined(blocks, memory, result.steps)
@@ -340,7 +340,7 @@ fn restoring_rule(outline: Outline, memory: Memory, need: Fact, name: Str, at: S
   writer = outline.writer_above(name, at) else return implies(need, :changes(name, none))
   if outline.leaves_undefined(writer, name) {
     implies(need, :changes(name, writer))
-  } else if outline.is_intact(writer, name, memory.get(name)) {
+  } else if outline.can_keep(writer, name, memory.get(name)) {
     Rule { given: need, also: :changes(name, writer), then: :runs(writer) }
   } else {
     implies(need, :runs(writer))
@@ -359,7 +359,7 @@ fn plan_from(outline: Outline, memory: Memory, facts: Set<Fact>) -> Draft {
   proved require meaning.has_unique_ids(blocks) and is_enough(facts, blocks, memory)
   claim meaning.runs_known_blocks(blocks, result.plan.steps)
   claim meaning.runs_in_order(blocks, result.plan.steps)
-  claim meaning.supplies_inputs(blocks, memory, result.plan.steps)
+  claim meaning.gives_inputs_from_writers(blocks, memory, result.plan.steps)
   claim every at, block in blocks {
     result.plan.steps.has(:run(block.key.id)) == facts.has(:runs(at))
   }
@@ -370,7 +370,7 @@ fn plan_from(outline: Outline, memory: Memory, facts: Set<Fact>) -> Draft {
 
   claim every name: Text {
     if ends_supplied(facts, blocks, memory, name) {
-      meaning.is_at_hand(blocks, memory, result.plan.steps, name, blocks.size)
+      meaning.is_from_writer_after(blocks, memory, result.plan.steps, name, blocks.size)
     }
   }
 
@@ -382,7 +382,7 @@ fn plan_from(outline: Outline, memory: Memory, facts: Set<Fact>) -> Draft {
 
   var plan = Plan {}, defined = memory.defined_names()
   for at, block in outline.blocks {
-    invariant meaning.supplies_inputs(blocks, memory, plan.steps)
+    invariant meaning.gives_inputs_from_writers(blocks, memory, plan.steps)
     invariant meaning.removes_only_defined(blocks, memory, plan.steps)
     invariant lists_defined(defined, blocks, memory, plan.steps)
     invariant every other in 0..blocks.size {
@@ -396,7 +396,7 @@ fn plan_from(outline: Outline, memory: Memory, facts: Set<Fact>) -> Draft {
 
     if not facts.has(:runs(at)) { continue }
     for name in block.expected.reads {
-      invariant meaning.supplies_inputs(blocks, memory, plan.steps)
+      invariant meaning.gives_inputs_from_writers(blocks, memory, plan.steps)
       invariant meaning.removes_only_defined(blocks, memory, plan.steps)
       invariant lists_defined(defined, blocks, memory, plan.steps)
       invariant every other in 0..blocks.size {
@@ -405,7 +405,7 @@ fn plan_from(outline: Outline, memory: Memory, facts: Set<Fact>) -> Draft {
 
       invariant every other: Text { follows(plan.steps, facts, blocks, other, at) }
       invariant every done in block.expected.reads {
-        _rest.has(done) or meaning.is_at_hand(blocks, memory, plan.steps, done, at)
+        _rest.has(done) or meaning.is_from_writer_after(blocks, memory, plan.steps, done, at)
       }
 
       invariant settles_up_to(plan.steps, facts, blocks, at)

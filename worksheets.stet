@@ -433,7 +433,7 @@ pub fn Worksheet.stale_variables(self) -> List<StaleValue> {
 // report it, and ask again.
 pub fn Worksheet.plan(self) -> Plan {
   claim meaning.runs_known_blocks(@blocks, result.steps)
-  claim meaning.restores_inputs(@blocks, @memory, result.steps)
+  claim meaning.gives_valid_inputs(@blocks, @memory, result.steps)
   claim meaning.runs_stale_blocks(@blocks, result.steps)
   claim every at in 0..@blocks.size { meaning.ends_current(@blocks, result.steps, at) }
   claim meaning.ends_with_right_memory(@blocks, @memory, result.steps)
@@ -452,7 +452,7 @@ pub fn Worksheet.plan(self) -> Plan {
 pub fn Worksheet.plan_for(self, id: Str) -> Plan fails Refusal {
   claim fails == not @ids().has(id)
   claim if succeeds { meaning.runs_known_blocks(@blocks, result.steps) }
-  claim if succeeds { meaning.restores_inputs(@blocks, @memory, result.steps) }
+  claim if succeeds { meaning.gives_valid_inputs(@blocks, @memory, result.steps) }
   claim if succeeds { meaning.removes_only_obstacles(@blocks, result.steps) }
   claim if succeeds { meaning.removes_only_defined(@blocks, @memory, result.steps) }
   claim if succeeds { meaning.warns_exactly(@blocks, result) }
@@ -509,7 +509,10 @@ pub fn Worksheet.plan_selected(self, ids: [Text]) -> Plan fails Refusal {
     succeeds and result.steps.is_empty() and result.missing.is_empty()
   }
 
-  claim if succeeds { meaning.supplies_inputs(@blocks, @memory, result.steps) }
+  claim if succeeds {
+    meaning.gives_inputs_from_writers(@blocks, @memory, result.steps)
+  }
+
   claim if succeeds { meaning.removes_only_obstacles(@blocks, result.steps) }
   claim if succeeds { meaning.removes_only_defined(@blocks, @memory, result.steps) }
   claim if succeeds { meaning.warns_exactly(@blocks, result) }
@@ -528,7 +531,7 @@ pub fn Worksheet.plan_selected(self, ids: [Text]) -> Plan fails Refusal {
       }
     }
   } by {
-    planning.first_step_is_supplied(@blocks, @memory, result.steps)
+    planning.first_inputs_are_from_writers(@blocks, @memory, result.steps)
   }
 
   known = Set.of(@ids())

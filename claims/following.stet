@@ -38,7 +38,7 @@ fn follow_plan_for(edit sheet: Worksheet, id: Str, versions: Versions) fails Ref
 
 fn follow(edit sheet: Worksheet, steps: [Step], versions: Versions) fails Refusal {
   proved require sheet.active is none and meaning.runs_known_blocks(sheet.blocks, steps)
-  proved require meaning.restores_inputs(sheet.blocks, sheet.memory, steps)
+  proved require meaning.gives_valid_inputs(sheet.blocks, sheet.memory, steps)
   claim succeeds
   claim has_followed(old sheet.blocks, old sheet.memory, steps, sheet.blocks, sheet.memory)
 
@@ -63,7 +63,7 @@ fn follow(edit sheet: Worksheet, steps: [Step], versions: Versions) fails Refusa
       :run(id) => {
         at = sheet.position_of(id)
         run_as_expected(edit sheet, at, done, versions)
-        proof prefix_restores_inputs(start.blocks, start.memory, steps, done + 1)
+        proof prefix_gives_valid_inputs(start.blocks, start.memory, steps, done + 1)
         proof run_followed(
           start.blocks,
           start.memory,

@@ -1,4 +1,12 @@
 // The rules of SPEC.md and NOTES.md, as definitions for claims to use. None of this is compiled.
+//
+// An input is held to one of two standards. It's "from its writer" if the nearest writer above gave
+// it, even if that block is stale, and that's all that a selection promises. It's "valid" if that
+// writer is current too, as catching up promises. Each standard has three definitions:
+//
+//   Of a value        Of a variable after some steps    Of every input of a plan's runs
+//   is_from_writer    is_from_writer_after              gives_inputs_from_writers
+//   is_valid          is_valid_after                    gives_valid_inputs
 
 import ../blocks { Block, BlockKey, Run }
 import ../memory { Memory, Value }
@@ -35,6 +43,8 @@ pub spec fn is_current(blocks: [Block], at: Int) -> Bool {
     and every name, value in block.last_run.reads { is_valid(blocks, name, value, at) }
 }
 
+// The nearest writer above `at` is current, and its last run left this value. If there's no such
+// writer, the variable is undefined.
 pub spec fn is_valid(blocks: [Block], name: Text, value: Value, at: Int) -> Bool {
   decreases (max(at, 0), 0)
 
@@ -219,7 +229,7 @@ pub spec fn runs_stale_blocks(blocks: [Block], steps: [Step]) -> Bool {
   every at, block in blocks { is_current(blocks, at) or steps.has(:run(block.key.id)) }
 }
 
-// These steps leave the block current, if each of them has its inputs in place. That's so even if
+// These steps leave the block current, if each of them has valid inputs. That's so even if
 // every rerun writes new versions.
 pub spec fn ends_current(blocks: [Block], steps: [Step], at: Int) -> Bool {
   decreases max(at, 0)
@@ -246,7 +256,7 @@ pub spec fn ends_with_right_memory(blocks: [Block], memory: Memory, steps: [Step
     if is_unwanted(blocks, steps, name) {
       is_undefined_after(blocks, memory, steps, name)
     } else {
-      is_in_place(blocks, memory, steps, name, blocks.size)
+      is_valid_after(blocks, memory, steps, name, blocks.size)
     }
   }
 }
@@ -302,20 +312,21 @@ pub spec fn removes_only_obstacles_and_leftovers(blocks: [Block], steps: [Step])
   }
 }
 
-// Whenever a step runs a block, the steps before it have left each of its inputs in place.
-pub spec fn restores_inputs(blocks: [Block], memory: Memory, steps: [Step]) -> Bool {
+// Whenever a step runs a block, the steps before it have left each of its inputs valid.
+pub spec fn gives_valid_inputs(blocks: [Block], memory: Memory, steps: [Step]) -> Bool {
   last = steps.last() else return true
   before = steps[..steps.size - 1]
-  restores_inputs(blocks, memory, before) and every at, block in blocks {
+  gives_valid_inputs(blocks, memory, before) and every at, block in blocks {
     if last == :run(block.key.id) {
-      every name in block.expected.reads { is_in_place(blocks, memory, before, name, at) }
+      every name in block.expected.reads { is_valid_after(blocks, memory, before, name, at) }
     }
   }
 }
 
-// After these steps, the variable holds what the nearest writer above `at` gives it, or nothing if
-// there's no such writer.
-pub spec fn is_in_place(
+// After these steps, the variable holds what the nearest writer above `at` gives it, and that
+// writer is current or has been rerun. If there's no such writer, or it's expected to remove the
+// variable, then the variable is undefined, whichever step left it so.
+pub spec fn is_valid_after(
   blocks: [Block],
   memory: Memory,
   steps: [Step],
@@ -341,27 +352,27 @@ pub spec fn runs_writer(blocks: [Block], step: Step, name: Text, at: Int) -> Boo
   nearest_writer(blocks, name, at) is some(writer) and step == :run(blocks[writer].key.id)
 }
 
-// The same as `restores_inputs`, except that an input may come from a stale writer.
-pub spec fn supplies_inputs(blocks: [Block], memory: Memory, steps: [Step]) -> Bool {
+// The same as `gives_valid_inputs`, except that an input may come from a stale writer.
+pub spec fn gives_inputs_from_writers(blocks: [Block], memory: Memory, steps: [Step]) -> Bool {
   last = steps.last() else return true
   before = steps[..steps.size - 1]
-  supplies_inputs(blocks, memory, before) and every at, block in blocks {
+  gives_inputs_from_writers(blocks, memory, before) and every at, block in blocks {
     if last == :run(block.key.id) {
-      every name in block.expected.reads { is_at_hand(blocks, memory, before, name, at) }
+      every name in block.expected.reads { is_from_writer_after(blocks, memory, before, name, at) }
     }
   }
 }
 
-// The same as `is_in_place`, except that a writer which doesn't run needn't be current.
-pub spec fn is_at_hand(
+// The same as `is_valid_after`, except that a writer which doesn't run needn't be current.
+pub spec fn is_from_writer_after(
   blocks: [Block],
   memory: Memory,
   steps: [Step],
   name: Text,
   at: Int,
 ) -> Bool {
-  step =
-    last_change(blocks, steps, name) else return is_intact(blocks, name, value_of(memory, name), at)
+  step = last_change(blocks, steps, name)
+    else return is_from_writer(blocks, name, value_of(memory, name), at)
 
   runs_writer(blocks, step, name, at)
     or (is_undefined_after(blocks, memory, steps, name) and is_unsupplied(blocks, name, at))
@@ -369,7 +380,7 @@ pub spec fn is_at_hand(
 
 // The variable is undefined just if it's expected to be at `at`. Any value is from the nearest
 // writer above, current or not, and is the latest if that block has run as it's written.
-pub spec fn is_intact(blocks: [Block], name: Text, value: Value, at: Int) -> Bool {
+pub spec fn is_from_writer(blocks: [Block], name: Text, value: Value, at: Int) -> Bool {
   writer = nearest_writer(blocks, name, at) else return is_undefined(value)
   block = blocks[writer]
   if block.expected.removes.has(name) {

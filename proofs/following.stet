@@ -1,5 +1,5 @@
-// Why a plan's forecast comes true: after each step, whatever the forecast calls settled or in
-// place really is.
+// Why a plan's forecast comes true: after each step, whatever the forecast calls settled or
+// valid really is.
 
 part of worksheets
 
@@ -51,7 +51,7 @@ spec fn has_followed(
     })
     and (every block in now { meaning.is_faithful(block) })
     and keeps_settled(start, steps, now)
-    and keeps_in_place(start, start_memory, steps, now, memory)
+    and keeps_valid(start, start_memory, steps, now, memory)
     and keeps_undefined(start, start_memory, steps, memory)
 }
 
@@ -61,7 +61,7 @@ spec fn keeps_settled(start: [Block], steps: [Step], now: [Block]) -> Bool {
   }
 }
 
-spec fn keeps_in_place(
+spec fn keeps_valid(
   start: [Block],
   start_memory: Memory,
   steps: [Step],
@@ -70,7 +70,7 @@ spec fn keeps_in_place(
 ) -> Bool {
   every name: Text {
     every at in 0..=start.size {
-      if meaning.is_in_place(start, start_memory, steps, name, at) {
+      if meaning.is_valid_after(start, start_memory, steps, name, at) {
         is_latest(start, now, name, meaning.value_of(memory, name), at)
       }
     }
@@ -142,13 +142,13 @@ proof fn run_followed(
   require 0 <= at < start.size and meaning.has_unique_ids(start)
   require has_followed(start, start_memory, steps, before, before_memory)
   require has_run(before, before_memory, at, after, memory)
-  require meaning.restores_inputs(start, start_memory, steps + [Step.run(start[at].key.id)])
+  require meaning.gives_valid_inputs(start, start_memory, steps + [Step.run(start[at].key.id)])
   claim has_followed(start, start_memory, steps + [Step.run(start[at].key.id)], after, memory)
 }
 
-proof fn prefix_restores_inputs(blocks: [Block], memory: Memory, steps: [Step], end: Int) {
-  require meaning.restores_inputs(blocks, memory, steps) and 0 <= end <= steps.size
-  claim meaning.restores_inputs(blocks, memory, steps[..end])
+proof fn prefix_gives_valid_inputs(blocks: [Block], memory: Memory, steps: [Step], end: Int) {
+  require meaning.gives_valid_inputs(blocks, memory, steps) and 0 <= end <= steps.size
+  claim meaning.gives_valid_inputs(blocks, memory, steps[..end])
 }
 
 proof fn forecast_comes_true(start: [Block], steps: [Step], now: [Block], end: Int) {

@@ -26,7 +26,7 @@ spec fn restores(blocks: [Block], name: Text, at: Size) -> Fact {
 
 spec fn is_in_memory(blocks: [Block], memory: Memory, name: Text, at: Size) -> Bool {
   not meaning.is_unsupplied(blocks, name, at)
-    and meaning.is_intact(blocks, name, meaning.value_of(memory, name), at)
+    and meaning.is_from_writer(blocks, name, meaning.value_of(memory, name), at)
 }
 
 spec fn has_restoring_rule(
@@ -248,53 +248,59 @@ proof fn current_blocks_wrote(blocks: [Block]) {
   }
 }
 
-proof fn at_hand_is_in_place(blocks: [Block], memory: Memory, steps: [Step], name: Text, at: Int) {
+proof fn fresh_writers_value_is_valid(
+  blocks: [Block],
+  memory: Memory,
+  steps: [Step],
+  name: Text,
+  at: Int,
+) {
   require meaning.has_unique_ids(blocks) and every block in blocks { meaning.is_faithful(block) }
   require meaning.has_fresh_writer(blocks, steps, name, at)
-  claim if meaning.is_at_hand(blocks, memory, steps, name, at) {
-    meaning.is_in_place(blocks, memory, steps, name, at)
+  claim if meaning.is_from_writer_after(blocks, memory, steps, name, at) {
+    meaning.is_valid_after(blocks, memory, steps, name, at)
   }
 
   current_blocks_wrote(blocks)
 }
 
 // A plan that runs each stale writer before its readers never uses a stale writer's old value.
-proof fn supplied_inputs_are_restored(blocks: [Block], memory: Memory, steps: [Step]) {
+proof fn inputs_from_fresh_writers_are_valid(blocks: [Block], memory: Memory, steps: [Step]) {
   require meaning.has_unique_ids(blocks) and meaning.runs_in_order(blocks, steps)
   require every block in blocks { meaning.is_faithful(block) }
-  require meaning.supplies_inputs(blocks, memory, steps)
+  require meaning.gives_inputs_from_writers(blocks, memory, steps)
   require every at, block in blocks {
     every name in block.expected.reads {
       if steps.has(:run(block.key.id)) { meaning.has_fresh_writer(blocks, steps, name, at) }
     }
   }
 
-  claim meaning.restores_inputs(blocks, memory, steps)
+  claim meaning.gives_valid_inputs(blocks, memory, steps)
 
   last = steps.last() else return
   before = steps[..steps.size - 1]
-  supplied_inputs_are_restored(blocks, memory, before)
+  inputs_from_fresh_writers_are_valid(blocks, memory, before)
   prove every at, block in blocks {
     every name in block.expected.reads {
-      if last == :run(block.key.id) { meaning.is_in_place(blocks, memory, before, name, at) }
+      if last == :run(block.key.id) { meaning.is_valid_after(blocks, memory, before, name, at) }
     }
   } by {
-    at_hand_is_in_place(blocks, memory, before, name, at)
+    fresh_writers_value_is_valid(blocks, memory, before, name, at)
   }
 }
 
-pub proof fn first_step_is_supplied(blocks: [Block], memory: Memory, steps: [Step]) {
-  require meaning.supplies_inputs(blocks, memory, steps)
+pub proof fn first_inputs_are_from_writers(blocks: [Block], memory: Memory, steps: [Step]) {
+  require meaning.gives_inputs_from_writers(blocks, memory, steps)
   claim every at, block in blocks {
     every name in block.expected.reads {
       if steps.first() == Step.run(block.key.id) {
-        meaning.is_intact(blocks, name, meaning.value_of(memory, name), at)
+        meaning.is_from_writer(blocks, name, meaning.value_of(memory, name), at)
       }
     }
   }
 
   if steps.size > 1 {
-    first_step_is_supplied(blocks, memory, steps[..steps.size - 1])
+    first_inputs_are_from_writers(blocks, memory, steps[..steps.size - 1])
   }
 }
 
@@ -387,7 +393,7 @@ proof fn unsupplied_inputs_are_gone(
   at: Int,
 ) {
   require meaning.has_unique_ids(blocks) and every block in blocks { meaning.is_faithful(block) }
-  claim if meaning.is_at_hand(blocks, memory, steps, name, at) {
+  claim if meaning.is_from_writer_after(blocks, memory, steps, name, at) {
     meaning.is_undefined_after(blocks, memory, steps, name)
       == meaning.is_unsupplied(blocks, name, at)
   }
@@ -419,7 +425,7 @@ pub proof fn undefined_inputs_are_missing(
 ) {
   require meaning.has_unique_ids(blocks) and every block in blocks { meaning.is_faithful(block) }
   require meaning.warns_exactly(blocks, plan) and every step in steps { plan.steps.has(step) }
-  require meaning.supplies_inputs(blocks, memory, steps)
+  require meaning.gives_inputs_from_writers(blocks, memory, steps)
   claim meaning.warns_of_undefined_inputs(blocks, memory, steps, plan.missing)
 
   last = steps.last() else return
