@@ -25,28 +25,26 @@ pub data Run {
 
 pub fn Run.add_read(edit self, name: Str, value: Value) {
   // Reading back its own write doesn't make a run depend on anything.
-  if @leaves(name, value) { return }
-  if value.version() is none { @found_undefined.add(name) }
-
-  // If this isn't what the run last wrote or read, the variable was changed from outside meanwhile.
-  has_changed =
+  if @has_left(name, value) { return }
+  if value.is_undefined() or value.is_disputed() { @found_undefined.add(name) }
+  disagrees =
     @writes.has(name) or (@reads.get(name) is some(earlier) and not earlier.matches(value))
-  @reads[name] = if has_changed { :outside(value.version()) } else { value }
+  @reads[name] = if disagrees { value.after_disagreement() } else { value }
 }
 
 // Whether the run's latest write of the variable left it with this value.
-pub fn Run.leaves(self, name: Str, value: Value) -> Bool {
+pub fn Run.has_left(self, name: Str, value: Value) -> Bool {
   @writes.get(name) is some(latest) and latest.matches(value)
 }
 
 fn Run.removed_names(self) -> Set<Text> {
   claim every name: Text {
-    result.has(name) == (@writes.get(name) is some(value) and value.version() is none)
+    result.has(name) == (@writes.get(name) is some(value) and meaning.is_undefined(value))
   }
 
   var names = Set<Text>()
   for name, value in @writes {
-    if value.version() is none { names.add(name) }
+    if value.is_undefined() { names.add(name) }
   }
 
   names

@@ -12,7 +12,12 @@ pub type Version = Int
 // within one session. A block that removes a variable writes none.
 pub data Write { by: BlockKey, session: Int, version: Version? }
 
-// A value is from `outside` if no reported run produced it.
+// What a variable holds, or what a run found in it. A value is from `outside` if no reported run
+// produced it.
+//
+// Three shapes have no version, and saved texts hold all of them. `:unset` and a block's removal
+// both mean undefined, and no answer tells them apart. `:outside(none)` is disputed instead. So ask
+// `is_undefined` or `is_disputed`, and don't go by whether there's a version.
 pub type Value = unset | outside(Version?) | written(Write)
 
 pub fn Value.version(self) -> Version? {
@@ -26,8 +31,21 @@ pub fn Value.version(self) -> Version? {
   }
 }
 
-// `:outside(none)` isn't just undefined, since it marks a run that also read or wrote a value.
-pub fn Value.is_undefined(self) -> Bool { @version() is none and self is not :outside(_) }
+pub fn Value.is_undefined(self) -> Bool {
+  match self {
+    :unset => true
+    :outside(_) => false
+    :written(write) => write.version is none
+  }
+}
+
+// Whether this is the record of a run that found the variable undefined after it had read or
+// written a value. That read is never valid, even where the variable should be undefined.
+pub fn Value.is_disputed(self) -> Bool { self is :outside(none) }
+
+// Returns what goes on record for a read of this value that disagrees with its run's earlier reads
+// or writes. Something changed the variable meanwhile, so no block gets the credit.
+pub fn Value.after_disagreement(self) -> Value { :outside(@version()) }
 
 // Whether these are the same to a reader, to whom it never matters what left a variable undefined.
 pub fn Value.matches(self, other: Value) -> Bool {
@@ -39,6 +57,7 @@ pub fn Value.is_from(self, key: BlockKey) -> Bool {
   self is :written(write) and write.by == key and write.version is not none
 }
 
+// Only a handmade save can put a disputed value here.
 pub type Memory { pub readonly values: Map<Text, Value> = Map(), pub readonly session: Int = 0 }
 
 pub Memory is Bytes

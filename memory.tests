@@ -37,3 +37,11 @@ test "observing every variable only changes those whose versions differ" {
   expect memory.get("changed") == :outside(2) and memory.get("revived") == :outside(3)
   expect memory.get("lost") == :unset and memory.get("also lost") == :unset
 }
+
+test "a removal is as undefined as a variable that was never set, but a disputed read isn't" {
+  var memory = Memory()
+  removed = memory.write("x", none, load)
+  expect removed.is_undefined() and removed.matches(:unset)
+  disputed = removed.after_disagreement()
+  expect disputed.is_disputed() and not disputed.is_undefined() and not disputed.matches(removed)
+}

@@ -103,11 +103,12 @@ pub fn Outline.is_latest_from(self, writer: Size?, name: Str, value: Value) -> B
   proved require if writer is some(position) { position < @blocks.size }
 
   at = writer else return value.is_undefined()
-  @blocks[at].last_run.leaves(name, value)
+  @blocks[at].last_run.has_left(name, value)
 }
 
-// Whether the readers of this writer are expected to find the variable undefined.
-pub fn Outline.leaves_undefined(self, writer: Size?, name: Str) -> Bool {
+// Whether the readers of this writer are expected to find the variable undefined. After a failure
+// or a declaration, that can differ from `last_run_removed`.
+pub fn Outline.expects_undefined(self, writer: Size?, name: Str) -> Bool {
   proved require if writer is some(position) { position < @blocks.size }
 
   at = writer else return true
@@ -128,10 +129,10 @@ pub fn Outline.can_keep(self, writer: Size, name: Str, value: Value) -> Bool {
 }
 
 // Whether this writer's last run left the variable undefined by removing it.
-pub fn Outline.has_removed(self, writer: Size, name: Str) -> Bool {
+pub fn Outline.last_run_removed(self, writer: Size, name: Str) -> Bool {
   proved require writer < @blocks.size
 
-  @blocks[writer].last_run.writes.get(name) is some(value) and value.version() is none
+  @blocks[writer].last_run.writes.get(name) is some(value) and value.is_undefined()
 }
 
 // Says for each block whether it's current.

@@ -80,7 +80,8 @@ pub fn plan_all(blocks: [Block], memory: Memory) -> Plan {
     }
 
     // It takes no rerun to leave a variable undefined.
-    if outline.writer_above(name, blocks.size) is some(last) and outline.has_removed(last, name) {
+    if outline.writer_above(name, blocks.size) is some(last)
+        and outline.last_run_removed(last, name) {
       continue
     }
 
@@ -131,7 +132,7 @@ pub fn plan_all(blocks: [Block], memory: Memory) -> Plan {
     }
 
     is_wanted = outline.writer_above(name, blocks.size) is some(last)
-      and (planned.has(:run(blocks[last].key.id)) or not outline.has_removed(last, name))
+      and (planned.has(:run(blocks[last].key.id)) or not outline.last_run_removed(last, name))
     if draft.defined.has(name) and not is_wanted { plan.steps.push(:remove(name)) }
   }
 
@@ -338,7 +339,7 @@ fn restoring_rule(outline: Outline, memory: Memory, need: Fact, name: Str, at: S
   proved require at <= outline.blocks.size
 
   writer = outline.writer_above(name, at) else return implies(need, :changes(name, none))
-  if outline.leaves_undefined(writer, name) {
+  if outline.expects_undefined(writer, name) {
     implies(need, :changes(name, writer))
   } else if outline.can_keep(writer, name, memory.get(name)) {
     Rule { given: need, also: :changes(name, writer), then: :runs(writer) }
@@ -413,7 +414,7 @@ fn plan_from(outline: Outline, memory: Memory, facts: Set<Fact>) -> Draft {
       invariant meaning.removes_only_obstacles(blocks, plan.steps + [Step.run(block.key.id)])
 
       writer = outline.writer_above(name, at)
-      if outline.leaves_undefined(writer, name) and defined.swap_remove(name) {
+      if outline.expects_undefined(writer, name) and defined.swap_remove(name) {
         plan.steps.push(:remove(name))
       }
 

@@ -86,7 +86,8 @@ pub fn stale_variables(blocks: [Block], memory: Memory) -> List<StaleValue> {
         == (not _rest.has(other) and meaning.is_stale_variable(blocks, memory, other))
     }
 
-    if value.version() is not none and review.problem(name, value, blocks.size) is some(problem) {
+    if value.is_undefined() or value.is_disputed() { continue }
+    if review.problem(name, value, blocks.size) is some(problem) {
       stale.push(StaleValue { name, problem })
     }
   }
@@ -144,7 +145,11 @@ fn Review.problem(self, name: Str, value: Value, at: Size) -> Problem? {
   if value.is_undefined() {
     nearest = writer else panic("a variable with no writer is right to be undefined")
     id = @id_at(nearest)
-    return if @outline.has_removed(nearest, name) { :stale_writer(id) } else { :missed_writer(id) }
+    return if @outline.last_run_removed(nearest, name) {
+      :stale_writer(id)
+    } else {
+      :missed_writer(id)
+    }
   }
 
   :written(write) = value else return :from_outside

@@ -49,11 +49,11 @@ pub spec fn is_valid(blocks: [Block], name: Text, value: Value, at: Int) -> Bool
   decreases (max(at, 0), 0)
 
   writer = nearest_writer(blocks, name, at) else return is_undefined(value)
-  leaves(blocks[writer].last_run, name, value) and is_current(blocks, writer)
+  has_left(blocks[writer].last_run, name, value) and is_current(blocks, writer)
 }
 
 // This is the value that the run last gave the variable, or it's undefined and the run removed it.
-pub spec fn leaves(run: Run, name: Text, value: Value) -> Bool {
+pub spec fn has_left(run: Run, name: Text, value: Value) -> Bool {
   run.writes.get(name) is some(latest) and are_alike(latest, value)
 }
 
@@ -61,8 +61,8 @@ pub spec fn are_alike(value: Value, other: Value) -> Bool {
   if is_undefined(value) { is_undefined(other) } else { value == other }
 }
 
-// It never matters what left a variable undefined. A read is only on record as `:outside(none)` if
-// the run had also read or written a value, so that doesn't count.
+// It never matters what left a variable undefined. A disputed read, which is on record as
+// `:outside(none)`, doesn't count, since its run had also read or written a value.
 pub spec fn is_undefined(value: Value) -> Bool {
   value is :unset or (value is :written(write) and write.version is none)
 }
@@ -115,10 +115,10 @@ pub spec fn is_stale_variable(blocks: [Block], memory: Memory, name: Text) -> Bo
 }
 
 // The block's last run left the variable undefined by removing it.
-pub spec fn removed(blocks: [Block], at: Int, name: Text) -> Bool {
+pub spec fn last_run_removed(blocks: [Block], at: Int, name: Text) -> Bool {
   0 <= at < blocks.size
     and blocks[at].last_run.writes.get(name) is some(value)
-    and value.version() is none
+    and is_undefined(value)
 }
 
 // Every block is current, each variable holds any value that its last writer gave it, and the rest
@@ -126,7 +126,7 @@ pub spec fn removed(blocks: [Block], at: Int, name: Text) -> Bool {
 pub spec fn is_restored(blocks: [Block], memory: Memory) -> Bool {
   (every at in 0..blocks.size { is_current(blocks, at) }) and every name: Text {
     if nearest_writer(blocks, name, blocks.size) is some(writer)
-        and not removed(blocks, writer, name) {
+        and not last_run_removed(blocks, writer, name) {
       blocks[writer].last_run.writes.get(name) == value_of(memory, name)
     } else {
       is_undefined(value_of(memory, name))
@@ -168,7 +168,7 @@ pub spec fn is_faithful(block: Block) -> Bool {
             block.last_run.writes.has(name) or may_have_reused(block.last_run, block.key, name)
           })
           and block.expected.removes.has(name)
-            == (block.last_run.writes.get(name) is some(value) and value.version() is none)
+            == (block.last_run.writes.get(name) is some(value) and is_undefined(value))
       }
     } else {
       true
@@ -264,7 +264,7 @@ pub spec fn ends_with_right_memory(blocks: [Block], memory: Memory, steps: [Step
 // No block writes the variable, or its last writer removed it and none of these steps reruns that.
 pub spec fn is_unwanted(blocks: [Block], steps: [Step], name: Text) -> Bool {
   writer = nearest_writer(blocks, name, blocks.size) else return true
-  removed(blocks, writer, name) and not steps.has(:run(blocks[writer].key.id))
+  last_run_removed(blocks, writer, name) and not steps.has(:run(blocks[writer].key.id))
 }
 
 // These steps leave the variable undefined, if each block removes what it's expected to.

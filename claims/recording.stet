@@ -93,7 +93,7 @@ pub spec fn declares(
 // A run depends on all that it reads, other than its own latest write. If it has already written
 // the variable or read another value of it, no block gets the credit.
 pub spec fn adds_read(before: Run, after: Run, name: Text, value: Value) -> Bool {
-  if meaning.leaves(before, name, value) { return identical(after, before) }
+  if meaning.has_left(before, name, value) { return identical(after, before) }
   is_consistent =
     not before.writes.has(name) and meaning.are_alike(before.reads.get(name) else value, value)
   input: Value = if is_consistent { value } else { :outside(version_of(value)) }

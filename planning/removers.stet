@@ -55,7 +55,7 @@ fn removal_rules(outline: Outline, memory: Memory) -> List<Rule<Fact>> {
   for at, block in outline.blocks {
     for name in block.expected.reads.intersection(names) {
       writer = outline.writer_above(name, at)
-      if not outline.leaves_undefined(writer, name) { continue }
+      if not outline.expects_undefined(writer, name) { continue }
       rules.push(implies(:runs(at), :cleared(name, writer)))
       remover = writer else continue
       also = defined_above(outline, name, remover)

@@ -20,7 +20,7 @@ spec fn has_same_shape(start: [Block], now: [Block]) -> Bool {
 // The value is now the nearest earlier writer's latest, whether or not that writer is current.
 spec fn is_latest(start: [Block], now: [Block], name: Text, value: Value, at: Int) -> Bool {
   writer = meaning.nearest_writer(start, name, at) else return meaning.is_undefined(value)
-  writer < now.size and meaning.leaves(now[writer].last_run, name, value)
+  writer < now.size and meaning.has_left(now[writer].last_run, name, value)
 }
 
 // The block is current if those that it reads from are.
