@@ -23,7 +23,7 @@ pub data Run {
   found_undefined: Set<Text> = Set(),
 }
 
-pub fn Run.add_read(edit self, name: Str, value: Value) {
+fn Run.add_read(edit self, name: Str, value: Value) {
   // Reading back its own write doesn't make a run depend on anything.
   if @has_left(name, value) { return }
   if value.is_undefined() or value.is_disputed() { @found_undefined.add(name) }
@@ -50,6 +50,25 @@ fn Run.removed_names(self) -> Set<Text> {
   names
 }
 
+// A run in progress. It's kept apart from its block, which may be deleted while it runs.
+//
+// `reused` has each variable in which it has found a value from an earlier run of that block.
+// `run.reads` can't show that, since a later read that disagrees replaces the entry. It isn't part
+// of the Run, which is saved, because it's only needed until the run ends.
+pub data ActiveRun { key: BlockKey, started_at: Size, run: Run = Run {}, reused: Set<Text> = Set() }
+
+pub fn ActiveRun.add_read(edit self, name: Str, value: Value) {
+  if value.is_from(@key) and not @run.writes.has(name) { @reused.add(name) }
+  @run.add_read(name, value)
+}
+
+// Returns the block's position, unless it has been deleted. This is needed for each write, so it
+// only searches if the block is no longer where it started.
+pub fn ActiveRun.position_in(self, blocks: [Block]) -> Size? {
+  if blocks.get(@started_at) is some(block) and block.key == @key { return @started_at }
+  blocks.find_where(block => block.key == @key)
+}
+
 pub type Progress = never_run | running | failed | finished
 
 // The best evidence so far of what a block's present code reads and writes.
@@ -74,15 +93,15 @@ pub fn Block.mark_edited(edit self) {
   @evidence = :guess
 }
 
-// `reused` has the variables in which the run found a value from this same block.
-pub fn Block.end_run(edit self, take run: Run, reused: Set<Text>, has_finished: Bool) {
+pub fn Block.end_run(edit self, take active: ActiveRun, has_finished: Bool) {
+  run = take active.run
   @progress = if has_finished { :finished } else { :failed }
   if has_finished { @can_do_without = run.found_undefined }
 
   // A run that stopped early, or ran old code, doesn't show all that the next one will do.
   if @has_run_as_written() {
     // It may only have skipped a write because its earlier value was still there.
-    @expected = Footprint { writes: @expected.writes.intersection(reused) }
+    @expected = Footprint { writes: @expected.writes.intersection(active.reused) }
     @evidence = :finished_run
   }
 

@@ -1,12 +1,13 @@
-import ./blocks { BlockKey, Run }
+import ./blocks { ActiveRun, BlockKey }
 
 // Its one block has found y undefined, written x and removed z.
 fn sample() -> Snapshot {
-  var block = Block { key: BlockKey { id: "a", serial: 0 } }, run = Run {}, memory = Memory()
-  run.add_read("y", :unset)
-  run.writes["x"] = memory.write("x", 1, block.key)
-  run.writes["z"] = memory.write("z", none, block.key)
-  block.end_run(run, reused: Set(), has_finished: true)
+  var block = Block { key: BlockKey { id: "a", serial: 0 } }, memory = Memory()
+  var active = ActiveRun { key: block.key, started_at: 0 }
+  active.add_read("y", :unset)
+  active.run.writes["x"] = memory.write("x", 1, block.key)
+  active.run.writes["z"] = memory.write("z", none, block.key)
+  block.end_run(active, has_finished: true)
   blocks: Map<Text, SavedBlock> = Map.of_pairs([("a", SavedBlock { block, stamp: "1" })])
   Snapshot { blocks, next_serial: 1, memory }
 }

@@ -10,7 +10,7 @@ part saving
 part claims/following, claims/histories, claims/reopening
 part proofs/following, proofs/reopening
 
-import ./blocks { Block, BlockKey, Footprint, Run }
+import ./blocks { ActiveRun, Block, BlockKey, Footprint, Run }
 import ./claims/meaning
 import ./claims/recording
 import ./envelope
@@ -68,17 +68,6 @@ Refusal is Shown {
   }
 }
 
-// This is kept apart from its block, which may be deleted while it runs. `reused` has each variable
-// in which it has found a value from an earlier run of that block.
-type ActiveRun { key: BlockKey, started_at: Size, run: Run = Run {}, reused: Set<Text> = Set() }
-
-// Returns the block's position, unless it has been deleted. This is needed for each write, so it
-// only searches if the block is no longer where it started.
-fn ActiveRun.position_in(self, blocks: [Block]) -> Size? {
-  if blocks.get(@started_at) is some(block) and block.key == @key { return @started_at }
-  blocks.find_where(block => block.key == @key)
-}
-
 pub type Worksheet {
   blocks: List<Block> = [],
   next_serial: Int = 0,
@@ -98,9 +87,7 @@ pub type Worksheet {
   claim if @active is some(active) {
     active.key.serial < @next_serial and meaning.is_run_by(active.run, active.key)
   }
-  claim if @active is some(active) {
-    recording.lists_reused(active.reused, active.run, active.key)
-  }
+  claim if @active is some(active) { recording.lists_reused(active) }
 
   // Just one block is running, and it already counts as a writer of all that it has written.
   claim every block in @blocks {
@@ -293,9 +280,7 @@ pub fn Worksheet.record_read(edit self, name: Str, version: Version?) fails Refu
   }
 
   edit active = @active else fail :nothing_running
-  value = @memory.observe(name, version)
-  if value.is_from(active.key) and not active.run.writes.has(name) { active.reused.add(name) }
-  active.run.add_read(name, value)
+  active.add_read(name, @memory.observe(name, version))
 }
 
 // Reports that the running block wrote a variable. The version is none if it removed it.
@@ -575,7 +560,7 @@ pub fn Worksheet.reopen(text: Str, stamps: [BlockStamp], kernel: Kernel) -> Work
 fn Worksheet.end_any_run(edit self, has_finished: Bool) {
   active = @active.take() else return
   at = active.position_in(@blocks) else return
-  @blocks[at].end_run(active.run, active.reused, has_finished)
+  @blocks[at].end_run(active, has_finished)
 }
 
 fn Worksheet.position_of(self, id: Str) -> Size fails Refusal {
@@ -603,9 +588,7 @@ spec fn Worksheet.has_inserted(self, before: Worksheet, id: Text, position: Int)
 spec fn Worksheet.has_ended_run(self, before: Worksheet, has_finished: Bool) -> Bool {
   @active is none
     and if before.active is some(active) {
-      recording.ends_run_of(
-        before.blocks, @blocks, active.key, active.run, active.reused, has_finished,
-      )
+      recording.ends_run_of(before.blocks, @blocks, active, has_finished)
     } else {
       identical(@blocks, before.blocks)
     }

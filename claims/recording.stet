@@ -1,7 +1,7 @@
 // What each report has to do to the record, as definitions for claims to use. None of this is
 // compiled.
 
-import ../blocks { Block, BlockKey, Footprint, Run }
+import ../blocks { ActiveRun, Block, BlockKey, Footprint, Run }
 import ../memory { Memory, Value, Version, Write }
 import ./meaning { value_of }
 
@@ -107,10 +107,10 @@ pub spec fn adds_read(before: Run, after: Run, name: Text, value: Value) -> Bool
 
 // These names include each variable whose read is credited to the run's own block, and any other is
 // one whose reads disagreed.
-pub spec fn lists_reused(reused: Set<Text>, run: Run, key: BlockKey) -> Bool {
-  (every name in reused { meaning.may_have_reused(run, key, name) })
-    and every name, value in run.reads {
-      if meaning.is_value_from(value, key) { reused.has(name) }
+pub spec fn lists_reused(active: ActiveRun) -> Bool {
+  (every name in active.reused { meaning.may_have_reused(active.run, active.key, name) })
+    and every name, value in active.run.reads {
+      if meaning.is_value_from(value, active.key) { active.reused.has(name) }
     }
 }
 
@@ -140,13 +140,8 @@ pub spec fn adds_output(before: Block, after: Block, name: Text) -> Bool {
 // unless this run shows all that its present code does. A run that reached its end says just what
 // the block removes. Neither its reads nor its removals count if the block was edited and declared
 // meanwhile. It stays a writer of each variable in which it `reused` its own earlier value.
-pub spec fn ends_run(
-  before: Block,
-  after: Block,
-  run: Run,
-  reused: Set<Text>,
-  has_finished: Bool,
-) -> Bool {
+pub spec fn ends_run(before: Block, after: Block, active: ActiveRun, has_finished: Bool) -> Bool {
+  run = active.run
   is_partial = not has_finished or before.is_edited
   identical(after.last_run, run)
     and after.progress == (if has_finished { :finished } else { :failed })
@@ -155,7 +150,7 @@ pub spec fn ends_run(
     and after.evidence == (if is_partial { before.evidence } else { :finished_run })
     and every name: Text {
       is_read = run.reads.has(name) and not before.is_redeclared
-      keeps_write = before.expected.writes.has(name) and (is_partial or reused.has(name))
+      keeps_write = before.expected.writes.has(name) and (is_partial or active.reused.has(name))
       after.expected.reads.has(name)
           == (is_read or (is_partial and before.expected.reads.has(name)))
         and after.expected.writes.has(name) == (run.writes.has(name) or keeps_write)
@@ -172,15 +167,13 @@ pub spec fn ends_run(
 pub spec fn ends_run_of(
   before: [Block],
   after: [Block],
-  key: BlockKey,
-  run: Run,
-  reused: Set<Text>,
+  active: ActiveRun,
   has_finished: Bool,
 ) -> Bool {
   after.size == before.size and every at, block in before {
     after[at].key == block.key
-      and if block.key == key {
-        ends_run(block, after[at], run, reused, has_finished)
+      and if block.key == active.key {
+        ends_run(block, after[at], active, has_finished)
       } else {
         identical(after[at], block)
       }
