@@ -253,7 +253,7 @@ pub spec fn is_settled(blocks: [Block], steps: [Step], at: Int) -> Bool {
 // After these steps, each variable holds what its last writer gives it, and the rest are undefined.
 pub spec fn ends_with_right_memory(blocks: [Block], memory: Memory, steps: [Step]) -> Bool {
   every name: Text {
-    if is_unwanted(blocks, steps, name) {
+    if should_end_undefined(blocks, steps, name) {
       is_undefined_after(blocks, memory, steps, name)
     } else {
       is_valid_after(blocks, memory, steps, name, blocks.size)
@@ -262,7 +262,7 @@ pub spec fn ends_with_right_memory(blocks: [Block], memory: Memory, steps: [Step
 }
 
 // No block writes the variable, or its last writer removed it and none of these steps reruns that.
-pub spec fn is_unwanted(blocks: [Block], steps: [Step], name: Text) -> Bool {
+pub spec fn should_end_undefined(blocks: [Block], steps: [Step], name: Text) -> Bool {
   writer = nearest_writer(blocks, name, blocks.size) else return true
   last_run_removed(blocks, writer, name) and not steps.has(:run(blocks[writer].key.id))
 }
@@ -307,7 +307,7 @@ pub spec fn removes_only_obstacles(blocks: [Block], steps: [Step]) -> Bool {
 pub spec fn removes_only_obstacles_and_leftovers(blocks: [Block], steps: [Step]) -> Bool {
   every name: Text {
     if steps.has(:remove(name)) {
-      is_in_the_way(blocks, steps, name) or is_unwanted(blocks, steps, name)
+      is_in_the_way(blocks, steps, name) or should_end_undefined(blocks, steps, name)
     }
   }
 }

@@ -1,7 +1,7 @@
 // Chooses the blocks that are rerun to remove a variable that a later step has to find undefined.
 //
 // This is the one need that another step can take away, so it goes by what will be defined as the
-// plan goes down the worksheet. No input depends on getting it right, since `plan_from` adds a
+// plan goes down the worksheet. No input depends on getting it right, since `draft_from` adds a
 // removal for any variable that's still in the way.
 
 part of planning

@@ -7,6 +7,10 @@ spec fn has_implication(rules: [Rule<Fact>], given: Fact, then: Fact) -> Bool {
   rules.has(Rule { given, also: given, then })
 }
 
+spec fn stays_idle(before: [Rule<Fact>], after: [Rule<Fact>]) -> Bool {
+  if inference.is_idle(Fact.always, before) { inference.is_idle(Fact.always, after) }
+}
+
 spec fn changes_above(blocks: [Block], name: Text, at: Size) -> Fact {
   if meaning.nearest_writer(blocks, name, at) is some(writer) {
     :changes(name, writer)
@@ -51,7 +55,7 @@ spec fn has_write_rules(rules: [Rule<Fact>], blocks: [Block], name: Text, at: Si
     and has_implication(rules, changes_above(blocks, name, at), :changes(name, at))
 }
 
-spec fn has_block_rules(rules: [Rule<Fact>], blocks: [Block], memory: Memory, at: Size) -> Bool {
+spec fn has_input_rules(rules: [Rule<Fact>], blocks: [Block], memory: Memory, at: Size) -> Bool {
   at < blocks.size
     and (every name in blocks[at].expected.reads {
       has_restoring_rule(rules, blocks, memory, :runs(at), name, at)
@@ -99,7 +103,7 @@ spec fn obeys(facts: Set<Fact>, rules: [Rule<Fact>]) -> Bool {
 
 proof fn obeying_is_enough(rules: [Rule<Fact>], blocks: [Block], memory: Memory, facts: Set<Fact>) {
   require blocks.size <= 1 << 56
-  require every at in 0..blocks.size { has_block_rules(rules, blocks, memory, at) }
+  require every at in 0..blocks.size { has_input_rules(rules, blocks, memory, at) }
   require obeys(facts, rules)
   claim is_enough(facts, blocks, memory)
 }
@@ -128,6 +132,11 @@ spec fn has_reader_rules(rules: [Rule<Fact>], blocks: [Block], at: Size) -> Bool
     and every name in blocks[at].expected.reads { has_reader_rule(rules, blocks, name, at) }
 }
 
+spec fn has_catch_up_rules(rules: [Rule<Fact>], blocks: [Block], at: Size) -> Bool {
+  has_reader_rules(rules, blocks, at)
+    and (meaning.is_current(blocks, at) or has_implication(rules, :always, :runs(at)))
+}
+
 // The block runs if it's stale, or if any block that it reads from runs.
 spec fn keeps_up(facts: Set<Fact>, blocks: [Block], at: Size) -> Bool {
   if at >= blocks.size { return false }
@@ -137,23 +146,15 @@ spec fn keeps_up(facts: Set<Fact>, blocks: [Block], at: Size) -> Bool {
     })
 }
 
-proof fn wanted_blocks_keep_up(
-  rules: [Rule<Fact>],
-  blocks: [Block],
-  facts: Set<Fact>,
-  wanted: [Bool],
-) {
-  require blocks.size <= 1 << 56 and wanted.size == blocks.size and facts.has(:always)
+proof fn targets_keep_up(rules: [Rule<Fact>], blocks: [Block], facts: Set<Fact>, targets: [Bool]) {
+  require blocks.size <= 1 << 56 and targets.size == blocks.size and facts.has(:always)
   require obeys(facts, rules)
   require every at in 0..blocks.size {
-    if wanted[at] {
-      has_reader_rules(rules, blocks, at)
-        and (meaning.is_current(blocks, at) or has_implication(rules, :always, :runs(at)))
-    }
+    if targets[at] { has_catch_up_rules(rules, blocks, at) }
   }
 
   claim every at in 0..blocks.size {
-    if wanted[at] { keeps_up(facts, blocks, at) }
+    if targets[at] { keeps_up(facts, blocks, at) }
   }
 }
 
@@ -166,19 +167,19 @@ spec fn settles_up_to(steps: [Step], facts: Set<Fact>, blocks: [Block], end: Siz
   }
 }
 
-proof fn settled_is_enough(blocks: [Block], steps: [Step], wanted: [Bool], end: Int) {
-  require wanted.size == blocks.size and 0 <= end <= blocks.size
+proof fn settled_is_enough(blocks: [Block], steps: [Step], targets: [Bool], end: Int) {
+  require targets.size == blocks.size and 0 <= end <= blocks.size
   require every at in 0..blocks.size {
-    if wanted[at] {
-      meaning.is_settled(blocks, steps, at) and meaning.flags_writers(wanted, blocks, at)
+    if targets[at] {
+      meaning.is_settled(blocks, steps, at) and meaning.flags_writers(targets, blocks, at)
     }
   }
 
   claim every at in 0..end {
-    if wanted[at] { meaning.ends_current(blocks, steps, at) }
+    if targets[at] { meaning.ends_current(blocks, steps, at) }
   }
 
-  if end > 0 { settled_is_enough(blocks, steps, wanted, end - 1) }
+  if end > 0 { settled_is_enough(blocks, steps, targets, end - 1) }
 }
 
 spec fn restores_input(rule: Rule<Fact>, blocks: [Block]) -> Bool {
@@ -224,18 +225,18 @@ proof fn runs_are_called_for(
   claim runs_only_for(facts, blocks, flags)
 }
 
-proof fn only_wanted_blocks_run(blocks: [Block], facts: Set<Fact>, wanted: [Bool], start: Int) {
+proof fn only_targets_run(blocks: [Block], facts: Set<Fact>, targets: [Bool], start: Int) {
   decreases blocks.size - start
-  require runs_only_for(facts, blocks, wanted) and 0 <= start <= blocks.size
+  require runs_only_for(facts, blocks, targets) and 0 <= start <= blocks.size
   require every at in 0..blocks.size {
-    if wanted[at] { meaning.flags_writers(wanted, blocks, at) }
+    if targets[at] { meaning.flags_writers(targets, blocks, at) }
   }
 
   claim every at in start..blocks.size {
-    if facts.has(:runs(at)) { wanted[at] }
+    if facts.has(:runs(at)) { targets[at] }
   }
 
-  if start < blocks.size { only_wanted_blocks_run(blocks, facts, wanted, start + 1) }
+  if start < blocks.size { only_targets_run(blocks, facts, targets, start + 1) }
 }
 
 // A block that's only a writer because it found its own earlier value isn't current.
@@ -304,76 +305,79 @@ pub proof fn first_inputs_are_from_writers(blocks: [Block], memory: Memory, step
   }
 }
 
-// The variable is defined and no step removes it, or a step runs a writer of it that's above `end`.
-spec fn may_be_defined(
+spec fn has_final_value_rule(
+  rules: [Rule<Fact>],
   blocks: [Block],
   memory: Memory,
-  steps: Set<Step>,
   name: Text,
-  end: Int,
 ) -> Bool {
-  is_kept =
-    not meaning.is_undefined(meaning.value_of(memory, name)) and not steps.has(:remove(name))
-  is_kept or any at in 0..end {
-    meaning.writes(blocks, at, name) and steps.has(:run(blocks[at].key.id))
-  }
+  blocks.size <= 1 << 56
+    and (meaning.should_end_undefined(blocks, [], name)
+      or has_restoring_rule(rules, blocks, memory, :always, name, blocks.size))
 }
 
-proof fn the_rest_are_undefined(
-  blocks: [Block],
-  memory: Memory,
-  steps: [Step],
-  planned: Set<Step>,
-  defined: Set<Text>,
-) {
-  require every step: Step { planned.has(step) == steps.has(step) }
-  require every name: Text {
-    defined.has(name) == may_be_defined(blocks, memory, planned, name, blocks.size)
-  }
-
-  claim every name: Text {
-    defined.has(name) or meaning.is_undefined_after(blocks, memory, steps, name)
-  } by {
-    only_removals_change(blocks, steps, name)
-  }
+// The steps run just the blocks that the facts say.
+spec fn has_runs_of(steps: [Step], facts: Set<Fact>, blocks: [Block]) -> Bool {
+  blocks.size <= 1 << 56
+    and every at, block in blocks { steps.has(:run(block.key.id)) == facts.has(:runs(at)) }
 }
 
-proof fn only_removals_change(blocks: [Block], steps: [Step], name: Text) {
-  claim if every at, block in blocks {
-    not (meaning.writes(blocks, at, name) and steps.has(:run(block.key.id)))
-  } {
-    meaning.last_change(blocks, steps, name)
-      == if steps.has(:remove(name)) { Step.remove(name) } else { none }
-  }
-
-  if steps.size > 0 { only_removals_change(blocks, steps[..steps.size - 1], name) }
-}
-
-proof fn the_wanted_are_supplied(
+proof fn final_values_are_supplied(
   rules: [Rule<Fact>],
   blocks: [Block],
   memory: Memory,
   facts: Set<Fact>,
   steps: [Step],
-  names: [Text],
 ) {
-  require blocks.size <= 1 << 56 and facts.has(:always)
-  require obeys(facts, rules)
-  require every at, block in blocks { steps.has(:run(block.key.id)) == facts.has(:runs(at)) }
+  require facts.has(:always) and obeys(facts, rules) and has_runs_of(steps, facts, blocks)
   require meaning.runs_stale_blocks(blocks, steps)
     and every block in blocks { meaning.is_faithful(block) }
-  require every block in blocks {
-    every name in block.expected.writes { names.has(name) }
-  }
-
-  require every name in names {
-    meaning.is_unwanted(blocks, [], name)
-      or has_restoring_rule(rules, blocks, memory, :always, name, blocks.size)
-  }
-
+  require every name: Text { has_final_value_rule(rules, blocks, memory, name) }
   claim every name: Text {
-    meaning.is_unwanted(blocks, steps, name) or ends_supplied(facts, blocks, memory, name)
+    meaning.should_end_undefined(blocks, steps, name) or ends_supplied(facts, blocks, memory, name)
   }
+}
+
+proof fn final_values_are_valid(blocks: [Block], memory: Memory, steps: [Step]) {
+  require meaning.has_unique_ids(blocks) and every block in blocks { meaning.is_faithful(block) }
+  require meaning.runs_stale_blocks(blocks, steps)
+  claim every name: Text {
+    if meaning.is_from_writer_after(blocks, memory, steps, name, blocks.size) {
+      meaning.is_valid_after(blocks, memory, steps, name, blocks.size)
+    }
+  } by {
+    fresh_writers_value_is_valid(blocks, memory, steps, name, blocks.size)
+  }
+}
+
+// These steps do all that the reruns did, and only go on to remove what should end undefined.
+spec fn only_adds_leftovers(
+  blocks: [Block],
+  memory: Memory,
+  reruns: [Step],
+  steps: [Step],
+) -> Bool {
+  (every id: Text { steps.has(:run(id)) == reruns.has(:run(id)) })
+    and (if meaning.runs_known_blocks(blocks, reruns) { meaning.runs_known_blocks(blocks, steps) })
+    and (every at in 0..blocks.size {
+      if meaning.is_settled(blocks, reruns, at) { meaning.is_settled(blocks, steps, at) }
+    })
+    and (if meaning.gives_inputs_from_writers(blocks, memory, reruns) {
+      meaning.gives_inputs_from_writers(blocks, memory, steps)
+    })
+    and (if meaning.gives_valid_inputs(blocks, memory, reruns) {
+      meaning.gives_valid_inputs(blocks, memory, steps)
+    })
+    and (if meaning.removes_only_defined(blocks, memory, reruns) {
+      meaning.removes_only_defined(blocks, memory, steps)
+    })
+    and (if reruns.is_empty() and meaning.is_restored(blocks, memory) { steps.is_empty() })
+    and every name: Text {
+      if not meaning.should_end_undefined(blocks, reruns, name) {
+        steps.has(:remove(name)) == reruns.has(:remove(name))
+          and meaning.last_change(blocks, steps, name) == meaning.last_change(blocks, reruns, name)
+      }
+    }
 }
 
 // The plan has the warnings for its steps so far, and those for the block at `at`, apart from the

@@ -58,6 +58,13 @@ fn time_removals() {
   })
 }
 
+fn time_leftovers() {
+  var sheet = Worksheet()
+  count = 10 * block_count
+  for at in 0..count { sheet.record_outside_write("value {at}", 1) }
+  timed("a plan that only removes leftovers", () => sheet.plan().steps.size == count)
+}
+
 fn main() {
   var sheet = Worksheet()
   for at in 0..block_count {
@@ -101,4 +108,5 @@ fn main() {
   })
 
   time_removals()
+  time_leftovers()
 }
