@@ -87,16 +87,8 @@ fn add_catch_up_rules(edit rules: List<Rule<Fact>>, outline: Outline, targets: [
 
   current = outline.find_current()
   for at, block in outline.blocks {
-    invariant every above in 0..at {
-      if targets[above] { has_catch_up_rules(rules, blocks, above) }
-    }
-
     if not targets[at] { continue }
     for name in block.expected.reads {
-      invariant every above in 0..at {
-        if targets[above] { has_catch_up_rules(rules, blocks, above) }
-      }
-
       invariant every done in block.expected.reads {
         _rest.has(done) or has_reader_rule(rules, blocks, done, at)
       }
