@@ -1,7 +1,7 @@
 # Notes
 
 ## Rules that must always hold
-The rules about plans go by what each block is expected to do, which README.md defines.
+The rules about writers and plans go by what each block is expected to do, which README.md defines.
 
 1. A block is shown as current exactly when it ran to its end, I haven't edited it since, and everything it read came from the nearest block above that writes it, which is current too. It was right to find a variable undefined if that block left it removed, or if there's no such block, whatever actually left it undefined.
 2. A value from a block that I deleted never counts as valid, even if a new block gets the same id.
